@@ -1,0 +1,75 @@
+// The products that can go on the shelves, as the merchandiser loads them from a spreadsheet.
+import csv
+import ./measures { Millimeters, PackageGrams }
+
+pub type Label = Text where not it.is_empty(), "can't be blank"
+pub type StackLimit = Int where 1 <= it <= measures.max_millimeters
+type Packages = Decimal(2)
+pub type DailySales = Packages where 0 <= it <= 1_000_000
+pub type LiftPercent = Int where 0 <= it <= 10_000
+pub type RefillDays = Int where 1 <= it <= 365
+
+// The sizes are those of one package as it stands on the shelf, facing the aisle.
+pub data Product {
+  code: Label,
+  name: Label,
+  width: Millimeters,
+  height: Millimeters,
+  depth: Millimeters,
+  grams: PackageGrams,
+  // How many may stand on top of each other, or none if only the shelf above limits that.
+  max_stack: StackLimit? = none,
+  // Sales without the members' discount.
+  daily_sales: DailySales,
+  member_lift: LiftPercent? = none,
+  refill_days: RefillDays,
+}
+
+Product is csv.Csv {
+  width as "width_mm"
+  height as "height_mm"
+  depth as "depth_mm"
+  grams as "weight_g"
+  member_lift as "member_lift_percent"
+}
+
+pub fn Product.lift_percent(self) -> LiftPercent { @member_lift else 0 }
+
+pub fn Product.is_member_deal(self) -> Bool { @lift_percent() > 0 }
+
+// The products by their codes, in the order of the file.
+pub type Catalog = Map<Text, Product>
+
+pub type CatalogError = no_products | repeated_code(line: Int, code: Text)
+
+pub CatalogError is Shown {
+  fn text(self) -> LogLine {
+    match self {
+      :no_products => "it lists no products"
+      :repeated_code(line, code) => "line {line}: the code {code} is used twice"
+    }
+  }
+}
+
+// A spreadsheet that's set up for South Africa writes semicolons between cells, and 12,5 for 12.5.
+pub fn read_catalog(text: Str) -> Catalog {
+  separator = csv.guess_separator(text)
+  var reader = csv.named_reader(text, separator), catalog = Catalog()
+  reader.rename_columns(name => name.trim().lower_ascii())
+  while reader.next() {
+    if reader.row.all(cell => cell.is_blank()) { continue }
+
+    has_decimal_comma = separator != ',' and reader.get("daily_sales")?.has(',') == true
+    product = reader.decode<Product>(csv.RecordOptions {
+      allow_missing: ["max_stack", "member_lift_percent"],
+      trim_cells: true,
+      decimal_mark: if has_decimal_comma { :comma } else { :point },
+    })
+
+    if catalog.has(product.code) { fail CatalogError.repeated_code(reader.line, product.code) }
+    catalog[product.code] = product
+  }
+
+  if catalog.is_empty() { fail CatalogError.no_products }
+  catalog
+}
