@@ -1,0 +1,38 @@
+// Where the shelves are and what stands on them. An arrangement is a list of shelves from the
+// bottom up. It names products only by their codes, so it says nothing about whether they fit.
+import ./measures { LimitKilograms, Millimeters }
+
+pub const shelf_thickness = 25
+
+// The inside of the frame that holds the shelves.
+pub data Bay { width: Millimeters, height: Millimeters }
+
+// The shelf itself. `level` is the height of its top surface above the floor of the bay.
+pub data Fitting { level: Millimeters, depth: Millimeters, max_kilograms: LimitKilograms }
+
+// How many packages stand side by side in a block's front row.
+pub type Facings = Int where 1 <= it <= measures.max_millimeters
+
+pub data Block { code: Text, facings: Facings }
+
+// The blocks stand side by side, starting at the left end of the shelf.
+pub data Shelf { fitting: Fitting, blocks: List<Block> = [] }
+
+// The clear height above a shelf, up to the underside of the next one or the top of the bay.
+pub fn headroom(bay: Bay, shelves: [Shelf], index: Size) -> Int {
+  require index < shelves.size
+  claim shelves[index].fitting.level + result
+    == if index + 1 < shelves.size {
+      shelves[index + 1].fitting.level - shelf_thickness
+    } else {
+      bay.height
+    }
+
+  ceiling = if shelves.get(index + 1) is some(above) {
+    above.fitting.level - shelf_thickness
+  } else {
+    bay.height
+  }
+
+  ceiling - shelves[index].fitting.level
+}

@@ -1,0 +1,36 @@
+// Small products and shelves that the tests share.
+import ./arrangement { Bay, Block, Facings, Fitting, Shelf }
+import ./layout { Layout }
+import ./measures { LimitKilograms, Millimeters }
+import ./products { Catalog, Product }
+
+pub const bay = Bay { width: 1000, height: 1000 }
+
+pub const products_file = """
+  code,name,width_mm,height_mm,depth_mm,weight_g,max_stack,daily_sales,member_lift_percent,refill_days
+  B,Beans,100,100,100,500,2,5,,3
+  M,Maize,200,300,150,5000,,2,50,2
+  O,Oil,100,250,100,1000,1,1,,2
+  T,Tea,150,80,70,100,,4,,7
+  """
+
+pub fn catalog_of(text: Str) -> Frozen<Catalog> {
+  Frozen.of(products.read_catalog(text) catch e { panic("the sample products: {e}") })
+}
+
+pub fn catalog() -> Frozen<Catalog> { catalog_of(products_file) }
+
+// A shelf that's 400 mm deep, with blocks such as "B3 T1", for three facings of B and one of T.
+pub fn shelf(level: Millimeters, blocks: Str = "", max_kilograms: LimitKilograms = 50) -> Shelf {
+  Shelf {
+    fitting: Fitting { level, depth: 400, max_kilograms },
+    blocks: blocks.words().map(word => {
+      facings: Facings = word[1..].to_int() else panic("a block ends in its facings")
+      Block { code: word[..1], facings }
+    }),
+  }
+}
+
+pub fn layout_of(take shelves: List<Shelf>) -> Layout {
+  Layout.new(catalog(), bay, shelves) catch e { panic("the sample shelves: {e}") }
+}
