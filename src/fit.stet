@@ -52,3 +52,29 @@ pub spec fn fits(catalog: Catalog, bay: Bay, shelves: [Shelf]) -> Bool {
       and has_no_repeats(shelves[index].blocks)
   }
 }
+
+pub spec fn stock_in(catalog: Catalog, blocks: [Block], depth: Int, height: Int, code: Str) -> Int {
+  blocks.sum(block => if block.code == code {
+    packages_in(catalog, block, depth, height)
+  } else {
+    0
+  })
+}
+
+// The packages of one product that the lowest `count` shelves hold when they're full.
+pub spec fn stock_below(
+  catalog: Catalog,
+  bay: Bay,
+  shelves: [Shelf],
+  count: Int,
+  code: Str,
+) -> Int {
+  if count <= 0 or count > shelves.size { return 0 }
+  top = shelves[count - 1]
+  stock_below(catalog, bay, shelves, count - 1, code)
+    + stock_in(catalog, top.blocks, top.fitting.depth, clear_height(bay, shelves, count - 1), code)
+}
+
+pub spec fn stock(catalog: Catalog, bay: Bay, shelves: [Shelf], code: Str) -> Int {
+  stock_below(catalog, bay, shelves, shelves.size, code)
+}

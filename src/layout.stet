@@ -9,9 +9,14 @@ pub type Layout {
   pub readonly catalog: Frozen<Catalog>,
   pub readonly bay: Bay,
   pub readonly shelves: List<Shelf>,
+  // The packages of each placed product, over all of its blocks.
+  pub readonly stocks: Map<Text, Int>,
 }
   // Every package fits whole, and no shelf is over its weight limit when it's full.
   claim fit.fits(@catalog.value, @bay, @shelves)
+  claim every code: Text {
+    (@stocks.get(code) else 0) == fit.stock(@catalog.value, @bay, @shelves, code)
+  }
 
 // Why an arrangement doesn't fit. It's always about one shelf, which counts from 0 at the bottom.
 pub data Misfit { shelf: Size, reason: Reason }
@@ -59,7 +64,8 @@ pub fn Layout.new(take catalog: Frozen<Catalog>, bay: Bay, take shelves: List<Sh
     }
   }
 
-  Layout { catalog, bay, shelves }
+  stocks = count_stocks(catalog.value, bay, shelves)
+  Layout { catalog, bay, shelves, stocks }
 }
 
 fn shelf_misfit(catalog: Catalog, bay: Bay, shelf: Shelf, headroom: Int) -> Reason? {
@@ -111,6 +117,42 @@ fn full_grams(catalog: Catalog, shelf: Shelf, headroom: Millimeters) -> Int {
   grams
 }
 
+fn count_stocks(catalog: Catalog, bay: Bay, shelves: [Shelf]) -> Map<Text, Int> {
+  claim every code: Text {
+    (result.get(code) else 0) == fit.stock(catalog, bay, shelves, code)
+  }
+
+  var stocks = Map<Text, Int>()
+  for index, shelf in shelves {
+    invariant every code: Text {
+      (stocks.get(code) else 0) == fit.stock_below(catalog, bay, shelves, index, code)
+    }
+
+    add_stocks(edit stocks, catalog, shelf, arrangement.headroom(bay, shelves, index))
+  }
+
+  stocks
+}
+
+fn add_stocks(edit stocks: Map<Text, Int>, catalog: Catalog, shelf: Shelf, headroom: Millimeters) {
+  claim every code: Text {
+    (stocks.get(code) else 0)
+      == ((old stocks).get(code) else 0)
+        + fit.stock_in(catalog, shelf.blocks, shelf.fitting.depth, headroom, code)
+  }
+
+  for place, block in shelf.blocks {
+    invariant every code: Text {
+      (stocks.get(code) else 0)
+        == ((old stocks).get(code) else 0)
+          + fit.stock_in(catalog, shelf.blocks[..place], shelf.fitting.depth, headroom, code)
+    }
+
+    fill = capacity.fill(catalog[block.code], shelf.fitting.depth, headroom)
+    stocks.get_or_insert(block.code, 0) += block.facings * fill.packages()
+  }
+}
+
 // The same bay and products in another arrangement. Fails with a Misfit if that doesn't fit.
 pub fn Layout.rearranged(self, take shelves: List<Shelf>) -> Layout {
   Layout.new(@catalog, @bay, shelves)
@@ -132,4 +174,11 @@ pub fn Layout.free_width(self, shelf: Size) -> Int {
 
 pub fn Layout.full_grams(self, shelf: Size) -> Int {
   full_grams(@catalog.value, @shelves[shelf], @headroom(shelf))
+}
+
+// How many packages of a product the bay holds just after a refill.
+pub fn Layout.stock(self, code: Str) -> Int {
+  claim result == fit.stock(@catalog.value, @bay, @shelves, code)
+
+  @stocks.get(code) else 0
 }

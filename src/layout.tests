@@ -65,3 +65,10 @@ test "the largest numbers that a file can hold are refused without an overflow" 
     ..,
   }
 }
+
+test "a product's stock is that of all its blocks" {
+  layout = layout_of([shelf(100, "B3 T1"), shelf(500, "T2 B1"), shelf(625)])
+  expect layout.stock("B") == 3 * 4 * 2 + 1 * 4 * 1
+  expect layout.stock("T") == 1 * 5 * 4 + 2 * 5 * 1
+  expect layout.stock("O") == 0
+}

@@ -4,7 +4,7 @@ import ./measures { Millimeters, PackageGrams }
 
 pub type Label = Text where not it.is_empty(), "can't be blank"
 pub type StackLimit = Int where 1 <= it <= measures.max_millimeters
-type Packages = Decimal(2)
+pub type Packages = Decimal(2)
 pub type DailySales = Packages where 0 <= it <= 1_000_000
 pub type LiftPercent = Int where 0 <= it <= 10_000
 pub type RefillDays = Int where 1 <= it <= 365

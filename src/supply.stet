@@ -1,0 +1,97 @@
+// How long a product's stock lasts. Sales are counted in ten-thousandths of a package, which is
+// exact for sales with two decimal places and a lift in whole percent.
+import ./layout { Layout }
+import ./products { Product }
+
+const parts_per_package = 10_000
+
+// Whether this many packages last until the next refill, while the members' discount is on.
+pub spec fn lasts(product: Product, stock: Int) -> Bool {
+  hundredths_sold = product.daily_sales.units * product.refill_days
+  stock * 100 * 100 >= hundredths_sold * 100 + hundredths_sold * (product.member_lift else 0)
+}
+
+fn parts_per_day(product: Product) -> Int {
+  product.daily_sales.units * (100 + product.lift_percent())
+}
+
+// The fewest packages that last until the next refill.
+pub fn needed(product: Product) -> Int {
+  claim every stock: Int { (stock >= result) == lasts(product, stock) }
+
+  (parts_per_day(product) * product.refill_days).ceil_div(parts_per_package)
+}
+
+// What's sold in a day with the members' lift, rounded up to a tenth.
+pub fn daily_sales_text(product: Product) -> Text {
+  tenths_text(parts_per_day(product).ceil_div(parts_per_package / 10))
+}
+
+pub table Band | mark: Str | meaning: Str {
+  short        | "!"       | "runs out"
+  tight        | "~"       | "tight"
+  enough       | ""        | "enough"
+  ample        | "+"       | "ample"
+}
+
+pub data Supply {
+  // Days of supply in tenths, or none if the product doesn't sell.
+  tenths: Int?,
+  band: Band,
+}
+
+pub fn supply(product: Product, stock: Int) -> Supply {
+  require stock >= 0
+  claim (result.band is :short) == not lasts(product, stock)
+
+  // The days never look as if they reach the refill when they don't, nor the other way round.
+  claim (result.tenths is some(tenths) and tenths < product.refill_days * 10)
+    == not lasts(product, stock)
+
+  per_day = parts_per_day(product)
+  if per_day == 0 { return Supply { tenths: none, band: :ample } }
+
+  held = stock * parts_per_package
+  sold = per_day * product.refill_days
+  Supply {
+    tenths: held * 10 / per_day,
+    band: if held < sold {
+      :short
+    } else if held * 4 < sold * 5 {
+      :tight
+    } else if held < sold * 2 {
+      :enough
+    } else {
+      :ample
+    },
+  }
+}
+
+pub fn supply_in(layout: Layout, product: Product) -> Supply {
+  supply(product, layout.stock(product.code))
+}
+
+// The mark tells the bands apart on paper, and for those who can't tell the colors apart.
+pub fn Supply.days_text(self) -> Text {
+  if @tenths is some(tenths) { "{tenths_text(tenths)}d{@band.mark}" } else { "no sales" }
+}
+
+fn tenths_text(tenths: Int) -> Text { "{tenths / 10}.{tenths % 10}" }
+
+// Whether the stock would have lasted without the members' discount, and doesn't with it.
+pub fn is_short_from_lift(product: Product, stock: Int) -> Bool {
+  needed(Product { ..product, member_lift: none }) <= stock < needed(product)
+}
+
+// The placed products that run out before their refill. Members' deals come first, and within each
+// group the one that runs out soonest.
+pub fn shortages(layout: Layout) -> List<Product> {
+  var short = List<Product>()
+  for code, stock in layout.stocks {
+    product = layout.catalog.value[code]
+    if stock < needed(product) { short.push(product) }
+  }
+
+  short.sort_by(product => (not product.is_member_deal(), supply_in(layout, product).tenths else 0))
+  short
+}
