@@ -36,3 +36,6 @@ pub fn headroom(bay: Bay, shelves: [Shelf], index: Size) -> Int {
 
   ceiling - shelves[index].fitting.level
 }
+
+// A block's position: its shelf from the bottom, and its place from the left. Both count from 0.
+pub data Spot { shelf: Size, place: Size }
