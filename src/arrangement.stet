@@ -39,3 +39,18 @@ pub fn headroom(bay: Bay, shelves: [Shelf], index: Size) -> Int {
 
 // A block's position: its shelf from the bottom, and its place from the left. Both count from 0.
 pub data Spot { shelf: Size, place: Size }
+
+// A shelf of the usual depth and strength.
+pub fn standard_fitting(level: Millimeters) -> Fitting {
+  Fitting { level, depth: 450, max_kilograms: 80 }
+}
+
+// Empty shelves 350 mm apart, for a new plan to start from.
+pub fn standard_shelves(bay: Bay) -> List<Shelf> {
+  var shelves: List<Shelf> = [Shelf { fitting: standard_fitting(100) }]
+  for level in 450..=bay.height - 300 by 350 {
+    shelves.push(Shelf { fitting: standard_fitting(level) })
+  }
+
+  shelves
+}

@@ -1,5 +1,5 @@
 // An arrangement that's known to fit. Every change to the shelves has to come through `Layout.new`.
-import ./arrangement { Bay, Block, Shelf, shelf_thickness }
+import ./arrangement { Bay, Block, Shelf, Spot, shelf_thickness }
 import ./capacity { Fill }
 import ./fit
 import ./measures { Millimeters, kilograms_text }
@@ -159,6 +159,13 @@ pub fn Layout.rearranged(self, take shelves: List<Shelf>) -> Layout {
 }
 
 pub fn Layout.product(self, block: Block) -> read Product { @catalog.value[block.code] }
+
+pub fn Layout.width(self, block: Block) -> Int { block.facings * @product(block).width }
+
+// How far a block is from the left upright.
+pub fn Layout.left_edge(self, spot: Spot) -> Int {
+  @shelves[spot.shelf].blocks[..spot.place].sum(block => @width(block))
+}
 
 pub fn Layout.headroom(self, shelf: Size) -> Millimeters {
   arrangement.headroom(@bay, @shelves, shelf)

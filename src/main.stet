@@ -6,6 +6,9 @@ import io
 import screen_io { ScreenIo }
 import terminal
 import extra/term_ui as ui
+import ./app { App }
+import ./arrangement { Bay }
+import ./layout { Layout }
 import ./products { Catalog }
 import ./view
 
@@ -19,6 +22,8 @@ Options is cli.Cli { products as "PRODUCTS" }
 // How long the program has to finish after a signal such as SIGTERM.
 const time_to_stop = 5s
 
+const standard_bay = Bay { width: 1200, height: 1800 }
+
 type Failure { message: LogLine }
 
 fn load_catalog(path: Path) -> Catalog {
@@ -28,10 +33,10 @@ fn load_catalog(path: Path) -> Catalog {
 }
 
 // Takes over the terminal, runs the view until it ends, and then puts the terminal back.
-fn run_on_screen(edit catalog: Catalog) -> ui.Ending {
+fn run_on_screen(edit app: App) -> ui.Ending {
   (ending, received) = terminal.full_screen(time_to_stop, screen => with ScreenIo = screen.io() {
-    ui.run(edit catalog, (edit draft, edit provider) => with ui.View = edit provider {
-      view.show(draft)
+    ui.run(edit app, (edit draft, edit provider) => with ui.View = edit provider {
+      view.show(edit draft)
     })
   }) catch e {
     fail Failure { message: "can't use the terminal: {e}" }
@@ -43,8 +48,13 @@ fn run_on_screen(edit catalog: Catalog) -> ui.Ending {
 }
 
 fn run(options: Options) -> u8 {
-  var catalog = load_catalog(options.products.path())
-  match run_on_screen(edit catalog) {
+  catalog = Frozen.of(load_catalog(options.products.path()))
+  layout = Layout.new(catalog, standard_bay, arrangement.standard_shelves(standard_bay)) catch e {
+    panic("the standard shelves fit: {e}")
+  }
+
+  var app = App { layout }
+  match run_on_screen(edit app) {
     :quit => 0
     :interrupted => 130  // as a shell reports Ctrl-C
   }

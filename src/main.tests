@@ -27,7 +27,7 @@ test "q quits, and the terminal is put back" {
   run_as_written()
   Stdin.after(2s, "q")
   expect main() == 0 and Terminal.mode is :normal
-  expect Stdout.out.contains("Beans")
+  expect Stdout.out.contains("Shelf 5 at 1500 mm")
 }
 
 test "Ctrl-C isn't a success" {

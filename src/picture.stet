@@ -69,18 +69,12 @@ fn Scale.column(self, layout: Layout, millimeters: Int) -> Int {
   1 + (millimeters * @columns + layout.bay.width / 2) / layout.bay.width
 }
 
-fn left_edge(layout: Layout, spot: Spot) -> Int {
-  layout.shelves[spot.shelf].blocks[..spot.place].sum(block => {
-    block.facings * layout.product(block).width
-  })
-}
-
 // The part of a picture that a frame shows, by the column and row of its top left corner.
 pub data Corner { column: Int, row: Int }
 
 // Where to scroll so that the selection is in the middle of a frame, as far as the edges allow.
 pub fn Scale.corner_for(self, layout: Layout, selected: Spot, frame: Frame) -> Corner {
-  column = @column(layout, left_edge(layout, selected)) - frame.columns / 2
+  column = @column(layout, layout.left_edge(selected)) - frame.columns / 2
   row = @board_row(selected.shelf) - frame.rows / 2 - 1
   Corner {
     column: max(min(column, @width() - frame.columns), 0),
@@ -112,7 +106,7 @@ pub fn draw(edit frame: Frame, layout: Layout, scale: Scale, corner: Corner, sel
         scale.column(layout, edge + facing * product.width) + left
       })
 
-      edge += block.facings * product.width
+      edge += layout.width(block)
       stacked = layout.fill(index, product).high * product.height
       rows = (stacked * scale.rows[index]).ceil_div(layout.headroom(index))
       outline = Outline { dividers, top: board - max(rows, min_rows), bottom: board - 1 }

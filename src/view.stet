@@ -1,13 +1,119 @@
-// What the screen shows, and what each key does.
+// The main screen: the picture of the bay, the details of the selected block, and their keys.
 import extra/term_ui as ui
-import ./products { Catalog }
+import extra/tui { Key, Run, Style }
+import ./app { App, Direction }
+import ./layout { Layout }
+import ./picture { Scale, band_style, starred_name }
+import ./products { Product }
+import ./supply { Band }
+
+const bold = Style { bold: true }
+const dim = Style { dim: true }
+
+// On a screen this wide, there's room to list the shortages beside the picture.
+const min_columns_for_list = 110
+const list_columns = 34
 
 // This runs again after every key, so it changes the state only inside a handler.
-pub fn show(catalog: Catalog) {
-  ui.panel("Products", height: :fill, () => {
-    for _, product in catalog { ui.label(product.name) }
+pub fn show(edit app: App) {
+  shortages = supply.shortages(app.layout)
+  heading(shortages)
+  ui.with_size((columns, _) => ui.row(height: :fill, gap: 1, () => {
+    bay_picture(app)
+    if columns >= min_columns_for_list { shortage_list(app.layout, shortages) }
+  }))
+
+  ui.column(height: :fixed(2), () => details(app))
+  ui.key_help()
+  keys(edit app)
+}
+
+fn heading(shortages: [Product]) {
+  deals = shortages.count(product => product.is_member_deal())
+  summary = if shortages.is_empty() {
+    "Nothing runs out"
+  } else {
+    "{shortages.size} running out ({deals.with_noun("*member deal", "*member deals")})"
+  }
+
+  ui.row(() => {
+    ui.label(summary, style: bold, width: :fill)
+    for band in Band.all {
+      ui.label(" {"{band.mark} {band.meaning}".trim()} ", style: band_style(band))
+    }
   })
+}
+
+fn bay_picture(app: App) {
+  ui.canvas((edit frame) => {
+    scale = Scale.to_fit(app.layout, frame.columns, frame.rows)
+    corner = scale.corner_for(app.layout, app.selected, frame)
+    picture.draw(edit frame, app.layout, scale, corner, app.selected)
+  })
+}
+
+fn shortage_list(layout: Layout, shortages: [Product]) {
+  ui.panel("Running out", width: :fixed(list_columns), () => {
+    ui.scroll_list("shortages", shortages.size, takes_focus: false, index => {
+      product = shortages[index]
+      ui.row(gap: 1, () => {
+        ui.label(starred_name(product), width: :fill)
+        ui.label(supply.supply_in(layout, product).days_text(), style: band_style(:short))
+      })
+    })
+  })
+}
+
+fn details(app: App) {
+  layout = app.layout
+  block = app.selected_block() else return ui.label(
+    "This shelf is empty, with {layout.headroom(app.selected.shelf)} mm of headroom."
+  )
+
+  product = layout.product(block)
+  fill = layout.fill(app.selected.shelf, product)
+  here = block.facings * fill.packages()
+  stock = layout.stock(block.code)
+  elsewhere = if stock > here { ", and {stock - here} elsewhere" } else { "" }
+  ui.styled_text(
+    runs: [
+      Run { text: starred_name(product), style: bold },
+      Run {
+        text: "  {block.facings} wide × {fill.deep} deep × {fill.high} high = {here}{elsewhere}",
+      },
+      Run { text: "  {product.width}×{product.height}×{product.depth} mm", style: dim },
+    ],
+    wraps: false,
+  )
+
+  cover = supply.supply(product, stock)
+  ui.styled_text(
+    runs: [
+      Run { text: " {cover.days_text()} ", style: band_style(cover.band) },
+      Run { text: " {sales_text(product, stock)}" },
+    ],
+    wraps: false,
+  )
+}
+
+fn sales_text(product: Product, stock: Int) -> Text {
+  lift = if product.is_member_deal() { " with members' +{product.lift_percent()}%" } else { "" }
+  refill = product.refill_days.with_noun("day", "days")
+  need = "{supply.daily_sales_text(product)} a day{lift}, so {supply.needed(product)} in {refill}."
+  if supply.is_short_from_lift(product, stock) { "{need} The lift empties it." } else { need }
+}
+
+table arrow(direction: Direction) -> Key {
+  :left  => :left
+  :right => :right
+  :up    => :up
+  :down  => :down
+}
+
+fn keys(edit app: App) {
+  for direction in Direction.all {
+    if ui.is_pressed(arrow(direction)) { app.move_selection(direction) }
+  }
 
   if ui.is_pressed(:char('q'), help: "quit") { ui.quit() }
-  ui.key_help()
 }
