@@ -1,12 +1,27 @@
 // The state of the screen, and what the merchandiser can do to it. There are no ports here.
 import ./arrangement { Block, Spot }
-import ./layout { Layout }
+import ./edits
+import ./layout { Layout, Misfit }
 
 pub data App {
   layout: Layout,
   // A block, or place 0 of an empty shelf.
   selected: Spot = Spot { shelf: 0, place: 0 },
+  // The block that was last taken off, which can be put down again.
+  in_hand: Block? = none,
+  dialog: Dialog? = none,
+  // What came of the last key.
+  notice: Notice? = none,
+  past: List<Frozen<Version>> = [],
 }
+
+pub type Dialog = add_product(Search)
+pub data Search { words: Text = "", selected: Size = 0 }
+
+pub type Notice = done(Text) | refused(Text)
+
+// What an undo brings back.
+pub data Version { layout: Layout, selected: Spot }
 
 pub fn App.selected_block(self) -> Block? {
   @layout.shelves[@selected.shelf].blocks.get(@selected.place)
@@ -47,4 +62,80 @@ fn App.place_in_line(self, shelf: Size) -> Size {
   }
 
   @layout.shelves[shelf].blocks.size
+}
+
+// Makes a change that can be undone, and selects `spot`. If the result wouldn't fit, it says why,
+// changes nothing and returns false.
+fn App.change(edit self, spot: Spot, make: fn(Layout) -> Layout fails Misfit) -> Bool {
+  changed = make(@layout) catch misfit {
+    @notice = :refused("{misfit}")
+    return false
+  }
+
+  @past.push(Frozen.of(Version { layout: replace(edit @layout, changed), selected: @selected }))
+  @select(spot.shelf, spot.place)
+  true
+}
+
+pub fn App.undo(edit self) {
+  version = @past.pop() else {
+    @notice = :refused("There's nothing to undo.")
+    return
+  }
+
+  (@layout, @selected) = (version.layout, version.selected)
+}
+
+// Puts a block to the right of the selected one.
+pub fn App.place(edit self, block: Block) -> Bool {
+  place = if @selected_block() is none { 0 } else { @selected.place + 1 }
+  spot = Spot { ..@selected, place }
+  @change(spot, layout => edits.place(layout, spot, block))
+}
+
+pub fn App.take_off(edit self) {
+  block = @selected_block() else return
+  spot = @selected
+  if @change(spot, layout => edits.take_off(layout, spot)) {
+    @notice = :done("Took off {@layout.product(block).name}. Press v to put it down elsewhere.")
+    @in_hand = block
+  }
+}
+
+pub fn App.put_down(edit self) {
+  block = @in_hand else {
+    @notice = :refused("Take a block off with x first.")
+    return
+  }
+
+  _ = @place(block)
+}
+
+pub fn App.widen(edit self) {
+  spot = @selected
+  if @selected_block() is not none { _ = @change(spot, layout => edits.widen(layout, spot)) }
+}
+
+pub fn App.narrow(edit self) {
+  block = @selected_block() else return
+  spot = @selected
+  if block.facings == 1 {
+    @notice = :refused("That's its last facing. Press x to take it off.")
+  } else {
+    _ = @change(spot, layout => edits.narrow(layout, spot))
+  }
+}
+
+pub fn App.move_block(edit self, direction: Direction) {
+  if @selected_block() is none { return }
+
+  from = @selected
+  shelf = from.shelf + direction.upward
+  if not 0 <= shelf < @layout.shelves.size { return }
+
+  place = if shelf == from.shelf { from.place + direction.across } else { @place_in_line(shelf) }
+  if shelf == from.shelf and not 0 <= place < @layout.shelves[shelf].blocks.size { return }
+
+  to = Spot { shelf, place }
+  _ = @change(to, layout => edits.move_block(layout, from, to))
 }

@@ -34,3 +34,8 @@ pub fn shelf(level: Millimeters, blocks: Str = "", max_kilograms: LimitKilograms
 pub fn layout_of(take shelves: List<Shelf>) -> Layout {
   Layout.new(catalog(), bay, shelves) catch e { panic("the sample shelves: {e}") }
 }
+
+// The blocks of each shelf from the bottom up, as in "B3 T1 | M2".
+pub fn blocks_text(shelves: [Shelf]) -> Text {
+  shelves.map(each => each.blocks.map(block => "{block.code}{block.facings}").join(" ")).join(" | ")
+}

@@ -5,6 +5,7 @@ import ./arrangement { Shelf }
 import ./samples
 import ./view
 
+pub const escape = "\x1b"
 pub const up = "\x1b[A"
 pub const down = "\x1b[B"
 pub const right = "\x1b[C"
@@ -29,3 +30,5 @@ pub fn Screen.press(edit self, keys: Str) {
 }
 
 pub fn Screen.shows(self, text: Str) -> Bool { @text.contains(text) }
+
+pub fn Screen.blocks(self) -> Text { samples.blocks_text(@app.layout.shelves) }

@@ -1,7 +1,8 @@
 // The main screen: the picture of the bay, the details of the selected block, and their keys.
 import extra/term_ui as ui
 import extra/tui { Key, Run, Style }
-import ./app { App, Direction }
+import ./app { App, Direction, Search }
+import ./dialogs
 import ./layout { Layout }
 import ./picture { Scale, band_style, starred_name }
 import ./products { Product }
@@ -16,6 +17,11 @@ const list_columns = 34
 
 // This runs again after every key, so it changes the state only inside a handler.
 pub fn show(edit app: App) {
+  ui.intercept_keys(_ => {
+    app.notice = none
+    false
+  })
+
   shortages = supply.shortages(app.layout)
   heading(shortages)
   ui.with_size((columns, _) => ui.row(height: :fill, gap: 1, () => {
@@ -24,8 +30,14 @@ pub fn show(edit app: App) {
   }))
 
   ui.column(height: :fixed(2), () => details(app))
-  ui.key_help()
+  status_line(app)
   keys(edit app)
+  dialogs.show(edit app)
+}
+
+fn status_line(app: App) {
+  if app.dialog is not none { return ui.label("") }
+  if app.notice is some(notice) { dialogs.notice_text(notice) } else { ui.key_help() }
 }
 
 fn heading(shortages: [Product]) {
@@ -103,17 +115,28 @@ fn sales_text(product: Product, stock: Int) -> Text {
   if supply.is_short_from_lift(product, stock) { "{need} The lift empties it." } else { need }
 }
 
-table arrow(direction: Direction) -> Key {
-  :left  => :left
-  :right => :right
-  :up    => :up
-  :down  => :down
+// Not every terminal reports Shift with an arrow, so each direction has a letter too.
+table keys_for(direction: Direction) -> (Key, Char, Char) {
+  :left  => (:left, 'h', 'H')
+  :right => (:right, 'l', 'L')
+  :up    => (:up, 'k', 'K')
+  :down  => (:down, 'j', 'J')
 }
 
 fn keys(edit app: App) {
   for direction in Direction.all {
-    if ui.is_pressed(arrow(direction)) { app.move_selection(direction) }
+    (arrow, letter, capital) = keys_for(direction)
+    if ui.is_pressed(arrow) or ui.is_pressed(:char(letter)) { app.move_selection(direction) }
+    if ui.is_pressed(arrow, mods: :shift) or ui.is_pressed(:char(capital)) {
+      app.move_block(direction)
+    }
   }
 
+  if ui.is_pressed(:char('a'), help: "add") { app.dialog = :add_product(Search {}) }
+  if ui.is_pressed(:char('+'), help: "widen") or ui.is_pressed(:char('=')) { app.widen() }
+  if ui.is_pressed(:char('-'), help: "narrow") { app.narrow() }
+  if ui.is_pressed(:char('x')) or ui.is_pressed(:delete) { app.take_off() }
+  if ui.is_pressed(:char('v')) { app.put_down() }
+  if ui.is_pressed(:char('z')) { app.undo() }
   if ui.is_pressed(:char('q'), help: "quit") { ui.quit() }
 }

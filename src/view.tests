@@ -31,3 +31,57 @@ test "a wide screen lists the shortages" {
 test "a screen of any size can be drawn" (columns: u8, rows: u8) {
   _ = sample((Int(columns), Int(rows)))
 }
+
+test "+ and - change a block by one facing, and z undoes them" {
+  var screen = sample()
+  screen.press("++-")
+  expect screen.blocks() == "M3 O1 B1 | B4 T1 | " and screen.shows("2.0d~")
+  screen.press("zzz")
+  expect screen.blocks() == sample().blocks()
+  screen.press("z")
+  expect screen.shows("There's nothing to undo.")
+}
+
+test "a change that doesn't fit is refused with the reason, until the next key" {
+  var screen = sample()
+  screen.press("+++")
+  expect screen.blocks() == "M4 O1 B1 | B4 T1 | "
+    and screen.shows("Shelf 1 would need 200 mm more width.")
+  screen.press(right)
+  expect not screen.shows("would need")
+  screen.press("-")
+  expect screen.shows("That's its last facing.")
+}
+
+test "a block moves along its shelf or to the next, and stays selected" {
+  var screen = sample()
+  screen.press("HJLL\x1b[1;2C")
+  expect screen.blocks() == "O1 B1 M2 | B4 T1 | "
+  screen.press("K")
+  expect screen.shows("Maize would be 25 mm too tall for shelf 2.")
+  screen.press("hhK")
+  expect screen.blocks() == "B1 M2 | O1 B4 T1 | " and screen.shows("Oil  1 wide")
+}
+
+test "a block that's taken off can be put down on another shelf" {
+  var screen = sample()
+  screen.press("v")
+  expect screen.shows("Take a block off with x first.")
+  screen.press("kxkv")
+  expect screen.blocks() == "M2 O1 B1 | T1 | B4"
+}
+
+test "no keys leave the selection off the shelves, and undoing them all restores the start" (
+  choices: List<u8>,
+) {
+  var screen = sample((50, 14))
+  for choice in choices.first_items(60) {
+    events = screen.session.active_events()
+    screen.session.send_event(events[choice % events.size])
+    screen.press("")
+    expect screen.app.selected_block() is not none or screen.app.selected.place == 0
+  }
+
+  while not screen.app.past.is_empty() { screen.app.undo() }
+  expect screen.app.layout.shelves == sample().app.layout.shelves
+}

@@ -1,0 +1,24 @@
+import ./samples { shelf }
+import ./screen { Screen, down, escape }
+
+test "a product is found by name, and placed to the right of the selection" {
+  var screen = Screen([shelf(100, "M1 O1"), shelf(500)])
+  screen.press("aTE\r")
+  expect screen.blocks() == "M1 T1 O1 | " and screen.app.dialog is none
+}
+
+test "products that aren't placed are listed first" {
+  var screen = Screen([shelf(100, "B1 M1"), shelf(500)])
+  screen.press("ka{down}\r")
+  expect screen.blocks() == "B1 M1 | T1"
+}
+
+test "a product that doesn't fit leaves the list open, with the reason" {
+  var screen = Screen([shelf(100), shelf(300)])
+  screen.press("amaize\r")
+  expect screen.shows("Maize would be 125 mm too tall for shelf 1.")
+    and screen.app.dialog is not none
+  screen.press("q\r")
+  screen.press(escape)
+  expect screen.blocks() == " | " and screen.app.dialog is none and not screen.session.has_quit()
+}
