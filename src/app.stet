@@ -1,7 +1,8 @@
 // The state of the screen, and what the merchandiser can do to it. There are no ports here.
-import ./arrangement { Block, Spot }
+import ./arrangement { Block, Fitting, Spot }
 import ./edits
 import ./layout { Layout, Misfit }
+import ./measures { LimitKilograms, Millimeters }
 
 pub data App {
   layout: Layout,
@@ -15,8 +16,9 @@ pub data App {
   past: List<Frozen<Version>> = [],
 }
 
-pub type Dialog = add_product(Search)
+pub type Dialog = add_product(Search) | edit_shelf(ShelfForm) | help
 pub data Search { words: Text = "", selected: Size = 0 }
+pub data ShelfForm { depth: Text, max_kilograms: Text }
 
 pub type Notice = done(Text) | refused(Text)
 
@@ -64,11 +66,13 @@ fn App.place_in_line(self, shelf: Size) -> Size {
   @layout.shelves[shelf].blocks.size
 }
 
+fn App.refuse(edit self, reason: Str) { @notice = :refused(reason) }
+
 // Makes a change that can be undone, and selects `spot`. If the result wouldn't fit, it says why,
 // changes nothing and returns false.
 fn App.change(edit self, spot: Spot, make: fn(Layout) -> Layout fails Misfit) -> Bool {
   changed = make(@layout) catch misfit {
-    @notice = :refused("{misfit}")
+    @refuse("{misfit}")
     return false
   }
 
@@ -78,11 +82,7 @@ fn App.change(edit self, spot: Spot, make: fn(Layout) -> Layout fails Misfit) ->
 }
 
 pub fn App.undo(edit self) {
-  version = @past.pop() else {
-    @notice = :refused("There's nothing to undo.")
-    return
-  }
-
+  version = @past.pop() else return @refuse("There's nothing to undo.")
   (@layout, @selected) = (version.layout, version.selected)
 }
 
@@ -103,11 +103,7 @@ pub fn App.take_off(edit self) {
 }
 
 pub fn App.put_down(edit self) {
-  block = @in_hand else {
-    @notice = :refused("Take a block off with x first.")
-    return
-  }
-
+  block = @in_hand else return @refuse("Take a block off with x first.")
   _ = @place(block)
 }
 
@@ -118,12 +114,12 @@ pub fn App.widen(edit self) {
 
 pub fn App.narrow(edit self) {
   block = @selected_block() else return
-  spot = @selected
   if block.facings == 1 {
-    @notice = :refused("That's its last facing. Press x to take it off.")
-  } else {
-    _ = @change(spot, layout => edits.narrow(layout, spot))
+    return @refuse("That's its last facing. Press x to take it off.")
   }
+
+  spot = @selected
+  _ = @change(spot, layout => edits.narrow(layout, spot))
 }
 
 pub fn App.move_block(edit self, direction: Direction) {
@@ -138,4 +134,41 @@ pub fn App.move_block(edit self, direction: Direction) {
 
   to = Spot { shelf, place }
   _ = @change(to, layout => edits.move_block(layout, from, to))
+}
+
+pub fn App.move_shelf(edit self, notches: Int) {
+  spot = @selected
+  _ = @change(spot, layout => edits.move_shelf(layout, spot.shelf, notches))
+}
+
+pub fn App.add_shelf(edit self) {
+  below = @selected.shelf
+  _ = @change(Spot { shelf: below + 1, place: 0 }, layout => edits.add_shelf_above(layout, below))
+}
+
+pub fn App.remove_shelf(edit self) {
+  if @selected_block() is not none { return @refuse("Take the products off this shelf first.") }
+
+  spot = @selected
+  _ = @change(spot, layout => edits.remove_shelf(layout, spot.shelf))
+}
+
+pub fn App.open_shelf_form(edit self) {
+  fitting = @layout.shelves[@selected.shelf].fitting
+  @dialog =
+    :edit_shelf(ShelfForm { depth: "{fitting.depth}", max_kilograms: "{fitting.max_kilograms}" })
+}
+
+pub fn App.submit_shelf_form(edit self, form: ShelfForm) {
+  (some(millimeters), some(kilograms)) = (
+    form.depth.trim().to_int(),
+    form.max_kilograms.trim().to_int(),
+  ) else return @refuse("Type whole numbers.")
+  depth = Millimeters.of(millimeters) else return @refuse("The depth has to be 1 to 10000 mm.")
+  max_kilograms =
+    LimitKilograms.of(kilograms) else return @refuse("The limit has to be 1 to 10000 kg.")
+
+  spot = @selected
+  fitting = Fitting { level: @layout.shelves[spot.shelf].fitting.level, depth, max_kilograms }
+  if @change(spot, layout => edits.set_fitting(layout, spot.shelf, fitting)) { @dialog = none }
 }

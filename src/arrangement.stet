@@ -4,6 +4,9 @@ import ./measures { LimitKilograms, Millimeters }
 
 pub const shelf_thickness = 25
 
+// The distance between the slots in the uprights.
+pub const notch = 25
+
 // The inside of the frame that holds the shelves.
 pub data Bay { width: Millimeters, height: Millimeters }
 

@@ -2,7 +2,7 @@
 import unicode
 import extra/term_ui as ui
 import extra/tui { Style }
-import ./app { App, Notice, Search }
+import ./app { App, Notice, Search, ShelfForm }
 import ./arrangement { Block }
 import ./layout { Layout }
 import ./picture { band_style, starred_name }
@@ -15,6 +15,8 @@ pub fn show(edit app: App) {
   dialog = app.dialog else return
   match dialog {
     :add_product(search) => add_product(edit app, search)
+    :edit_shelf(form) => edit_shelf(edit app, form)
+    :help => help(edit app)
   }
 }
 
@@ -81,5 +83,54 @@ fn product_row(layout: Layout, product: Product) {
       cover = supply.supply_in(layout, product)
       ui.label(cover.days_text(), style: band_style(cover.band), align: :right, width: :fixed(10))
     }
+  })
+}
+
+fn edit_shelf(edit app: App, take form: ShelfForm) {
+  ui.dialog("shelf", "Shelf {app.selected.shelf + 1}", () => {
+    is_depth_entered = field("Depth in mm", edit form.depth)
+    is_limit_entered = field("Weight limit in kg", edit form.max_kilograms)
+    app.dialog = :edit_shelf(form)
+    if is_depth_entered or is_limit_entered { app.submit_shelf_form(form) }
+
+    ui.label("Tab goes to the other field. Enter sets both.", style: dim)
+    footer(edit app)
+  })
+}
+
+// Returns true at Enter.
+fn field(title: Str, edit value: Text) -> Bool {
+  var is_entered = false
+  ui.row(() => {
+    ui.label(title, width: :fixed(20))
+    is_entered = ui.text_input(title, edit value)
+  })
+
+  is_entered
+}
+
+const key_meanings: [(Str, Str); 8] = [
+  ("arrows, h j k l", "select a block or a shelf"),
+  ("a", "add a product to the right of the selection"),
+  ("+ -", "widen or narrow the block by one facing"),
+  ("Shift-arrows, H J K L", "move the block"),
+  ("x, then v", "take the block off, then put it down elsewhere"),
+  ("u d", "move the shelf up or down by {arrangement.notch} mm"),
+  ("n X e", "add a shelf, remove it, or edit its depth and limit"),
+  ("z", "undo"),
+]
+
+fn help(edit app: App) {
+  ui.dialog("help", "Keys", width: :fixed(78), () => {
+    for (keys, meaning) in key_meanings {
+      ui.row(() => {
+        ui.label(keys, style: Style { bold: true }, width: :fixed(23))
+        ui.label(meaning)
+      })
+    }
+
+    ui.separator()
+    ui.text("A block shows its facings and its days of supply. A * marks a member deal.")
+    footer(edit app)
   })
 }

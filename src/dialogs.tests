@@ -22,3 +22,23 @@ test "a product that doesn't fit leaves the list open, with the reason" {
   screen.press(escape)
   expect screen.blocks() == " | " and screen.app.dialog is none and not screen.session.has_quit()
 }
+
+const clear_field = "\x15"
+
+test "a shelf's depth and limit are set together, if what's on it still fits" {
+  var screen = Screen([shelf(100, "M2"), shelf(500)])
+  screen.press("e{clear_field}900\r")
+  expect screen.shows("Shelf 1 would carry 60.0 kg")
+  screen.press("\t{clear_field}0\r")
+  expect screen.shows("The limit has to be 1 to 10000 kg.")
+  screen.press("x\r")
+  expect screen.shows("Type whole numbers.")
+  screen.press("{clear_field}60\r")
+  expect screen.app.dialog is none and screen.shows("60.0 of 60 kg") and screen.shows("6 deep")
+}
+
+test "? lists the keys" {
+  var screen = Screen([shelf(100)])
+  screen.press("?")
+  for (_, meaning) in key_meanings { expect screen.shows(meaning) }
+}

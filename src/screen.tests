@@ -32,3 +32,7 @@ pub fn Screen.press(edit self, keys: Str) {
 pub fn Screen.shows(self, text: Str) -> Bool { @text.contains(text) }
 
 pub fn Screen.blocks(self) -> Text { samples.blocks_text(@app.layout.shelves) }
+
+pub fn Screen.levels(self) -> List<Int> {
+  @app.layout.shelves.map(shelf => Int(shelf.fitting.level))
+}

@@ -137,6 +137,14 @@ fn keys(edit app: App) {
   if ui.is_pressed(:char('-'), help: "narrow") { app.narrow() }
   if ui.is_pressed(:char('x')) or ui.is_pressed(:delete) { app.take_off() }
   if ui.is_pressed(:char('v')) { app.put_down() }
+
+  if ui.is_pressed(:char('u'), help: "up") { app.move_shelf(1) }
+  if ui.is_pressed(:char('d'), help: "down") { app.move_shelf(-1) }
+  if ui.is_pressed(:char('n')) { app.add_shelf() }
+  if ui.is_pressed(:char('X')) { app.remove_shelf() }
+  if ui.is_pressed(:char('e')) { app.open_shelf_form() }
+
   if ui.is_pressed(:char('z')) { app.undo() }
+  if ui.is_pressed(:char('?'), help: "help") { app.dialog = :help }
   if ui.is_pressed(:char('q'), help: "quit") { ui.quit() }
 }

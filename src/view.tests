@@ -85,3 +85,39 @@ test "no keys leave the selection off the shelves, and undoing them all restores
   while not screen.app.past.is_empty() { screen.app.undo() }
   expect screen.app.layout.shelves == sample().app.layout.shelves
 }
+
+test "moving a shelf changes what's stacked under it, and stops at the packages" {
+  var screen = Screen([shelf(100, "T1"), shelf(350)])
+  expect screen.shows("5 deep × 2 high = 10")
+  screen.press("kuj")
+  expect screen.levels() == [100, 375] and screen.shows("5 deep × 3 high = 15")
+  screen.press("k{"d".repeat(7)}")
+  expect screen.levels() == [100, 225] and screen.shows("Tea would be 5 mm too tall for shelf 1.")
+  screen.press("jdddd")
+  expect screen.levels() == [25, 225] and screen.shows("Shelf 1 would be below the floor.")
+}
+
+test "raising a shelf stops before the one under it is overloaded" {
+  var screen = Screen([shelf(100, "M3"), shelf(700)])
+  screen.press("ku")
+  expect screen.levels() == [100, 700] and screen.shows("Shelf 1 would carry 60.0 kg")
+}
+
+test "a new shelf goes halfway up, or above the tallest package" {
+  var screen = Screen([shelf(100, "M1")])
+  screen.press("n")
+  expect screen.levels() == [100, 550] and screen.app.selected.shelf == 1
+  screen.press("jn")
+  expect screen.levels() == [100, 425, 550]
+  screen.press("jn")
+  expect screen.levels() == [100, 425, 550]
+    and screen.shows("There would be no room above shelf 2.")
+}
+
+test "only an empty shelf can be removed, and not the last one" {
+  var screen = Screen([shelf(100, "M1"), shelf(500)])
+  screen.press("X")
+  expect screen.shows("Take the products off this shelf first.")
+  screen.press("kXxX")
+  expect screen.levels() == [100] and screen.shows("A bay needs at least one shelf.")
+}
