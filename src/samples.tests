@@ -39,3 +39,34 @@ pub fn layout_of(take shelves: List<Shelf>) -> Layout {
 pub fn blocks_text(shelves: [Shelf]) -> Text {
   shelves.map(each => each.blocks.map(block => "{block.code}{block.facings}").join(" ")).join(" | ")
 }
+
+table Code | text: Str {
+  beans    | "B"
+  maize    | "M"
+  oil      | "O"
+  tea      | "T"
+}
+
+// For generated layouts: shelves and blocks to try adding, of which those that fit are kept.
+pub data Sketch { first_level: u8, levels: List<u8>, blocks: List<(u8, Code, u8)> }
+
+pub fn Sketch.layout(self, take products: Frozen<Catalog> = catalog()) -> Layout {
+  var layout = Layout.new(products, bay, [shelf(25 + @first_level)]) catch e { panic("{e}") }
+  for notches in @levels.first_items(4) {
+    var shelves = layout.shelves + [shelf(25 + 25 * (Int(notches) * 7 % 38))]
+    shelves.sort_by(each => each.fitting.level)
+    layout = layout.rearranged(shelves) catch _ { continue }
+  }
+
+  for (index, code, facings) in @blocks {
+    var shelves = layout.shelves
+    shelves[index % layout.shelves.size].blocks.push(Block {
+      code: code.text,
+      facings: 1 + facings % 5,
+    })
+
+    layout = layout.rearranged(shelves) catch _ { continue }
+  }
+
+  layout
+}

@@ -1,4 +1,4 @@
-import ./samples { blocks_text, shelf }
+import ./samples { shelf }
 
 test "each change to the shelves is written down, with what was there" {
   (first, second) = (Spot { shelf: 0, place: 0 }, Spot { shelf: 0, place: 1 })

@@ -1,0 +1,48 @@
+// The change list in words, for whoever resets the bay.
+import ./arrangement { Block, Fitting, Shelf, Spot }
+import ./changes
+import ./layout { Layout }
+import ./products { Catalog }
+import ./worksheet { Step }
+
+pub const how_to_read = "Do these in order. Shelves count from the bottom and places from the left, as they are at that step."
+
+// One sentence for each step from `before` to the layout.
+pub fn change_list(before: [Shelf], layout: Layout) -> List<Text> {
+  changes.between(before, layout.shelves).map(step => sentence(step, layout.catalog.value))
+}
+
+fn sentence(step: Step, catalog: Catalog) -> Text {
+  match step {
+    :take_off(spot, block) => "{at(spot)}: take off {name(block, catalog)}, {block.facings} wide."
+    :put_on(spot, block) => "{at(spot)}: put on {name(block, catalog)}, {block.facings} wide."
+    :resize(spot, block, facings) => {
+      verb = if facings > block.facings { "widen" } else { "narrow" }
+      "{at(spot)}: {verb} {name(block, catalog)} from {block.facings} to {facings}."
+    }
+    :remove_shelf(shelf, fitting) => "Shelf {shelf + 1}: take out the shelf at {fitting.level} mm."
+    :add_shelf(shelf, fitting) =>
+      "Shelf {shelf + 1}: put in a shelf at {fitting.level} mm, {size(fitting)}."
+    :adjust_shelf(shelf, from, to) => "Shelf {shelf + 1}: {adjustment(from, to)}."
+  }
+}
+
+fn at(spot: Spot) -> Text { "Shelf {spot.shelf + 1}, place {spot.place + 1}" }
+
+// Last week's shelves may hold a product that has since left the product file.
+fn name(block: Block, catalog: Catalog) -> Text {
+  "{catalog.get(block.code)?.name else "an unlisted product"} [{block.code}]"
+}
+
+fn size(fitting: Fitting) -> Text { "{fitting.depth} mm deep for {fitting.max_kilograms} kg" }
+
+fn adjustment(from: Fitting, to: Fitting) -> Text {
+  var parts = List<Text>()
+  if to.level != from.level {
+    verb = if to.level > from.level { "raise" } else { "lower" }
+    parts.push("{verb} it from {from.level} to {to.level} mm")
+  }
+
+  if Fitting { ..from, level: to.level } != to { parts.push("swap it for one {size(to)}") }
+  parts.join(", and ")
+}

@@ -1,0 +1,42 @@
+import ./samples { layout_of, shelf }
+
+fn list_for(before: [Shelf], take after: List<Shelf>) -> List<Text> {
+  change_list(before, layout_of(after))
+}
+
+test "room is made first, then the shelves move, and then they're filled" {
+  before = [shelf(100, "M2 O3 B1"), shelf(500, "T1"), shelf(700)]
+  expect list_for(before, [shelf(100, "M3 O1"), shelf(550, "B2 T1"), shelf(750)]) == [
+    "Shelf 1, place 3: take off Beans [B], 1 wide.",
+    "Shelf 1, place 2: narrow Oil [O] from 3 to 1.",
+    "Shelf 3: raise it from 700 to 750 mm.",
+    "Shelf 2: raise it from 500 to 550 mm.",
+    "Shelf 1, place 1: widen Maize [M] from 2 to 3.",
+    "Shelf 2, place 1: put on Beans [B], 2 wide.",
+  ]
+}
+
+test "a shelf that's put in or taken out doesn't disturb those above it" {
+  two = [shelf(100, "B1"), shelf(700, "T1 O1")]
+  three = [shelf(100, "B1"), shelf(400, "T2"), shelf(700, "T1 O1")]
+  expect list_for(two, copy three[..]) == [
+    "Shelf 2: put in a shelf at 400 mm, 400 mm deep for 50 kg.",
+    "Shelf 2, place 1: put on Tea [T], 2 wide.",
+  ]
+  expect list_for(three, copy two[..])
+    == ["Shelf 2, place 1: take off Tea [T], 2 wide.", "Shelf 2: take out the shelf at 400 mm."]
+}
+
+test "only the block that moved along a shelf is handled" {
+  expect list_for([shelf(100, "B1 T1 O1")], [shelf(100, "T1 O1 B1")]) == [
+    "Shelf 1, place 1: take off Beans [B], 1 wide.",
+    "Shelf 1, place 3: put on Beans [B], 1 wide.",
+  ]
+}
+
+test "a stronger shelf is swapped in, and a product that's no longer listed goes by its code" {
+  expect list_for([shelf(100, "X1")], [shelf(75, max_kilograms: 90)]) == [
+    "Shelf 1, place 1: take off an unlisted product [X], 1 wide.",
+    "Shelf 1: lower it from 100 to 75 mm, and swap it for one 400 mm deep for 90 kg.",
+  ]
+}
