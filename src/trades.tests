@@ -1,0 +1,96 @@
+import ./arrangement { Shelf }
+import ./samples { Sketch, blocks_text, layout_of, shelf }
+
+fn traded(take shelves: List<Shelf>, code: Str) -> Text {
+  layout = layout_of(shelves)
+  trade = suggest(layout, layout.catalog.value[code]) else return "no trade"
+  blocks_text(trade.after.shelves)
+}
+
+test "free space is used before anyone gives any up" {
+  expect traded([shelf(600, "M1 O6")], "M") == "M2 O6"
+}
+
+test "the product that would last longest gives first" {
+  expect traded([shelf(600, "M1 B4 O4")], "M") == "M2 B4 O2"
+}
+
+test "two donors can share, and each keeps a facing" {
+  expect traded([shelf(600, "M2 B4 O2")], "M") == "M3 B3 O1"
+}
+
+test "a donor is left enough, and never less" {
+  // With 160 mm of headroom a facing of tea is 10 packages, and tea needs 28.
+  expect traded([shelf(840, "B4 T4")], "B") == "B5 T3"
+  expect traded([shelf(840, "B5 T3")], "B") == "no trade"
+}
+
+test "a donor's lift counts against what it can spare" {
+  // A facing of maize is 2 packages. It needs 4 without the lift, and 6 with it.
+  expect traded([shelf(600, "T1 M4")], "T") == "T2 M3"
+  expect traded([shelf(600, "T2 M3")], "T") == "no trade"
+}
+
+test "a donor's stock on other shelves counts" {
+  expect traded([shelf(100, "T6", 3), shelf(205, "O10", 40), shelf(840, "B5 T3")], "B")
+    == "T6 | O10 | B6 T2"
+}
+
+test "a donor can give up weight where there's width to spare" {
+  expect traded([shelf(600, "M1 O5", max_kilograms: 30)], "M") == "M2 O2"
+}
+
+test "a product whose own shelf can't help gets a block on the nearest that can" {
+  expect traded([shelf(25), shelf(400, "O2"), shelf(840, "B5 T3")], "B") == " | O2 B1 | B5 T3"
+}
+
+test "the check turns down a trade that starves its donor, or gives nothing" {
+  before = layout_of([shelf(840, "B4 T4")])
+  beans = before.catalog.value["B"]
+  expect not is_fair(before, layout_of([shelf(840, "B5 T2")]), beans)
+  expect not is_fair(before, before, beans)
+}
+
+// Whether the product can gain a facing on a shelf, if its neighbors are narrowed one facing at a
+// time for as long as they don't run out.
+fn could_gain(layout: Layout, taker: Product, index: Size) -> Bool {
+  var shelves = layout.shelves
+  for place, block in layout.shelves[index].blocks {
+    while block.code != taker.code and shelves[index].blocks[place].facings > 1 {
+      var narrower = shelves
+      narrower[index].blocks[place].facings -= 1
+      tried = layout.rearranged(narrower) catch e { panic("{e}") }
+      if supply.supply_in(tried, layout.product(block)).band is :short { break }
+      shelves = narrower
+    }
+  }
+
+  edit blocks = shelves[index].blocks
+  if edit blocks.first_where(block => block.code == taker.code) is some(own) {
+    own.facings += 1
+  } else {
+    blocks.push(Block { code: taker.code, facings: 1 })
+  }
+
+  _ = layout.rearranged(shelves) catch _ { return false }
+  true
+}
+
+test "a trade is found whenever there is one, and its gifts are all that anyone loses" (
+  sketch: Sketch,
+) {
+  layout = sketch.layout()
+  for _, taker in layout.catalog.value {
+    found = suggest(layout, taker)
+    expect (found is not none)
+      == List.filled_by(layout.shelves.size, index => could_gain(layout, taker, index)).has(true)
+
+    trade = found else continue
+    for code, other in layout.catalog.value {
+      given = trade.gifts.first_where(gift => gift.donor == other)?.facings else 0
+      gained = if code == taker.code { 1 } else { -given }
+      expect trade.after.stock(code)
+        == layout.stock(code) + gained * layout.fill(trade.spot.shelf, other).packages()
+    }
+  }
+}
