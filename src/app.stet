@@ -3,6 +3,8 @@ import ./arrangement { Block, Fitting, Spot }
 import ./edits
 import ./layout { Layout, Misfit }
 import ./measures { LimitKilograms, Millimeters }
+import ./supply
+import ./trades { Trade }
 
 pub data App {
   layout: Layout,
@@ -16,7 +18,7 @@ pub data App {
   past: List<Frozen<Version>> = [],
 }
 
-pub type Dialog = add_product(Search) | edit_shelf(ShelfForm) | help
+pub type Dialog = add_product(Search) | edit_shelf(ShelfForm) | trades(selected: Size) | help
 pub data Search { words: Text = "", selected: Size = 0 }
 pub data ShelfForm { depth: Text, max_kilograms: Text }
 
@@ -172,3 +174,11 @@ pub fn App.submit_shelf_form(edit self, form: ShelfForm) {
   fitting = Fitting { level: @layout.shelves[spot.shelf].fitting.level, depth, max_kilograms }
   if @change(spot, layout => edits.set_fitting(layout, spot.shelf, fitting)) { @dialog = none }
 }
+
+// The list opens at the selected product, if that one is running out.
+pub fn App.open_trades(edit self) {
+  code = @selected_block()?.code
+  @dialog = :trades(supply.shortages(@layout).find_where(product => product.code == code) else 0)
+}
+
+pub fn App.accept(edit self, trade: Trade) { _ = @change(trade.spot, _ => trade.after) }

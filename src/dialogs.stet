@@ -8,6 +8,7 @@ import ./layout { Layout }
 import ./picture { band_style, starred_name }
 import ./products { Product }
 import ./supply
+import ./trades { Trade }
 
 const dim = Style { dim: true }
 
@@ -16,6 +17,7 @@ pub fn show(edit app: App) {
   match dialog {
     :add_product(search) => add_product(edit app, search)
     :edit_shelf(form) => edit_shelf(edit app, form)
+    :trades(selected) => trade_list(edit app, selected)
     :help => help(edit app)
   }
 }
@@ -109,7 +111,54 @@ fn field(title: Str, edit value: Text) -> Bool {
   is_entered
 }
 
-const key_meanings: [(Str, Str); 8] = [
+fn trade_list(edit app: App, selected: Size) {
+  shortages = supply.shortages(app.layout)
+  ui.dialog("trades", "Running out before the next refill", width: :fixed(76), () => {
+    row = ui.list(
+      "shortages",
+      shortages.size,
+      selected,
+      height: :fixed(min(shortages.size, 8)),
+      index => { product_row(app.layout, shortages[index]) },
+    )
+
+    app.dialog = :trades(row)
+    if shortages.get(row) is some(product) {
+      ui.separator()
+      suggestion(edit app, product)
+    } else {
+      ui.text("Everything on the shelves lasts until its refill.")
+    }
+
+    footer(edit app)
+  })
+}
+
+fn suggestion(edit app: App, product: Product) {
+  trade = trades.suggest(app.layout, product) else return ui.text(
+    "No shelf can make room for another facing of {product.name} without leaving something else short. Try moving a shelf, or taking a product off."
+  )
+
+  ui.text(
+    "Give {product.name} a facing on shelf {trade.spot.shelf + 1}: {effect(app.layout, trade, product)}."
+  )
+  if trade.gifts.is_empty() { ui.text("There's room already, so nothing has to give.") }
+  for gift in trade.gifts {
+    ui.text(
+      "{starred_name(gift.donor)} gives up {gift.facings}: {effect(app.layout, trade, gift.donor)}."
+    )
+  }
+
+  if ui.is_pressed(:enter, help: "make this trade") { app.accept(trade) }
+}
+
+fn effect(layout: Layout, trade: Trade, product: Product) -> Text {
+  before = supply.supply_in(layout, product).days_text()
+  after = supply.supply_in(trade.after, product).days_text()
+  "{before} → {after}, refill in {product.refill_days}d"
+}
+
+const key_meanings: [(Str, Str); 9] = [
   ("arrows, h j k l", "select a block or a shelf"),
   ("a", "add a product to the right of the selection"),
   ("+ -", "widen or narrow the block by one facing"),
@@ -117,6 +166,7 @@ const key_meanings: [(Str, Str); 8] = [
   ("x, then v", "take the block off, then put it down elsewhere"),
   ("u d", "move the shelf up or down by {arrangement.notch} mm"),
   ("n X e", "add a shelf, remove it, or edit its depth and limit"),
+  ("t", "see what runs out, and who could give up space"),
   ("z", "undo"),
 ]
 

@@ -1,5 +1,5 @@
 import ./samples { shelf }
-import ./screen { Screen, down, escape }
+import ./screen { Screen, down, escape, up }
 
 test "a product is found by name, and placed to the right of the selection" {
   var screen = Screen([shelf(100, "M1 O1"), shelf(500)])
@@ -41,4 +41,26 @@ test "? lists the keys" {
   var screen = Screen([shelf(100)])
   screen.press("?")
   for (_, meaning) in key_meanings { expect screen.shows(meaning) }
+}
+
+test "a trade says who gives what, and Enter makes it" {
+  var screen = Screen([shelf(600, "M2 B4 O2")])
+  screen.press("t")
+  expect screen.shows("Give Maize a facing on shelf 1: 1.3d! → 2.0d~, refill in 2d.")
+  expect screen.shows("Beans gives up 1: 6.4d+ → 4.8d, refill in 3d.")
+  expect screen.shows("Oil gives up 1: 8.0d+ → 4.0d+, refill in 2d.")
+
+  screen.press("\r")
+  expect screen.blocks() == "M3 B3 O1" and screen.shows("Everything on the shelves lasts")
+  screen.press(escape)
+  screen.press("z")
+  expect screen.blocks() == "M2 B4 O2"
+}
+
+test "the trades open at the selected product, and say when there's none" {
+  var screen = Screen([shelf(600, "M2 B1 O1 T2")])
+  screen.press("lt\r")
+  expect screen.blocks() == "M2 B2 O1 T2"
+  screen.press("{up}\r")
+  expect screen.shows("another facing of Maize") and screen.blocks() == "M2 B2 O1 T2"
 }

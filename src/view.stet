@@ -144,6 +144,7 @@ fn keys(edit app: App) {
   if ui.is_pressed(:char('X')) { app.remove_shelf() }
   if ui.is_pressed(:char('e')) { app.open_shelf_form() }
 
+  if ui.is_pressed(:char('t'), help: "trades") { app.open_trades() }
   if ui.is_pressed(:char('z')) { app.undo() }
   if ui.is_pressed(:char('?'), help: "help") { app.dialog = :help }
   if ui.is_pressed(:char('q'), help: "quit") { ui.quit() }
