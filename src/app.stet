@@ -1,13 +1,18 @@
 // The state of the screen, and what the merchandiser can do to it. There are no ports here.
-import ./arrangement { Block, Fitting, Spot }
+import ./arrangement { Block, Fitting, Shelf, Spot }
 import ./edits
 import ./layout { Layout, Misfit }
 import ./measures { LimitKilograms, Millimeters }
+import ./plan { Plan }
+import ./products { Catalog }
+import ./refit { refit }
 import ./supply
 import ./trades { Trade }
+import ./wording
 
 pub data App {
   layout: Layout,
+  last_week: List<Shelf>,
   // A block, or place 0 of an empty shelf.
   selected: Spot = Spot { shelf: 0, place: 0 },
   // The block that was last taken off, which can be put down again.
@@ -18,7 +23,13 @@ pub data App {
   past: List<Frozen<Version>> = [],
 }
 
-pub type Dialog = add_product(Search) | edit_shelf(ShelfForm) | trades(selected: Size) | help
+pub type Dialog =
+  | add_product(Search)
+  | edit_shelf(ShelfForm)
+  | trades(selected: Size)
+  | refitted(changes: List<Text>)
+  | help
+
 pub data Search { words: Text = "", selected: Size = 0 }
 pub data ShelfForm { depth: Text, max_kilograms: Text }
 
@@ -26,6 +37,24 @@ pub type Notice = done(Text) | refused(Text)
 
 // What an undo brings back.
 pub data Version { layout: Layout, selected: Spot }
+
+// Fails with a Misfit if the plan's shelves are impossible.
+pub fn App.new(catalog: Frozen<Catalog>, plan: Plan) -> App {
+  layout = refit(catalog, plan.bay, plan.this_week)
+  changes = wording.change_list(plan.this_week, layout)
+  App {
+    layout,
+    last_week: plan.last_week,
+    dialog: if changes.is_empty() { none } else { :refitted(changes) },
+  }
+}
+
+// This is none until the merchandiser has accepted a refit, so that opening a plan with the wrong
+// product file can't empty it.
+pub fn App.plan_to_save(self) -> Plan? {
+  if @dialog is some(:refitted(_)) { return none }
+  Plan { bay: @layout.bay, last_week: @last_week, this_week: @layout.shelves }
+}
 
 pub fn App.selected_block(self) -> Block? {
   @layout.shelves[@selected.shelf].blocks.get(@selected.place)

@@ -1,5 +1,4 @@
 import ./arrangement { Bay }
-import ./layout { Layout, Misfit }
 import ./samples { Sketch, shelf }
 
 // Does a step by hand, without checking it.

@@ -18,6 +18,7 @@ pub fn show(edit app: App) {
     :add_product(search) => add_product(edit app, search)
     :edit_shelf(form) => edit_shelf(edit app, form)
     :trades(selected) => trade_list(edit app, selected)
+    :refitted(changes) => refitted(edit app, changes)
     :help => help(edit app)
   }
 }
@@ -156,6 +157,25 @@ fn effect(layout: Layout, trade: Trade, product: Product) -> Text {
   before = supply.supply_in(layout, product).days_text()
   after = supply.supply_in(trade.after, product).days_text()
   "{before} → {after}, refill in {product.refill_days}d"
+}
+
+fn refitted(edit app: App, changes: [Text]) {
+  ui.dialog("refitted", "The products have changed", width: :fixed(76), () => {
+    ui.text("The saved plan no longer fits the product file. It would with these changes:")
+    step_list(changes)
+    if ui.is_pressed(:char('y'), help: "accept them") { app.dialog = none }
+    if ui.is_pressed(:char('q'), help: "quit, and leave the plan as it was") { ui.quit() }
+    ui.key_help()
+  })
+}
+
+fn step_list(steps: [Text]) {
+  ui.scroll_list(
+    "steps",
+    steps.size,
+    height: :fixed(12),
+    index => ui.text("{index + 1}. {steps[index]}"),
+  )
 }
 
 const key_meanings: [(Str, Str); 9] = [

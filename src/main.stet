@@ -1,30 +1,45 @@
-// shelf_picture PRODUCTS
+// shelf_picture PRODUCTS FOLDER
 //
-// Plans one bay of shelves on the terminal.
+// Plans one bay of shelves on the terminal. The plan is saved in FOLDER as it changes.
 import cli
 import io
 import screen_io { ScreenIo }
+import system
 import terminal
 import extra/term_ui as ui
+import extra/tui { Style }
 import ./app { App }
 import ./arrangement { Bay }
-import ./layout { Layout }
+import ./measures { Millimeters }
+import ./plan { Plan }
 import ./products { Catalog }
 import ./view
 
 // Places products on a bay of shelves, and shows which will run out before their next refill.
 data Options {
-  products: cli.File,  // a CSV file of package sizes and daily sales
+  products: cli.File,    // a CSV file of package sizes and daily sales
+  folder: cli.File,      // where this bay's plan is kept
+  width: Millimeters?,   // the inside width of a new bay (1200 if not given)
+  height: Millimeters?,  // the inside height of a new bay (1800 if not given)
 }
 
-Options is cli.Cli { products as "PRODUCTS" }
+Options is cli.Cli {
+  products as "PRODUCTS"
+  folder as "FOLDER"
+  width as "--width MM"
+  height as "--height MM"
+}
 
 // How long the program has to finish after a signal such as SIGTERM.
 const time_to_stop = 5s
-
-const standard_bay = Bay { width: 1200, height: 1800 }
+const save_interval = 250ms
 
 type Failure { message: LogLine }
+
+// `saved` is the plan that the file holds, and `save_problem` is why the last save failed.
+type State { app: App, saved: Plan?, save_problem: Text? = none }
+
+fn plan_path(folder: Path) -> Path { "{folder}/plan.json" }
 
 fn load_catalog(path: Path) -> Catalog {
   products.read_catalog(io.read_text(path)) catch e {
@@ -32,11 +47,84 @@ fn load_catalog(path: Path) -> Catalog {
   }
 }
 
+fn load_plan(folder: Path) -> Plan? {
+  bytes = io.read(plan_path(folder)) catch e {
+    if e.reason is :missing { return none }
+    fail Failure { message: "can't read the plan: {e}" }
+  }
+
+  Plan.from_json(bytes) catch e { fail Failure { message: "the plan is damaged: {e}" } }
+}
+
+fn load(options: Options, take catalog: Catalog) -> State {
+  saved = load_plan(options.folder.path())
+  bay = Bay {
+    width: options.width else saved?.bay.width else 1200,
+    height: options.height else saved?.bay.height else 1800,
+  }
+
+  current = saved else Plan(bay)
+  if current.bay != bay {
+    fail Failure {
+      message: "that bay is {current.bay.width} by {current.bay.height} mm. Use a new folder for another size",
+    }
+  }
+
+  app = App(Frozen.of(catalog), current) catch misfit {
+    fail Failure { message: "the shelves don't fit the bay: {system.unquoted_line("{misfit}")}" }
+  }
+
+  State { app, saved }
+}
+
+// Two copies of the program would overwrite each other's changes.
+fn lock(folder: Path) -> io.Lock {
+  {
+    io.make_folders(folder)
+    io.lock("{folder}/", 0s)
+  } catch e {
+    if e.reason is :busy {
+      fail Failure { message: "that plan is already open in another window" }
+    }
+
+    fail Failure { message: "can't use the folder: {e}" }
+  }
+}
+
+fn State.unsaved_plan(self) -> Plan? {
+  current = @app.plan_to_save()
+  if current == @saved { none } else { current }
+}
+
+fn State.save(edit self, folder: Path) {
+  current = @unsaved_plan() else return
+  io.save(plan_path(folder), current.to_json())
+  @saved = current
+}
+
+// A save that fails is tried again, and shows a warning until it works.
+fn autosave(folder: Path, edit state: State) {
+  if state.unsaved_plan() is none {
+    state.save_problem = none
+    return
+  }
+
+  if ui.every("save", save_interval) {
+    state.save_problem = none
+    state.save(folder) catch e { state.save_problem = "Not saved: {e.unquoted()}" }
+  }
+
+  if state.save_problem is some(problem) {
+    ui.label(problem, style: Style { color: :red, reverse: true })
+  }
+}
+
 // Takes over the terminal, runs the view until it ends, and then puts the terminal back.
-fn run_on_screen(edit app: App) -> ui.Ending {
+fn run_on_screen(folder: Path, edit state: State) -> ui.Ending {
   (ending, received) = terminal.full_screen(time_to_stop, screen => with ScreenIo = screen.io() {
-    ui.run(edit app, (edit draft, edit provider) => with ui.View = edit provider {
-      view.show(edit draft)
+    ui.run(edit state, (edit draft, edit provider) => with ui.View = edit provider {
+      view.show(edit draft.app)
+      autosave(folder, edit draft)
     })
   }) catch e {
     fail Failure { message: "can't use the terminal: {e}" }
@@ -48,13 +136,18 @@ fn run_on_screen(edit app: App) -> ui.Ending {
 }
 
 fn run(options: Options) -> u8 {
-  catalog = Frozen.of(load_catalog(options.products.path()))
-  layout = Layout.new(catalog, standard_bay, arrangement.standard_shelves(standard_bay)) catch e {
-    panic("the standard shelves fit: {e}")
+  catalog = load_catalog(options.products.path())
+  folder = options.folder.path()
+  _lock = lock(folder)
+  var state = load(options, catalog)
+  ending = run_on_screen(folder, edit state)
+
+  state.save(folder) catch e {
+    if state.unsaved_plan() is some(unsaved) { Console.print(unsaved.to_json()) }
+    fail Failure { message: "can't save the plan, so it's printed above: {e}" }
   }
 
-  var app = App { layout }
-  match run_on_screen(edit app) {
+  match ending {
     :quit => 0
     :interrupted => 130  // as a shell reports Ctrl-C
   }

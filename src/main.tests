@@ -1,56 +1,157 @@
-// These tests run the real main on a fake terminal. Time is simulated, so waiting takes no time.
-import sockets { FakeSignals }
-import system { FakeDisk, FakeEnv, FakeLog, FakeStdin, FakeStdout }
-import unix { FakeTerminal }
+// These tests run the real main on a simulated machine, where waiting takes no time.
+import tasks
+import extra/tui
+import server/scenarios {
+  HostProcess, becomes_true, main_host, read_file, run_command, start_command, write_file,
+}
+import ./samples { products_file }
 
-const products_file = """
-  code,name,width_mm,height_mm,depth_mm,weight_g,daily_sales,refill_days
-  B,Beans,100,100,100,500,10,3
-  """
+const arguments = "products.csv bay"
 
-fn disk_with_products() -> FakeDisk {
-  var disk = FakeDisk.new()
-  disk.files["products.csv"] = copy products_file.bytes
-  disk
+fn with_tool(scene: fn()) {
+  scenarios.run(main, autostart: false, files: [("products.csv", products_file)], scene)
 }
 
-with Env = FakeEnv { vars: Map(), arguments: ["products.csv"] },
-  Fs, Disk, FileInfo, FileControl = disk_with_products(),
-  Log = FakeLog.new(),
-  Signals = FakeSignals.new(),
-  Stdin = FakeStdin { input: [], stays_open: true },
-  Stdout, Console = FakeStdout.new(),
-  Terminal = FakeTerminal.new()
-
-test "q quits, and the terminal is put back" {
-  // If the q were lost, the program would rightly keep running.
-  run_as_written()
-  Stdin.after(2s, "q")
-  expect main() == 0 and Terminal.mode is :normal
-  expect Stdout.out.contains("Shelf 5 at 1500 mm")
+// Types the keys, and waits for the screen to show the text.
+fn press(process: HostProcess, keys: Str, expected: Str) {
+  process.type_text(keys)
+  expect becomes_true(2s, () => {
+    var pane = tui.Pane.new(80, 24, 0)
+    _ = pane.push(process.terminal_output().bytes)
+    pane.frame(0).text().contains(expected)
+  })
 }
 
-test "Ctrl-C isn't a success" {
-  run_as_written()
-  Stdin.after(1s, "\x03")
-  expect main() == 130
+fn open(options: Str = "") -> HostProcess {
+  process = start_command("{arguments} {options}", has_terminal: true)
+  press(process, "", "Shelf 1 at")
+  process
 }
 
-test "the terminal is put back after SIGTERM" {
-  run_as_written()  // If the signal were lost, the program would rightly keep running.
-  Signals.after(1s, :term)
-  _ = main()
-  expect Terminal.mode is :normal and Signals.exit_signal == :term
+fn quit(process: HostProcess) {
+  process.type_text("q")
+  expect process.wait_for_exit(5s) == 0
 }
 
-test "it says so if there's no terminal" {
-  Terminal.attached = false
-  expect main() == 1 and Log.lines.any(line => line.contains("can't use the terminal"))
+// Saves a plan with two facings of beans on the bottom shelf.
+fn save_beans() {
+  process = open()
+  press(process, "abeans\r+", "Beans  2 wide")
+  quit(process)
 }
 
-test "a mistake in the product file stops the program before it takes the screen" {
-  Fs.files["products.csv"] = copy "code,name\n".bytes
-  Stdin.after(1s, "q")
-  expect main() == 1 and Stdout.out.is_empty()
-  expect Log.lines == ["shelf_picture: can't load the products: it lists no products"]
+fn saved_plan() -> Plan {
+  Plan.from_json((read_file("bay/plan.json") else panic("no plan")).bytes) catch e { panic("{e}") }
+}
+
+fn saved_blocks() -> Text { samples.blocks_text(saved_plan().this_week[..1]) }
+
+fn complaint(options: Str = "") -> Text {
+  result = run_command("{arguments} {options}")
+  expect result.exit_code == 1 and result.stdout.is_empty()
+  result.stderr.trim().trim_prefix("shelf_picture: ")
+}
+
+test "the plan is saved at q, and opens as it was left" with scenarios {
+  with_tool(() => {
+    save_beans()
+    expect saved_blocks() == "B2"
+    press(open(), "", "Beans  2 wide")
+  })
+}
+
+test "Ctrl-C and signals save the plan too, and put the terminal back" with scenarios {
+  with_tool(() => {
+    process = open()
+    press(process, "abeans\r", "Beans  1 wide")
+    code = each(129, 130, 143)
+    match code {
+      129 => process.signal(:hup)
+      143 => process.signal(:term)
+      else => process.type_text("\x03")
+    }
+
+    expect process.wait_for_exit(10s) == code and saved_blocks() == "B1"
+    expect process.terminal_output().contains("\x1b[?1049l")
+  })
+}
+
+test "a change is saved within a second, even if the program is killed" with scenarios {
+  with_tool(() => {
+    process = open()
+    press(process, "abeans\r", "Beans  1 wide")
+    _ = tasks.sleep(1s)
+    process.signal(:kill)
+    expect saved_blocks() == "B1"
+  })
+}
+
+test "a second copy can't open the same plan" with scenarios {
+  with_tool(() => {
+    first = open()
+    expect complaint() == "that plan is already open in another window"
+    quit(first)
+    quit(open())
+  })
+}
+
+test "a full disk is reported, and the save is tried again or printed at the end" with scenarios {
+  with_tool(() => {
+    save_beans()
+    process = open()
+    main_host().edit_disk(disk => disk.free_bytes = 0)
+    press(process, "+", "Not saved")
+    expect saved_blocks() == "B2"
+
+    if each(true, false) {
+      main_host().edit_disk(disk => disk.free_bytes = 1 << 20)
+      expect becomes_true(1s, () => saved_blocks() == "B3")
+    } else {
+      process.type_text("q")
+      expect process.wait_for_exit(5s) == 1 and process.terminal_output().contains(`"facings": 3`)
+    }
+  })
+}
+
+test "a plan that no longer fits is changed only if that's accepted" with scenarios {
+  with_tool(() => {
+    save_beans()
+    write_file("products.csv", products_file.replace("Beans,100", "Beans,700"))
+    process = start_command(arguments, has_terminal: true)
+    press(process, "", "1. Shelf 1, place 1: narrow Beans [B] from 2 to 1.")
+    _ = tasks.sleep(1s)
+
+    is_accepted = each(true, false)
+    if is_accepted { press(process, "y", "q quit") }
+    quit(process)
+    expect saved_blocks() == if is_accepted { "B1" } else { "B2" }
+  })
+}
+
+test "a bay's size is chosen when it's new" with scenarios {
+  with_tool(() => {
+    expect complaint("--height 100")
+      == "the shelves don't fit the bay: There would be no room above shelf 1."
+    quit(open("--width 900 --height 1200"))
+    expect saved_plan().bay == Bay { width: 900, height: 1200 } and saved_plan().this_week.size == 3
+    quit(open())
+    expect complaint("--width 1000")
+      == "that bay is 900 by 1200 mm. Use a new folder for another size"
+  })
+}
+
+test "a damaged plan is left alone" with scenarios {
+  with_tool(() => {
+    write_file("bay/plan.json", "shopping list")
+    expect complaint().starts_with("the plan is damaged")
+      and read_file("bay/plan.json") == "shopping list"
+  })
+}
+
+test "it says so if there's no terminal, or a mistake in the product file" with scenarios {
+  with_tool(() => {
+    expect complaint().starts_with("can't use the terminal")
+    write_file("products.csv", "code,name\n")
+    expect complaint() == "can't load the products: it lists no products"
+  })
 }

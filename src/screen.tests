@@ -15,7 +15,7 @@ pub data Screen { app: App, session: ui.Session, text: Text = "" }
 
 pub fn Screen.new(take shelves: List<Shelf>, size: (Int, Int) = (80, 24)) -> Screen {
   var screen = Screen {
-    app: App { layout: samples.layout_of(shelves) },
+    app: App { last_week: shelves, layout: samples.layout_of(shelves) },
     session: ui.Session.new(size),
   }
 

@@ -32,13 +32,16 @@ fn main() {
   }
 
   io.save("products.csv", products_file)
-  :started(child) = exec.start("{program} products.csv", options) else panic("it didn't start")
+  :started(child) = exec.start("{program} products.csv bay", options) else panic("it didn't start")
   terminal = Exec.stream(child, :input) else panic("it has no terminal")
   var screen = tui.Pane.new(80, 24, 0)
   wait_for(terminal, edit screen, "Shelf 5 at 1500 mm")
+  terminal.add("abeans\r+".bytes)
+  wait_for(terminal, edit screen, "Beans  2 wide × 4 deep × 3 high = 24")
   terminal.add("q".bytes)
 
   // Read to the end, since it can't end while the terminal's buffer is full.
   while tasks.limit_waits(10s, () => terminal.next()) is not none {}
   if not exec.wait_for_end(child) is :exited(0) { panic("it didn't end cleanly") }
+  if not io.read_text("bay/plan.json").contains(`"facings": 2`) { panic("the plan wasn't saved") }
 }
