@@ -27,6 +27,8 @@ pub type Dialog =
   | add_product(Search)
   | edit_shelf(ShelfForm)
   | trades(selected: Size)
+  | changes
+  | new_week
   | refitted(changes: List<Text>)
   | help
 
@@ -36,7 +38,7 @@ pub data ShelfForm { depth: Text, max_kilograms: Text }
 pub type Notice = done(Text) | refused(Text)
 
 // What an undo brings back.
-pub data Version { layout: Layout, selected: Spot }
+pub data Version { layout: Layout, last_week: List<Shelf>, selected: Spot }
 
 // Fails with a Misfit if the plan's shelves are impossible.
 pub fn App.new(catalog: Frozen<Catalog>, plan: Plan) -> App {
@@ -107,14 +109,19 @@ fn App.change(edit self, spot: Spot, make: fn(Layout) -> Layout fails Misfit) ->
     return false
   }
 
-  @past.push(Frozen.of(Version { layout: replace(edit @layout, changed), selected: @selected }))
+  @remember()
+  @layout = changed
   @select(spot.shelf, spot.place)
   true
 }
 
+fn App.remember(edit self) {
+  @past.push(Frozen.of(Version { layout: @layout, last_week: @last_week, selected: @selected }))
+}
+
 pub fn App.undo(edit self) {
   version = @past.pop() else return @refuse("There's nothing to undo.")
-  (@layout, @selected) = (version.layout, version.selected)
+  (@layout, @last_week, @selected) = (version.layout, version.last_week, version.selected)
 }
 
 // Puts a block to the right of the selected one.
@@ -211,3 +218,10 @@ pub fn App.open_trades(edit self) {
 }
 
 pub fn App.accept(edit self, trade: Trade) { _ = @change(trade.spot, _ => trade.after) }
+
+pub fn App.start_week(edit self) {
+  @remember()
+  @last_week = @layout.shelves
+  @dialog = none
+  @notice = :done("A new week has started. Changes now count from this arrangement.")
+}

@@ -9,6 +9,7 @@ import ./picture { band_style, starred_name }
 import ./products { Product }
 import ./supply
 import ./trades { Trade }
+import ./wording
 
 const dim = Style { dim: true }
 
@@ -18,6 +19,8 @@ pub fn show(edit app: App) {
     :add_product(search) => add_product(edit app, search)
     :edit_shelf(form) => edit_shelf(edit app, form)
     :trades(selected) => trade_list(edit app, selected)
+    :changes => change_list(edit app)
+    :new_week => new_week(edit app)
     :refitted(changes) => refitted(edit app, changes)
     :help => help(edit app)
   }
@@ -159,6 +162,30 @@ fn effect(layout: Layout, trade: Trade, product: Product) -> Text {
   "{before} → {after}, refill in {product.refill_days}d"
 }
 
+fn change_list(edit app: App) {
+  steps = wording.change_list(app.last_week, app.layout)
+  ui.dialog("changes", "Changes from last week", width: :fixed(76), () => {
+    if steps.is_empty() {
+      ui.text(wording.no_changes)
+    } else {
+      ui.text(wording.how_to_read, style: dim)
+      step_list(steps)
+    }
+
+    footer(edit app)
+  })
+}
+
+fn new_week(edit app: App) {
+  ui.dialog("week", "Start a new week?", () => {
+    ui.text(
+      "Do this once the bay in the shop matches the picture. This arrangement becomes last week's, so the change list starts again."
+    )
+    if ui.is_pressed(:char('y'), help: "start it") { app.start_week() }
+    footer(edit app)
+  })
+}
+
 fn refitted(edit app: App, changes: [Text]) {
   ui.dialog("refitted", "The products have changed", width: :fixed(76), () => {
     ui.text("The saved plan no longer fits the product file. It would with these changes:")
@@ -178,7 +205,7 @@ fn step_list(steps: [Text]) {
   )
 }
 
-const key_meanings: [(Str, Str); 9] = [
+const key_meanings: [(Str, Str); 11] = [
   ("arrows, h j k l", "select a block or a shelf"),
   ("a", "add a product to the right of the selection"),
   ("+ -", "widen or narrow the block by one facing"),
@@ -187,6 +214,8 @@ const key_meanings: [(Str, Str); 9] = [
   ("u d", "move the shelf up or down by {arrangement.notch} mm"),
   ("n X e", "add a shelf, remove it, or edit its depth and limit"),
   ("t", "see what runs out, and who could give up space"),
+  ("c", "see the changes from last week"),
+  ("w", "start a new week from this arrangement"),
   ("z", "undo"),
 ]
 

@@ -64,3 +64,21 @@ test "the trades open at the selected product, and say when there's none" {
   screen.press("{up}\r")
   expect screen.shows("another facing of Maize") and screen.blocks() == "M2 B2 O1 T2"
 }
+
+test "the change list has what differs from last week, and not each key that was pressed" {
+  var screen = Screen([shelf(100, "B2")])
+  screen.press("+++-udc")
+  expect screen.shows("1. Shelf 1, place 1: widen Beans [B] from 2 to 4.")
+    and not screen.shows("2. ")
+}
+
+test "a new week starts only after y, and can be undone" {
+  var screen = Screen([shelf(100, "B2")])
+  screen.press("+w{escape}")
+  expect screen.app.last_week == [shelf(100, "B2")]
+  screen.press("wyc")
+  expect screen.shows("Nothing has changed since last week.")
+  screen.press(escape)
+  screen.press("zc")
+  expect screen.shows("widen Beans [B] from 2 to 3.")
+}

@@ -145,6 +145,8 @@ fn keys(edit app: App) {
   if ui.is_pressed(:char('e')) { app.open_shelf_form() }
 
   if ui.is_pressed(:char('t'), help: "trades") { app.open_trades() }
+  if ui.is_pressed(:char('c'), help: "changes") { app.dialog = :changes }
+  if ui.is_pressed(:char('w')) { app.dialog = :new_week }
   if ui.is_pressed(:char('z')) { app.undo() }
   if ui.is_pressed(:char('?'), help: "help") { app.dialog = :help }
   if ui.is_pressed(:char('q'), help: "quit") { ui.quit() }

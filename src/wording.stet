@@ -5,6 +5,7 @@ import ./layout { Layout }
 import ./products { Catalog }
 import ./worksheet { Step }
 
+pub const no_changes = "Nothing has changed since last week."
 pub const how_to_read = "Do these in order. Shelves count from the bottom and places from the left, as they are at that step."
 
 // One sentence for each step from `before` to the layout.
