@@ -20,6 +20,7 @@ pub data App {
   dialog: Dialog? = none,
   // What came of the last key.
   notice: Notice? = none,
+  is_printout_wanted: Bool = false,
   past: List<Frozen<Version>> = [],
 }
 

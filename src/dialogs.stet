@@ -205,7 +205,7 @@ fn step_list(steps: [Text]) {
   )
 }
 
-const key_meanings: [(Str, Str); 11] = [
+const key_meanings: [(Str, Str); 12] = [
   ("arrows, h j k l", "select a block or a shelf"),
   ("a", "add a product to the right of the selection"),
   ("+ -", "widen or narrow the block by one facing"),
@@ -215,6 +215,7 @@ const key_meanings: [(Str, Str); 11] = [
   ("n X e", "add a shelf, remove it, or edit its depth and limit"),
   ("t", "see what runs out, and who could give up space"),
   ("c", "see the changes from last week"),
+  ("p", "save the picture and the changes for printing"),
   ("w", "start a new week from this arrangement"),
   ("z", "undo"),
 ]

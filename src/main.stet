@@ -6,12 +6,14 @@ import io
 import screen_io { ScreenIo }
 import system
 import terminal
+import zone
 import extra/term_ui as ui
 import extra/tui { Style }
 import ./app { App }
 import ./arrangement { Bay }
 import ./measures { Millimeters }
 import ./plan { Plan }
+import ./printout { printout }
 import ./products { Catalog }
 import ./view
 
@@ -21,6 +23,7 @@ data Options {
   folder: cli.File,      // where this bay's plan is kept
   width: Millimeters?,   // the inside width of a new bay (1200 if not given)
   height: Millimeters?,  // the inside height of a new bay (1800 if not given)
+  print: Bool,           // print the picture and the changes from last week, and exit
 }
 
 Options is cli.Cli {
@@ -119,11 +122,27 @@ fn autosave(folder: Path, edit state: State) {
   }
 }
 
+fn todays_printout(app: App) -> Text {
+  today = zone.local(system.time_zone()).to_local(Clock.now()).date
+  printout(app.layout, app.last_week, today)
+}
+
+fn save_printout(folder: Path, edit app: App) {
+  path: Path = "{folder}/printout.txt"
+  io.save(path, todays_printout(app)) catch e {
+    app.notice = :refused("Can't save the printout: {e}")
+    return
+  }
+
+  app.notice = :done("Saved {path.display()}, ready to print.")
+}
+
 // Takes over the terminal, runs the view until it ends, and then puts the terminal back.
 fn run_on_screen(folder: Path, edit state: State) -> ui.Ending {
   (ending, received) = terminal.full_screen(time_to_stop, screen => with ScreenIo = screen.io() {
     ui.run(edit state, (edit draft, edit provider) => with ui.View = edit provider {
       view.show(edit draft.app)
+      if replace(edit draft.app.is_printout_wanted, false) { save_printout(folder, edit draft.app) }
       autosave(folder, edit draft)
     })
   }) catch e {
@@ -135,7 +154,24 @@ fn run_on_screen(folder: Path, edit state: State) -> ui.Ending {
   ending
 }
 
+// This changes nothing, so it can run while the plan is open.
+fn print(options: Options) -> u8 {
+  state = load(options, load_catalog(options.products.path()))
+  if state.saved is none { fail Failure { message: "that folder has no plan" } }
+  if state.app.plan_to_save() is none {
+    fail Failure { message: "the plan no longer fits the products. Open it to see why" }
+  }
+
+  io.write_stdout(todays_printout(state.app)) catch e {
+    fail Failure { message: "can't print: {e}" }
+  }
+
+  0
+}
+
 fn run(options: Options) -> u8 {
+  if options.print { return print(options) }
+
   catalog = load_catalog(options.products.path())
   folder = options.folder.path()
   _lock = lock(folder)

@@ -146,6 +146,7 @@ fn keys(edit app: App) {
 
   if ui.is_pressed(:char('t'), help: "trades") { app.open_trades() }
   if ui.is_pressed(:char('c'), help: "changes") { app.dialog = :changes }
+  if ui.is_pressed(:char('p'), help: "print") { app.is_printout_wanted = true }
   if ui.is_pressed(:char('w')) { app.dialog = :new_week }
   if ui.is_pressed(:char('z')) { app.undo() }
   if ui.is_pressed(:char('?'), help: "help") { app.dialog = :help }

@@ -1,0 +1,110 @@
+// The sheet that goes to the aisle: the picture, what's on each shelf, and the change list.
+import printf
+import time
+import unicode
+import extra/tui { Frame, Run }
+import ./arrangement { Shelf }
+import ./layout { Layout }
+import ./picture { Corner, Scale, starred_name }
+import ./supply { Band }
+import ./wording
+
+// A bay that's too wide for the page is printed in strips, from left to right.
+const page_columns = 80
+const millimeters_per_row = 50
+
+pub fn printout(layout: Layout, last_week: [Shelf], date: time.Date) -> Text {
+  title =
+    "SHELF PICTURE, {date}: a bay {layout.bay.width} mm wide and {layout.bay.height} mm high\n"
+  [title, strips(layout), contents(layout), shortages(layout), changes(layout, last_week)].join(
+    "\n"
+  )
+}
+
+fn strips(layout: Layout) -> Text {
+  rows = layout.bay.height / millimeters_per_row
+  least = Scale.to_fit(layout, page_columns, rows)
+  scale = Scale.to_fit(layout, least.width().round_up(page_columns), rows)
+  var text = ""
+  for column in 0..scale.width() by page_columns {
+    var frame = Frame.new((page_columns, scale.height()))
+    picture.draw(edit frame, layout, scale, Corner { column, row: 0 }, none)
+    text.add("{frame.text().trim_end()}\n\n")
+  }
+
+  marks =
+    Band.all.filter(band => not band.mark.is_empty()).map(band => "{band.mark} {band.meaning}")
+  "{text}Blocks show facings × and days of supply: {marks.join(", ")}.\nA * marks a member deal.\n"
+}
+
+fn contents(layout: Layout) -> Text {
+  var text = "SHELVES, FROM THE TOP\n"
+  for index, shelf in reverse layout.shelves {
+    text.add("\n{picture.shelf_caption(layout, index)} · {shelf.fitting.depth} mm deep\n")
+    if shelf.blocks.is_empty() { continue }
+
+    var rows: List<List<Text>> = [
+      ["#", "Code", "Product", "Wide", "Deep", "High", "Holds", "Lasts"],
+    ]
+    for place, block in shelf.blocks {
+      product = layout.product(block)
+      fill = layout.fill(index, product)
+      rows.push([
+        "{place + 1}",
+        block.code,
+        starred_name(product),
+        "{block.facings}",
+        "{fill.deep}",
+        "{fill.high}",
+        "{block.facings * fill.packages()}",
+        supply.supply_in(layout, product).days_text(),
+      ])
+    }
+
+    text.add(unicode.format_table(rows, [:right, :left, :left, :right, :right, :right, :right]))
+  }
+
+  text
+}
+
+fn shortages(layout: Layout) -> Text {
+  short = supply.shortages(layout)
+  if short.is_empty() { return "Everything on the shelves lasts until its refill.\n" }
+
+  var rows: List<List<Text>> = [["Product", "Holds", "Needs", "Lasts", "Refill"]]
+  for product in short {
+    stock = layout.stock(product.code)
+    rows.push([
+      starred_name(product),
+      "{stock}",
+      "{supply.needed(product)}",
+      supply.supply(product, stock).days_text(),
+      "{product.refill_days}d",
+      if supply.is_short_from_lift(product, stock) { "due to the lift" } else { "" },
+    ])
+  }
+
+  "RUNNING OUT BEFORE THE NEXT REFILL\n\n{unicode.format_table(rows, [:left, :right, :right, :right, :right])}"
+}
+
+fn changes(layout: Layout, last_week: [Shelf]) -> Text {
+  steps = wording.change_list(last_week, layout)
+  if steps.is_empty() { return "{wording.no_changes}\n" }
+
+  var text = "CHANGES FROM LAST WEEK\n\n{wrapped("", wording.how_to_read)}\n"
+  for index, step in steps { text.add(wrapped("[ ] {index + 1}. ", step)) }
+  text
+}
+
+// Fits a paragraph to the page, with its later lines indented as far as the prefix. Names come from
+// a file, so their control characters mustn't reach a terminal or a printer.
+fn wrapped(prefix: Str, paragraph: Str) -> Text {
+  var text = ""
+  safe = printf.replace_control_chars(paragraph)
+  for index, row in tui.wrap([Run { text: safe }], page_columns - prefix.size) {
+    start = if index == 0 { copy prefix } else { " ".repeat(prefix.size) }
+    text.add("{start}{row.map(run => run.text).join("").trim_end()}\n")
+  }
+
+  text
+}

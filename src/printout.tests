@@ -1,0 +1,75 @@
+import ./arrangement { Bay }
+import ./samples { layout_of, shelf }
+
+fn printed(layout: Layout, last_week: [Shelf]) -> Text {
+  printout(layout, last_week, time.Date.of(2027, 1, 8) else panic("that's a date"))
+}
+
+test "the sheet has the picture, the shelves, the shortages and the changes" {
+  layout = layout_of([shelf(100, "M2 O1 B3"), shelf(600, "T4")])
+  expect printed(layout, [shelf(100, "M2 O2 B3"), shelf(550, "T4")]).trim_end() == """
+    SHELF PICTURE, 2027-01-08: a bay 1000 mm wide and 1000 mm high
+
+    ╭──────────────────────────────────────────────────────────────────────────────╮
+    │┌───────────┬──────────┬───────────┬──────────┐                               │
+    ││Tea                                          │                               │
+    ││                                             │                               │
+    ││                                             │                               │
+    ││                                             │                               │
+    ││                                             │                               │
+    ││                                             │                               │
+    ││4× 25.0d+                                    │                               │
+    ┝━ Shelf 2 at 600 mm · 10.0 of 50 kg · 400 mm free ━━━━━━━━━━━━━━━━━━━━━━━━━━━━┥
+    │                                                                              │
+    │                                                                              │
+    │                                                                              │
+    │┌───────────────┬─────────────┐                                               │
+    ││*Maize                       │┌──────┐                                       │
+    ││                             ││Oil   │┌───────┬───────┬─────┐                │
+    ││                             ││      ││Beans                │                │
+    ││                             ││      ││                     │                │
+    ││2× 1.3d!                     ││4.0d+ ││3× 4.8d              │                │
+    ┝━ Shelf 1 at 100 mm · 36.0 of 50 kg · 200 mm free ━━━━━━━━━━━━━━━━━━━━━━━━━━━━┥
+
+    Blocks show facings × and days of supply: ! runs out, ~ tight, + ample.
+    A * marks a member deal.
+
+    SHELVES, FROM THE TOP
+
+    Shelf 2 at 600 mm · 10.0 of 50 kg · 400 mm free · 400 mm deep
+    #  Code  Product  Wide  Deep  High  Holds  Lasts
+    1  T     Tea         4     5     5    100  25.0d+
+
+    Shelf 1 at 100 mm · 36.0 of 50 kg · 200 mm free · 400 mm deep
+    #  Code  Product  Wide  Deep  High  Holds  Lasts
+    1  M     *Maize      2     2     1      4  1.3d!
+    2  O     Oil         1     4     1      4  4.0d+
+    3  B     Beans       3     4     2     24  4.8d
+
+    RUNNING OUT BEFORE THE NEXT REFILL
+
+    Product  Holds  Needs  Lasts  Refill
+    *Maize       4      6  1.3d!      2d  due to the lift
+
+    CHANGES FROM LAST WEEK
+
+    Do these in order. Shelves count from the bottom and places from the left, as
+    they are at that step.
+
+    [ ] 1. Shelf 1, place 2: narrow Oil [O] from 2 to 1.
+    [ ] 2. Shelf 2: raise it from 550 to 600 mm.
+    """
+}
+
+test "a wide bay is printed in strips that fit the page" {
+  layout = Layout(samples.catalog(), Bay { width: 2400, height: 600 }, [shelf(100, "T12 O5", 60)])
+  sheet = printed(layout, layout.shelves)
+  expect sheet.contains("│Tea") and sheet.contains("│Oil") and sheet.contains("Nothing has changed")
+  expect sheet.lines().all(line => tui.display_width(line) <= page_columns)
+}
+
+test "a name can't send commands to the terminal or the printer" {
+  catalog = samples.catalog_of(samples.products_file.replace("Beans", "\"Be\x1b[2J\x0cans\""))
+  sheet = printed(Layout(catalog, samples.bay, [shelf(100, "B1")]), [shelf(100)])
+  expect sheet.bytes.all(byte => byte >= ' ' or byte == '\n')
+}
