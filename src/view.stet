@@ -15,6 +15,18 @@ const dim = Style { dim: true }
 const min_columns_for_list = 110
 const list_columns = 34
 
+// These fit on one row of 80 columns. The help lists the rest.
+const main_keys: [(Str, Str); 8] = [
+  ("a", "add"),
+  ("+/-", "facings"),
+  ("u/d", "shelf"),
+  ("t", "trades"),
+  ("c", "changes"),
+  ("p", "print"),
+  ("?", "help"),
+  ("q", "quit"),
+]
+
 // This runs again after every key, so it changes the state only inside a handler.
 pub fn show(edit app: App) {
   ui.intercept_keys(_ => {
@@ -23,7 +35,7 @@ pub fn show(edit app: App) {
   })
 
   shortages = supply.shortages(app.layout)
-  heading(shortages)
+  heading(app.layout, shortages)
   ui.with_size((columns, _) => ui.row(height: :fill, gap: 1, () => {
     bay_picture(app)
     if columns >= min_columns_for_list { shortage_list(app.layout, shortages) }
@@ -37,19 +49,32 @@ pub fn show(edit app: App) {
 
 fn status_line(app: App) {
   if app.dialog is not none { return ui.label("") }
-  if app.notice is some(notice) { dialogs.notice_text(notice) } else { ui.key_help() }
+  if app.notice is some(notice) { return dialogs.notice_text(notice) }
+
+  ui.styled_text(
+    runs: main_keys.flat_map(((key, meaning)) => {
+      runs: List<Run> = [Run { text: key, style: bold }, Run { text: " {meaning}  ", style: dim }]
+      runs
+    }),
+    wraps: false,
+  )
 }
 
-fn heading(shortages: [Product]) {
+fn heading(layout: Layout, shortages: [Product]) {
   deals = shortages.count(product => product.is_member_deal())
   summary = if shortages.is_empty() {
     "Nothing runs out"
   } else {
-    "{shortages.size} running out ({deals.with_noun("*member deal", "*member deals")})"
+    "{shortages.size} running out ({deals.with_noun("*deal", "*deals")})"
   }
 
+  unplaced = layout.catalog.value.size - layout.stocks.size
   ui.row(() => {
-    ui.label(summary, style: bold, width: :fill)
+    ui.label(
+      if unplaced > 0 { "{summary}, {unplaced} not placed" } else { summary },
+      style: bold,
+      width: :fill,
+    )
     for band in Band.all {
       ui.label(" {"{band.mark} {band.meaning}".trim()} ", style: band_style(band))
     }
@@ -79,7 +104,7 @@ fn shortage_list(layout: Layout, shortages: [Product]) {
 fn details(app: App) {
   layout = app.layout
   block = app.selected_block() else return ui.label(
-    "This shelf is empty, with {layout.headroom(app.selected.shelf)} mm of headroom."
+    "This shelf is empty, with {layout.headroom(app.selected.shelf)} mm of headroom. Press a to add a product."
   )
 
   product = layout.product(block)
@@ -132,23 +157,23 @@ fn keys(edit app: App) {
     }
   }
 
-  if ui.is_pressed(:char('a'), help: "add") { app.dialog = :add_product(Search {}) }
-  if ui.is_pressed(:char('+'), help: "widen") or ui.is_pressed(:char('=')) { app.widen() }
-  if ui.is_pressed(:char('-'), help: "narrow") { app.narrow() }
+  if ui.is_pressed(:char('a')) { app.dialog = :add_product(Search {}) }
+  if ui.is_pressed(:char('+')) or ui.is_pressed(:char('=')) { app.widen() }
+  if ui.is_pressed(:char('-')) { app.narrow() }
   if ui.is_pressed(:char('x')) or ui.is_pressed(:delete) { app.take_off() }
   if ui.is_pressed(:char('v')) { app.put_down() }
 
-  if ui.is_pressed(:char('u'), help: "up") { app.move_shelf(1) }
-  if ui.is_pressed(:char('d'), help: "down") { app.move_shelf(-1) }
+  if ui.is_pressed(:char('u')) { app.move_shelf(1) }
+  if ui.is_pressed(:char('d')) { app.move_shelf(-1) }
   if ui.is_pressed(:char('n')) { app.add_shelf() }
   if ui.is_pressed(:char('X')) { app.remove_shelf() }
   if ui.is_pressed(:char('e')) { app.open_shelf_form() }
 
-  if ui.is_pressed(:char('t'), help: "trades") { app.open_trades() }
-  if ui.is_pressed(:char('c'), help: "changes") { app.dialog = :changes }
-  if ui.is_pressed(:char('p'), help: "print") { app.is_printout_wanted = true }
+  if ui.is_pressed(:char('t')) { app.open_trades() }
+  if ui.is_pressed(:char('c')) { app.dialog = :changes }
+  if ui.is_pressed(:char('p')) { app.is_printout_wanted = true }
   if ui.is_pressed(:char('w')) { app.dialog = :new_week }
   if ui.is_pressed(:char('z')) { app.undo() }
-  if ui.is_pressed(:char('?'), help: "help") { app.dialog = :help }
-  if ui.is_pressed(:char('q'), help: "quit") { ui.quit() }
+  if ui.is_pressed(:char('?')) { app.dialog = :help }
+  if ui.is_pressed(:char('q')) { ui.quit() }
 }

@@ -7,7 +7,7 @@ fn sample(size: (Int, Int) = (80, 24)) -> Screen {
 
 test "the screen counts the shortages, and explains the selected block" {
   screen = sample()
-  expect screen.shows("2 running out (1 *member deal)")
+  expect screen.shows("2 running out (1 *deal) ")
   expect screen.shows("*Maize  2 wide × 2 deep × 1 high = 4  200×300×150 mm")
   expect screen.shows("1.3d!  3.0 a day with members' +50%, so 6 in 2 days. The lift empties it.")
 }
@@ -22,6 +22,15 @@ test "the arrows go to the next block, or the one straight above or below" {
   expect screen.shows("Beans  1 wide × 4 deep × 2 high = 8, and 32 elsewhere")
   screen.press("{up}{up}{up}")
   expect screen.shows("This shelf is empty, with 200 mm of headroom.")
+}
+
+test "products that aren't on any shelf are counted apart" {
+  expect Screen([shelf(100, "O1")]).shows("Nothing runs out, 3 not placed")
+}
+
+test "the main keys fit on the last row" {
+  expect sample().text.lines()[23]
+    == "a add  +/- facings  u/d shelf  t trades  c changes  p print  ? help  q quit"
 }
 
 test "a wide screen lists the shortages" {
