@@ -218,7 +218,12 @@ pub fn App.open_trades(edit self) {
   @dialog = :trades(supply.shortages(@layout).find_where(product => product.code == code) else 0)
 }
 
-pub fn App.accept(edit self, trade: Trade) { _ = @change(trade.spot, _ => trade.after) }
+// The list is in order of days, so the product may move in it. It stays highlighted while it's
+// short.
+pub fn App.accept(edit self, trade: Trade) {
+  _ = @change(trade.spot, _ => trade.after)
+  @open_trades()
+}
 
 pub fn App.start_week(edit self) {
   @remember()

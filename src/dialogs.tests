@@ -82,3 +82,11 @@ test "a new week starts only after y, and can be undone" {
   screen.press("zc")
   expect screen.shows("widen Beans [B] from 2 to 3.")
 }
+
+test "a second Enter trades for the same product, though it has moved down the list" {
+  var screen = Screen([shelf(900, "B1 T1")])
+  screen.press("t\r")
+  expect screen.blocks() == "B2 T1"
+  screen.press("\r")
+  expect screen.blocks() == "B3 T1"
+}
