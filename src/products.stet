@@ -59,7 +59,7 @@ pub fn read_catalog(text: Str) -> Catalog {
   while reader.next() {
     if reader.row.all(cell => cell.is_blank()) { continue }
 
-    has_decimal_comma = separator != ',' and reader.get("daily_sales")?.has(',') == true
+    has_decimal_comma = separator == ';' and reader.get("daily_sales")?.has(',') == true
     product = reader.decode<Product>(csv.RecordOptions {
       allow_missing: ["max_stack", "member_lift_percent"],
       trim_cells: true,

@@ -38,6 +38,11 @@ test "a South African spreadsheet's semicolons and decimal commas are read" {
   expect read_catalog(text)["B"].daily_sales == 12.5
 }
 
+test "elsewhere a comma may group thousands, so it isn't guessed at" {
+  text = "{header.replace(",", "\t")}\nB\tBeans\t75\t110\t75\t460\t1,500\t3"
+  expect problem_with(text).starts_with("daily_sales: must be a number")
+}
+
 test "a mistake is reported with its line and column" {
   expect problem_with("{header}\nB,Beans,0,110,75,460,12,3")
     == "width_mm: must be 1 to 10000, on line 2"
