@@ -1,4 +1,5 @@
 // These tests run the real main on a simulated machine, where waiting takes no time.
+import system { FakeDisk }
 import tasks
 import extra/tui
 import server/scenarios {
@@ -84,6 +85,23 @@ test "a change is saved within a second, even if the program is killed" with sce
     process.signal(:kill)
     expect saved_blocks() == "B1"
   })
+}
+
+test "a power cut during a save leaves the old plan or the new one"
+    with Fs, Disk, FileInfo, FileControl = FakeDisk.new() {
+  first = Plan(samples.bay)
+  var state = State { app: App(samples.catalog(), first), saved: none }
+  io.make_folders("bay")
+  state.save("bay")
+  state.app.move_shelf(1)
+
+  Disk.power_loss_after = each(0..10)
+  state.save("bay") catch _ {}
+  Disk.restart(each(0..10))
+
+  // Once a save has been reported, only the new plan will do.
+  found = load_plan("bay")
+  expect found == state.app.plan_to_save() or (found == first and state.saved == first)
 }
 
 test "a second copy can't open the same plan" with scenarios {

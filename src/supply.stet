@@ -68,6 +68,8 @@ pub fn supply(product: Product, stock: Int) -> Supply {
 }
 
 pub fn supply_in(layout: Layout, product: Product) -> Supply {
+  claim (result.band is :short) == not lasts(product, layout.stock(product.code))
+
   supply(product, layout.stock(product.code))
 }
 
