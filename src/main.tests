@@ -192,3 +192,15 @@ test "--print doesn't make up a plan, or print one that no longer fits" with sce
     expect complaint("--print") == "the plan no longer fits the products. Open it to see why"
   })
 }
+
+const demo_products: [u8] = embed "../demo/products.csv"
+const demo_plan: [u8] = embed "../demo/bay/plan.json"
+
+test "the demo's plan fits its products, and has shortages and changes to show" with scenarios {
+  with_tool(() => {
+    write_file("products.csv", demo_products)
+    write_file("bay/plan.json", demo_plan)
+    sheet = run_command("{arguments} --print").stdout
+    expect sheet.contains("due to the lift") and sheet.contains("CHANGES FROM LAST WEEK")
+  })
+}
