@@ -20,3 +20,25 @@
 4. A suggested trade never leaves a donor short before its next refill.
 5. Following the change list turns last week's arrangement into exactly this week's.
 6. My plan is never lost or changed without my being told.
+
+## Other rules that a user would notice
+- Packages stand one way round, and blocks stand side by side from the left with no gaps.
+- A product may be on several shelves, with one block on each. Its days of supply count them all.
+- Shelves are 25 mm thick, and no finger room is left above a stack. A new bay gets shelves 350 mm
+  apart, each 450 mm deep and rated for 80 kg. A bay's own size can't be changed later.
+- A change that wouldn't fit is refused with the reason. That includes raising a shelf so far that
+  another layer would overload the one below.
+- Selling the last package just as the refill comes isn't running out. Days are rounded down, and a
+  product with no sales never runs out.
+- A product that's on no shelf is counted as not placed, and not as running out.
+- Shortages are listed with member deals first, and then the soonest to run out.
+- A trade gives one facing, on the product's own shelf or else the nearest that can take it. Its
+  donors are on that shelf, and each keeps at least one facing. The one that would last longest past
+  its refill gives first.
+- In the change list, a block that moves is taken off and put on again. A new bay's last week is its
+  empty shelves.
+- If the product file has changed so that the plan no longer fits, blocks are narrowed or taken off,
+  and nothing is saved or printed until that's accepted.
+- Undo goes back to when the program started. Only one copy of it can have a plan open.
+- So that no sum overflows, lengths go up to 10 m, a package to 1 t, a shelf's limit to 10 t, daily
+  sales to a million, the lift to 10,000% and a refill to 365 days.
