@@ -17,7 +17,6 @@ pub fn between(before: [Shelf], after: [Shelf]) -> List<Step> {
 
   add_shelves(edit sheet, after)
   for shelf, wanted in after {
-    invariant sheet.start == before and sheet.shelves.size == after.size
     invariant every done in 0..shelf { sheet.shelves[done].blocks == after[done].blocks }
     invariant every each in 0..after.size { sheet.shelves[each].fitting == after[each].fitting }
 
@@ -132,6 +131,8 @@ fn fill(edit sheet: Worksheet, shelf: Size, wanted: [Block]) {
 
   for place, block in wanted {
     invariant only_blocks_differ(old sheet.shelves, sheet.shelves, shelf)
+
+    // The places to the left of this one are finished.
     invariant begins_with(sheet.shelves[shelf].blocks, wanted[..place])
 
     found = sheet.shelves[shelf].blocks.get(place)
@@ -143,7 +144,6 @@ fn fill(edit sheet: Worksheet, shelf: Size, wanted: [Block]) {
   }
 
   while sheet.shelves[shelf].blocks.size > wanted.size {
-    invariant only_blocks_differ(old sheet.shelves, sheet.shelves, shelf)
     invariant begins_with(sheet.shelves[shelf].blocks, wanted)
 
     sheet.take_off(Spot { shelf, place: wanted.size })

@@ -124,10 +124,6 @@ fn count_stocks(catalog: Catalog, bay: Bay, shelves: [Shelf]) -> Map<Text, Int> 
 
   var stocks = Map<Text, Int>()
   for index, shelf in shelves {
-    invariant every code: Text {
-      (stocks.get(code) else 0) == fit.stock_below(catalog, bay, shelves, index, code)
-    }
-
     add_stocks(edit stocks, catalog, shelf, arrangement.headroom(bay, shelves, index))
   }
 
