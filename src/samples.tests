@@ -47,13 +47,31 @@ table Code | text: Str {
   tea      | "T"
 }
 
+table Build | depth: Millimeters | max_kilograms: LimitKilograms {
+  usual     | 400                | 50
+  weak      | 400                | 12
+  shallow   | 200                | 20
+  ledge     | 99                 | 5
+  deep      | 650                | 120
+}
+
+fn Build.at(self, level: Millimeters) -> Shelf {
+  Shelf { fitting: Fitting { level, depth: @depth, max_kilograms: @max_kilograms } }
+}
+
 // For generated layouts: shelves and blocks to try adding, of which those that fit are kept.
-pub data Sketch { first_level: u8, levels: List<u8>, blocks: List<(u8, Code, u8)> }
+pub data Sketch {
+  first_level: u8,
+  first_build: Build,
+  levels: List<(u8, Build)>,
+  blocks: List<(u8, Code, u8)>,
+}
 
 pub fn Sketch.layout(self, take products: Frozen<Catalog> = catalog()) -> Layout {
-  var layout = Layout.new(products, bay, [shelf(25 + @first_level)]) catch e { panic("{e}") }
-  for notches in @levels.first_items(4) {
-    var shelves = layout.shelves + [shelf(25 + 25 * (Int(notches) * 7 % 38))]
+  first = @first_build.at(25 + @first_level)
+  var layout = Layout.new(products, bay, [first]) catch e { panic("{e}") }
+  for (notches, build) in @levels.first_items(4) {
+    var shelves = layout.shelves + [build.at(25 + 25 * (Int(notches) * 7 % 38))]
     shelves.sort_by(each => each.fitting.level)
     layout = layout.rearranged(shelves) catch _ { continue }
   }
