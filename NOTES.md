@@ -9,12 +9,16 @@
   a refill fills every block to its capacity.
 - **Should a full shelf that's too heavy be refused, or be filled only in part?** We refuse the
   change, since whoever packs a shelf will fill it.
+- **What's on the shelves while the change list is followed?** We take it that they start full, of
+  packages as today's product file gives them, and that nobody refills them before the last step.
+  Last week's sizes and weights aren't kept, so the list can't allow for a package that has changed.
 - **When does a week end?** When the merchandiser says so, and not by the calendar.
 
 ## Rules that must always hold
 1. A capacity counts only whole packages that fit: across the bay, into the shelf's depth and under
    the shelf above.
-2. No shelf carries more than its weight limit, even when it's packed full.
+2. No shelf carries more than its weight limit, even when it's packed full. Nor does any step of the
+   change list overload a shelf, or leave it packages that don't fit.
 3. A product is shown as running out exactly when the shelves hold less than it sells before its
    next refill, counting the members' lift.
 4. A suggested trade never leaves a donor short before its next refill.
@@ -35,8 +39,9 @@
 - A trade gives one facing, on the product's own shelf or else the nearest that can take it. Its
   donors are on that shelf, and each keeps at least one facing. The one that would last longest past
   its refill gives first.
-- In the change list, a block that moves is taken off and put on again. A new bay's last week is its
-  empty shelves.
+- In the change list, a block that moves is taken off and put on again. One that stays, but will hold
+  fewer rows or layers, has those taken off before any shelf moves. A new bay's last week is its empty
+  shelves.
 - If the product file has changed so that the plan no longer fits, blocks are narrowed or taken off,
   and nothing is saved or printed until that's accepted.
 - Undo goes back to when the program started. Only one copy of it can have a plan open.

@@ -1,18 +1,21 @@
 // The steps that turn one arrangement into another, in an order in which they can be done in the
 // aisle: make room, then see to the shelves, then fill them.
 import diff
-import ./arrangement { Block, Shelf, Spot }
+import ./arrangement { Bay, Block, Shelf, Spot }
+import ./capacity { Fill }
+import ./measures { Millimeters }
+import ./products { Catalog, Product }
 import ./worksheet { Step, Worksheet, boards, followed }
 
-pub fn between(before: [Shelf], after: [Shelf]) -> List<Step> {
+pub fn between(catalog: Catalog, bay: Bay, before: [Shelf], after: [Shelf]) -> List<Step> {
   // Every step can be done as it's written, and together they give exactly the new arrangement.
   claim followed(boards(before), result) == boards(after)
 
   var sheet = Worksheet(before)
 
-  // These only keep the list short and in a good order. The rest is right from any start.
+  // These keep the list short, and each step safe. The rest reaches `after` from any start.
   successors = match_shelves(before, after)
-  make_room(edit sheet, after, successors)
+  make_room(edit sheet, catalog, bay, after, successors)
   move_shelves(edit sheet, after, successors)
 
   add_shelves(edit sheet, after)
@@ -56,8 +59,16 @@ fn match_shelves(before: [Shelf], after: [Shelf]) -> List<Size?> {
 
 fn codes_of(blocks: [Block]) -> List<Text> { blocks.map(block => block.code) }
 
-// Takes off and narrows blocks. It goes from right to left, so that each is still at its old place.
-fn make_room(edit sheet: Worksheet, after: [Shelf], successors: [Size?]) {
+// Takes off, narrows and thins blocks, until each shelf has only packages that it had last week and
+// will have this week. Those are within both weeks' room and weight limits, whichever way the
+// shelves then move. It goes from right to left, so that each block is still at its old place.
+fn make_room(
+  edit sheet: Worksheet,
+  catalog: Catalog,
+  bay: Bay,
+  after: [Shelf],
+  successors: [Size?],
+) {
   claim sheet.start == old sheet.start
 
   for shelf, successor in successors {
@@ -66,13 +77,29 @@ fn make_room(edit sheet: Worksheet, after: [Shelf], successors: [Size?]) {
     for _, change in reverse diff.items(codes_of(blocks), codes_of(wanted)) {
       match change {
         :removed(place) => sheet.take_off(Spot { shelf, place })
-        :same(place, new_place) => if wanted[new_place].facings < blocks[place].facings {
-          sheet.resize(Spot { shelf, place }, wanted[new_place].facings)
+        :same(place, new_place) => {
+          spot = Spot { shelf, place }
+          if wanted[new_place].facings < blocks[place].facings {
+            sheet.resize(spot, wanted[new_place].facings)
+          }
+
+          if catalog.get(blocks[place].code) is some(product) and successor is some(index) {
+            had = fill_on(product, bay, sheet.start, shelf)
+            most = fill_on(product, bay, after, index)
+            if had.deep > most.deep or had.high > most.high { sheet.thin(spot, most) }
+          }
         }
         :added(_) => {}
       }
     }
   }
+}
+
+// Last week's shelves come from the file unchecked, so one may have no room above it.
+fn fill_on(product: Product, bay: Bay, shelves: [Shelf], shelf: Size) -> Fill {
+  headroom = Millimeters.of(arrangement.headroom(bay, shelves, shelf))
+    else return Fill { deep: 0, high: 0 }
+  capacity.fill(product, shelves[shelf].fitting.depth, headroom)
 }
 
 // Takes out the shelves that go, and moves those that stay. Lowering them from the bottom and then

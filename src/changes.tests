@@ -1,5 +1,8 @@
-import ./arrangement { Bay }
 import ./samples { Sketch, shelf }
+
+fn steps_for(before: [Shelf], after: [Shelf]) -> List<Step> {
+  between(samples.catalog().value, samples.bay, before, after)
+}
 
 // Does a step by hand, without checking it.
 fn perform(edit shelves: List<Shelf>, step: Step) {
@@ -7,6 +10,7 @@ fn perform(edit shelves: List<Shelf>, step: Step) {
     :take_off(spot, _) => _ = shelves[spot.shelf].blocks.remove(spot.place)
     :put_on(spot, block) => shelves[spot.shelf].blocks.insert(spot.place, block)
     :resize(spot, _, facings) => shelves[spot.shelf].blocks[spot.place].facings = facings
+    :thin(_, _, _) => {}
     :remove_shelf(index, _) => _ = shelves.remove(index)
     :add_shelf(index, fitting) => shelves.insert(index, Shelf { fitting })
     :adjust_shelf(index, _, to) => shelves[index].fitting = to
@@ -15,7 +19,7 @@ fn perform(edit shelves: List<Shelf>, step: Step) {
 
 test "nothing is to be done if nothing has changed" (sketch: Sketch) {
   shelves = sketch.layout().shelves
-  expect between(shelves, shelves).is_empty()
+  expect steps_for(shelves, shelves).is_empty()
 }
 
 test "after each step, the shelves are apart and the blocks have room" (
@@ -24,10 +28,10 @@ test "after each step, the shelves are apart and the blocks have room" (
 ) {
   (before, after) = (first.layout(), second.layout())
   var shelves = before.shelves
-  for step in between(before.shelves, after.shelves) {
+  for step in steps_for(before.shelves, after.shelves) {
     perform(edit shelves, step)
 
-    // Nobody refills between two steps, so the weight of a full shelf doesn't matter here.
+    // Nobody refills between two steps. The packer's tests weigh what's really on the shelves.
     var unlimited = shelves
     for edit each in unlimited { each.fitting.max_kilograms = 10_000 }
     expect before.rearranged(unlimited) succeeds
@@ -41,8 +45,13 @@ test "even arrangements that don't fit lead to each other" (
   after: List<Shelf>,
 ) {
   var shelves = before
-  for step in between(before, after) { perform(edit shelves, step) }
+  for step in steps_for(before, after) { perform(edit shelves, step) }
   expect shelves == after
+}
+
+test "a shelf that had no room above it last week has nothing to thin" {
+  steps = steps_for([shelf(100, "T1"), shelf(110)], [shelf(100, "T1"), shelf(500)])
+  expect steps == [:adjust_shelf(1, shelf(110).fitting, shelf(500).fitting)]
 }
 
 test "the last stages clear away what the first ones left" {

@@ -1,13 +1,70 @@
 // Someone in the aisle who has only the printed sheet, and does just what its words say. It doesn't
 // use the steps that the words were made from, so that a slip in the wording can't go unseen.
 import time
-import ./arrangement { Block, Fitting, Shelf }
+import ./arrangement { Bay, Block, Fitting, Shelf }
 import ./layout { Layout }
 import ./printout { printout }
+import ./measures { LimitKilograms, Millimeters }
 import ./products { Catalog }
 import ./samples { Sketch, layout_of, shelf }
 
-type Packer { catalog: Frozen<Catalog>, shelves: List<Shelf> }
+type Packer {
+  catalog: Frozen<Catalog>,
+  bay: Bay,
+  shelves: List<Shelf>,
+  // The packages that really stand in each block. Moving a shelf doesn't change them.
+  piles: List<List<Pile>> = [],
+}
+
+data Pile { deep: Int, high: Int }
+
+// At worst, last week's shelves have just been refilled.
+fn Packer.new(before: Layout) -> Packer {
+  var packer = Packer { catalog: before.catalog, bay: before.bay, shelves: before.shelves }
+  for index, each in before.shelves {
+    packer.piles.push(each.blocks.map(block => packer.full_pile(index, block.code)))
+  }
+
+  packer
+}
+
+fn Packer.clearance(self, index: Size) -> Int {
+  ceiling = if @shelves.get(index + 1) is some(above) {
+    above.fitting.level - 25
+  } else {
+    @bay.height
+  }
+
+  ceiling - @shelves[index].fitting.level
+}
+
+fn Packer.full_pile(self, index: Size, code: Str) -> Pile {
+  product = @catalog.value[code]
+  var pile = Pile { deep: 0, high: 0 }
+  while (pile.deep + 1) * product.depth <= @shelves[index].fitting.depth { pile.deep += 1 }
+  while (pile.high + 1) * product.height <= @clearance(index) and product.max_stack != pile.high {
+    pile.high += 1
+  }
+
+  pile
+}
+
+// No shelf is overloaded, and no package is crushed or hangs over an edge.
+fn Packer.expect_safe(self) {
+  for index, each in @shelves {
+    var width = 0, grams = 0
+    for place, block in each.blocks {
+      (product, pile) = (@catalog.value[block.code], @piles[index][place])
+      expect 0 < pile.deep * product.depth <= each.fitting.depth
+      expect 0 < pile.high * product.height <= @clearance(index)
+      width += block.facings * product.width
+      grams += block.facings * pile.deep * pile.high * product.grams
+    }
+
+    expect @clearance(index) > 0 and width <= @bay.width
+    expect grams <= each.fitting.max_kilograms * 1000
+  }
+}
 
 // What a sentence has in place of each _ of a form, or none if it doesn't have that form.
 fn blanks(sentence: Str, form: Str) -> List<Text>? {
@@ -30,27 +87,45 @@ fn Packer.follow(edit self, sentence: Str) {
   if blanks(sentence, "Shelf _, place _: _ [_]_.") is some([index, place, action, code, rest]) {
     verb = action.strip_suffix(" {@catalog.value[code].name}") else panic("wrong name: {sentence}")
     @handle_block(number(index) - 1, number(place) - 1, code, "{verb} it{rest}")
+    @expect_safe()
   } else if blanks(sentence, "Shelf _: _.") is some([index, actions]) {
-    for action in actions.split_text(", and ") { @handle_shelf(number(index) - 1, action) }
+    for action in actions.split_text(", and ") {
+      @handle_shelf(number(index) - 1, action)
+      @expect_safe()
+    }
   } else {
     panic("can't follow: {sentence}")
   }
 }
 
 fn Packer.handle_block(edit self, index: Size, place: Size, code: Str, action: Str) {
+  full = @full_pile(index, code)
   edit blocks = @shelves[index].blocks
+  edit piles = @piles[index]
   if blanks(action, "put on it, _ wide") is some([wide]) {
     blocks.insert(place, Block { code, facings: number(wide) })
+    piles.insert(place, full)
     return
   }
 
   expect blocks[place].code == code
   if blanks(action, "take off it, _ wide") is some([wide]) {
     expect blocks.remove(place).facings == number(wide)
+    _ = piles.remove(place)
+  } else if blanks(action, "take packages off it, leaving at most _ deep and _ high")
+      is some([deep, high]) {
+    left = Pile {
+      deep: min(piles[place].deep, number(deep)),
+      high: min(piles[place].high, number(high)),
+    }
+
+    expect left != piles[place]
+    piles[place] = left
   } else if blanks(action, "_ it from _ to _") is some([verb, from, to]) {
     expect blocks[place].facings == number(from) and from != to
     expect verb == if number(to) > number(from) { "widen" } else { "narrow" }
     blocks[place].facings = number(to)
+    if verb == "widen" { piles[place] = full }
   } else {
     panic("can't {action}")
   }
@@ -60,8 +135,10 @@ fn Packer.handle_shelf(edit self, index: Size, action: Str) {
   if blanks(action, "put in a shelf at _ mm, _ mm deep for _ kg") is some([level, depth, limit]) {
     fitting = Fitting { level: number(level), depth: number(depth), max_kilograms: number(limit) }
     @shelves.insert(index, Shelf { fitting })
+    @piles.insert(index, [])
   } else if blanks(action, "take out the shelf at _ mm") is some([level]) {
     removed = @shelves.remove(index)
+    _ = @piles.remove(index)
     expect removed.fitting.level == number(level) and removed.blocks.is_empty()
   } else if blanks(action, "swap it for one _ mm deep for _ kg") is some([depth, limit]) {
     edit fitting = @shelves[index].fitting
@@ -90,19 +167,19 @@ fn printed_sentences(before: Layout, after: Layout) -> List<Text> {
 }
 
 fn reset_by_the_sheet(before: Layout, after: Layout) {
-  var packer = Packer { catalog: before.catalog, shelves: before.shelves }
+  var packer = Packer(before)
   for sentence in printed_sentences(before, after) { packer.follow(sentence) }
   expect packer.shelves == after.shelves
 }
 
-test "following the printed words gives exactly this week's arrangement" (
+test "following the printed words is safe at each step, and gives exactly this week's arrangement" (
   first: Sketch,
   second: Sketch,
 ) {
   reset_by_the_sheet(first.layout(), second.layout())
 }
 
-test "so it does when the names are long enough to wrap" (first: Sketch, second: Sketch) {
+test "so it is when the names are long enough to wrap" (first: Sketch, second: Sketch) {
   catalog = samples.catalog_of(
     samples.products_file.replace(
       "Beans",
@@ -117,4 +194,45 @@ test "every kind of step can be followed, there and back" {
   other = layout_of([shelf(75, "M3 O1", 90), shelf(550, "B2 T1")])
   reset_by_the_sheet(one, other)
   reset_by_the_sheet(other, one)
+}
+
+// One block of 100 mm cubes that weigh 500 g, under an empty shelf. It's none if that doesn't fit.
+fn cubes(
+  facings: Int,
+  level: Millimeters,
+  depth: Millimeters,
+  limit: LimitKilograms,
+  above: Millimeters,
+) -> Layout? {
+  catalog = samples.catalog_of("{samples.products_file}\nC,Cube,100,100,100,500,,1,,1")
+  var lower = shelf(level, "C{facings}", limit)
+  lower.fitting.depth = depth
+  Layout.new(catalog, samples.bay, [lower, shelf(above)]) catch _ { none }
+}
+
+test "the top layers come off before a weaker shelf goes in" {
+  (some(before), some(after)) =
+    (cubes(10, 100, 400, 80, 525), cubes(10, 75, 400, 40, 300)) else panic("both fit")
+  reset_by_the_sheet(before, after)
+  expect printed_sentences(before, after) == [
+    "Shelf 1, place 1: take packages off Cube [C], leaving at most 4 deep and 2 high.",
+    "Shelf 1: lower it from 100 to 75 mm, and swap it for one 400 mm deep for 40 kg.",
+    "Shelf 2: lower it from 525 to 300 mm.",
+  ]
+}
+
+test "any block that's at its weight limit can safely become any other" {
+  var layouts = List<Layout>()
+  for facings in [5, 10] {
+    for depth in [200, 400] {
+      for (level, above) in [(75, 300), (100, 525), (300, 525), (300, 725)] {
+        limit = facings * (depth / 100) * ((above - level) / 100) / 2
+        layouts.push(cubes(facings, level, depth, limit, above) else panic("it just fits"))
+      }
+    }
+  }
+
+  for before in layouts {
+    for after in layouts { reset_by_the_sheet(before, after) }
+  }
 }

@@ -10,7 +10,8 @@ pub const how_to_read = "Do these in order. Shelves count from the bottom and pl
 
 // One sentence for each step from `before` to the layout.
 pub fn change_list(before: [Shelf], layout: Layout) -> List<Text> {
-  changes.between(before, layout.shelves).map(step => sentence(step, layout.catalog.value))
+  catalog = layout.catalog.value
+  changes.between(catalog, layout.bay, before, layout.shelves).map(step => sentence(step, catalog))
 }
 
 fn sentence(step: Step, catalog: Catalog) -> Text {
@@ -21,6 +22,7 @@ fn sentence(step: Step, catalog: Catalog) -> Text {
       verb = if facings > block.facings { "widen" } else { "narrow" }
       "{at(spot)}: {verb} {name(block, catalog)} from {block.facings} to {facings}."
     }
+    :thin(spot, block, most) => "{at(spot)}: take packages off {name(block, catalog)}, leaving at most {most.deep} deep and {most.high} high."
     :remove_shelf(shelf, fitting) => "Shelf {shelf + 1}: take out the shelf at {fitting.level} mm."
     :add_shelf(shelf, fitting) =>
       "Shelf {shelf + 1}: put in a shelf at {fitting.level} mm, {size(fitting)}."

@@ -1,5 +1,6 @@
 // The steps of a change list, what each one means, and a sheet on which they're worked out.
 import ./arrangement { Block, Facings, Fitting, Shelf, Spot }
+import ./capacity { Fill }
 
 // A step's positions are those at the time that it's done. Each also says what should be found
 // there.
@@ -7,6 +8,7 @@ pub type Step =
   | take_off(spot: Spot, block: Block)
   | put_on(spot: Spot, block: Block)
   | resize(spot: Spot, block: Block, facings: Facings)
+  | thin(spot: Spot, block: Block, most: Fill)
   | remove_shelf(shelf: Size, fitting: Fitting)
   | add_shelf(shelf: Size, fitting: Fitting)
   | adjust_shelf(shelf: Size, from: Fitting, to: Fitting)
@@ -46,6 +48,7 @@ spec fn after_step(bay: [Board], step: Step) -> [Board]? {
         none
       }
     }
+    :thin(spot, block, _) => if has_block(bay, spot, block) { bay } else { none }
     :remove_shelf(shelf, fitting) => {
       board = try bay.get(shelf)
       if board.fitting != fitting or board.blocks.size > 0 { return none }
@@ -94,6 +97,11 @@ pub fn Worksheet.put_on(edit self, spot: Spot, block: Block) {
 pub fn Worksheet.resize(edit self, spot: Spot, facings: Facings) {
   @steps.push(:resize(spot, @shelves[spot.shelf].blocks[spot.place], facings))
   @shelves[spot.shelf].blocks[spot.place].facings = facings
+}
+
+// Takes rows and layers off a block. An arrangement has only its facings, so that doesn't change.
+pub fn Worksheet.thin(edit self, spot: Spot, most: Fill) {
+  @steps.push(:thin(spot, @shelves[spot.shelf].blocks[spot.place], most))
 }
 
 pub fn Worksheet.remove_shelf(edit self, shelf: Size) {

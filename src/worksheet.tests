@@ -5,6 +5,7 @@ test "each change to the shelves is written down, with what was there" {
   var sheet = Worksheet([shelf(100, "B2 T1"), shelf(500)])
   sheet.take_off(first)
   sheet.resize(first, 3)
+  sheet.thin(first, Fill { deep: 2, high: 1 })
   sheet.put_on(second, Block { code: "O", facings: 1 })
   sheet.remove_shelf(1)
   sheet.adjust_shelf(0, shelf(200).fitting)
@@ -14,6 +15,7 @@ test "each change to the shelves is written down, with what was there" {
   expect sheet.steps == [
     :take_off(first, Block { code: "B", facings: 2 }),
     :resize(first, Block { code: "T", facings: 1 }, 3),
+    :thin(first, Block { code: "T", facings: 3 }, Fill { deep: 2, high: 1 }),
     :put_on(second, Block { code: "O", facings: 1 }),
     :remove_shelf(1, shelf(500).fitting),
     :adjust_shelf(0, shelf(100).fitting, shelf(200).fitting),
