@@ -53,6 +53,14 @@ pub spec fn fits(catalog: Catalog, bay: Bay, shelves: [Shelf]) -> Bool {
   }
 }
 
+pub spec fn has_code(blocks: [Block], code: Str) -> Bool {
+  any block in blocks { block.code == code }
+}
+
+pub spec fn is_placed(shelves: [Shelf], code: Str) -> Bool {
+  any shelf in shelves { has_code(shelf.blocks, code) }
+}
+
 pub spec fn stock_in(catalog: Catalog, blocks: [Block], depth: Int, height: Int, code: Str) -> Int {
   blocks.sum(block => if block.code == code {
     packages_in(catalog, block, depth, height)

@@ -17,6 +17,7 @@ pub type Layout {
   claim every code: Text {
     (@stocks.get(code) else 0) == fit.stock(@catalog.value, @bay, @shelves, code)
   }
+  claim every code: Text { @stocks.has(code) == fit.is_placed(@shelves, code) }
 
 // Why an arrangement doesn't fit. It's always about one shelf, which counts from 0 at the bottom.
 pub data Misfit { shelf: Size, reason: Reason }
@@ -122,6 +123,8 @@ fn count_stocks(catalog: Catalog, bay: Bay, shelves: [Shelf]) -> Map<Text, Int> 
     (result.get(code) else 0) == fit.stock(catalog, bay, shelves, code)
   }
 
+  claim every code: Text { result.has(code) == fit.is_placed(shelves, code) }
+
   var stocks = Map<Text, Int>()
   for index, shelf in shelves {
     add_stocks(edit stocks, catalog, shelf, arrangement.headroom(bay, shelves, index))
@@ -135,6 +138,10 @@ fn add_stocks(edit stocks: Map<Text, Int>, catalog: Catalog, shelf: Shelf, headr
     (stocks.get(code) else 0)
       == ((old stocks).get(code) else 0)
         + fit.stock_in(catalog, shelf.blocks, shelf.fitting.depth, headroom, code)
+  }
+
+  claim every code: Text {
+    stocks.has(code) == ((old stocks).has(code) or fit.has_code(shelf.blocks, code))
   }
 
   for place, block in shelf.blocks {

@@ -1,5 +1,5 @@
 import ./arrangement { Bay }
-import ./samples { layout_of, shelf }
+import ./samples { Sketch, layout_of, shelf }
 
 fn printed(layout: Layout, last_week: [Shelf]) -> Text {
   printout(layout, last_week, time.Date.of(2027, 1, 8) else panic("that's a date"))
@@ -59,6 +59,19 @@ test "the sheet has the picture, the shelves, the shortages and the changes" {
     [ ] 1. Shelf 1, place 2: narrow Oil [O] from 2 to 1.
     [ ] 2. Shelf 2: raise it from 550 to 600 mm.
     """
+}
+
+test "the sheet lists just the products that run out, deals first and then the soonest" (
+  sketch: Sketch,
+) {
+  layout = sketch.layout()
+  sheet = printed(layout, layout.shelves)
+  rows = (sheet.cut_text("Refill\n").1 else "").cut_text("\n\n").0.lines()
+  expect rows.map(row => copy row.trim_prefix("*")[..1]).sorted() == samples.running_out(layout)
+  expect sheet.contains("Everything on the shelves lasts") == rows.is_empty()
+
+  // Whatever runs out has less than ten days, so its days sort as text.
+  expect rows.map(row => (not row.starts_with("*"), row.words().list()[3])).is_sorted()
 }
 
 test "a wide bay is printed in strips that fit the page" {

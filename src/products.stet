@@ -38,7 +38,7 @@ pub fn Product.lift_percent(self) -> LiftPercent { @member_lift else 0 }
 pub fn Product.is_member_deal(self) -> Bool { @lift_percent() > 0 }
 
 // The products by their codes, in the order of the file.
-pub type Catalog = Map<Text, Product>
+pub type Catalog = Map<Text, Product> where every code, product in it { product.code == code }
 
 pub type CatalogError = no_products | repeated_code(line: Int, code: Text)
 
@@ -54,7 +54,7 @@ pub CatalogError is Shown {
 // A spreadsheet that's set up for South Africa writes semicolons between cells, and 12,5 for 12.5.
 pub fn read_catalog(text: Str) -> Catalog {
   separator = csv.guess_separator(text)
-  var reader = csv.named_reader(text, separator), catalog = Catalog()
+  var reader = csv.named_reader(text, separator), catalog = Map<Text, Product>()
   reader.rename_columns(name => name.trim().lower_ascii())
   while reader.next() {
     if reader.row.all(cell => cell.is_blank()) { continue }

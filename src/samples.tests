@@ -40,6 +40,12 @@ pub fn blocks_text(shelves: [Shelf]) -> Text {
   shelves.map(each => each.blocks.map(block => "{block.code}{block.facings}").join(" ")).join(" | ")
 }
 
+// The codes of the placed sample products that run out, by needs that were worked out by hand.
+pub fn running_out(layout: Layout) -> List<Text> {
+  needs: List<(Text, Int)> = [("B", 15), ("M", 6), ("O", 2), ("T", 28)]
+  needs.filter(((code, need)) => 0 < layout.stock(code) < need).map(((code, _)) => code)
+}
+
 table Code | text: Str {
   beans    | "B"
   maize    | "M"

@@ -1,5 +1,6 @@
 // How long a product's stock lasts. Sales are counted in ten-thousandths of a package, which is
 // exact for sales with two decimal places and a lift in whole percent.
+import ./fit
 import ./layout { Layout }
 import ./products { Product }
 
@@ -85,11 +86,47 @@ pub fn is_short_from_lift(product: Product, stock: Int) -> Bool {
   needed(Product { ..product, member_lift: none }) <= stock < needed(product)
 }
 
+spec fn runs_out(layout: Layout, code: Str) -> Bool {
+  catalog = layout.catalog.value
+  fit.is_placed(layout.shelves, code)
+    and catalog.get(code) is some(product)
+    and not lasts(product, fit.stock(catalog, layout.bay, layout.shelves, code))
+}
+
 // The placed products that run out before their refill. Members' deals come first, and within each
 // group the one that runs out soonest.
 pub fn shortages(layout: Layout) -> List<Product> {
+  // It has every placed product that runs out, just once, and nothing else.
+  claim every code, product in layout.catalog.value {
+    if runs_out(layout, code) { result.has(product) }
+  }
+
+  claim every product in result {
+    layout.catalog.value.get(product.code) == product and runs_out(layout, product.code)
+  }
+
+  claim every i in 0..result.size {
+    every j in 0..i { result[i].code != result[j].code }
+  }
+
+  // No member deal is listed under an ordinary product.
+  claim every i in 0..result.size {
+    every j in 0..i {
+      if (result[i].member_lift else 0) > 0 { (result[j].member_lift else 0) > 0 }
+    }
+  }
+
   var short = List<Product>()
   for code, stock in layout.stocks {
+    invariant every each, product in layout.catalog.value {
+      if not _rest.has(each) and runs_out(layout, each) { short.has(product) }
+    }
+
+    invariant every product in short { not _rest.has(product.code) }
+    invariant every i in 0..short.size {
+      every j in 0..i { short[i].code != short[j].code }
+    }
+
     product = layout.catalog.value[code]
     if stock < needed(product) { short.push(product) }
   }

@@ -1,4 +1,4 @@
-import ./samples { shelf }
+import ./samples { Sketch, shelf }
 import ./screen { Screen, down, left, right, up }
 
 fn sample(size: (Int, Int) = (80, 24)) -> Screen {
@@ -26,6 +26,23 @@ test "the arrows go to the next block, or the one straight above or below" {
 
 test "products that aren't on any shelf are counted apart" {
   expect Screen([shelf(100, "O1")]).shows("Nothing runs out, 3 not placed")
+}
+
+test "the heading counts what runs out, and what isn't placed" (sketch: Sketch) {
+  layout = sketch.layout()
+  short = samples.running_out(layout)
+  heading = Screen(layout.shelves, (120, 10)).text.lines()[0]
+  deals = if short.has("M") { "1 *deal" } else { "0 *deals" }
+  expect heading.starts_with(
+    if short.is_empty() { "Nothing runs out" } else { "{short.size} running out ({deals})" }
+  )
+
+  unplaced = 4 - Set.of(layout.shelves.flat_map(each => each.blocks.map(block => block.code))).size
+  expect if unplaced == 0 {
+    not heading.contains("placed")
+  } else {
+    heading.contains(", {unplaced} not placed")
+  }
 }
 
 test "the main keys fit on the last row" {
