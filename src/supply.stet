@@ -12,6 +12,12 @@ pub spec fn lasts(product: Product, stock: Int) -> Bool {
   stock * 100 * 100 >= hundredths_sold * 100 + hundredths_sold * (product.member_lift else 0)
 }
 
+// Whether this many packages last for a time in hundredths of a day, with the members' lift.
+spec fn lasts_for(product: Product, stock: Int, hundredths: Int) -> Bool {
+  percent = 100 + (product.member_lift else 0)
+  stock * 100 * 100 * 100 >= product.daily_sales.units * percent * hundredths
+}
+
 fn parts_per_day(product: Product) -> Int {
   product.daily_sales.units * (100 + product.lift_percent())
 }
@@ -48,6 +54,16 @@ pub fn supply(product: Product, stock: Int) -> Supply {
   // The days never look as if they reach the refill when they don't, nor the other way round.
   claim (result.tenths is some(tenths) and tenths < product.refill_days * 10)
     == not lasts(product, stock)
+
+  // The days are rounded down to a tenth.
+  claim (result.tenths is none) == (product.daily_sales.units == 0)
+  claim if result.tenths is some(tenths) {
+    lasts_for(product, stock, tenths * 10) and not lasts_for(product, stock, (tenths + 1) * 10)
+  }
+
+  // The other colors change at a quarter past the refill, and at twice it.
+  claim (result.band is :enough | :ample) == lasts_for(product, stock, product.refill_days * 125)
+  claim (result.band is :ample) == lasts_for(product, stock, product.refill_days * 200)
 
   per_day = parts_per_day(product)
   if per_day == 0 { return Supply { tenths: none, band: :ample } }
