@@ -21,6 +21,14 @@ pub data Block { code: Text, facings: Facings }
 // The blocks stand side by side, starting at the left end of the shelf.
 pub data Shelf { fitting: Fitting, blocks: List<Block> = [] }
 
+// Whether two arrangements are the same, apart from what stands on one shelf.
+pub spec fn only_blocks_differ(before: [Shelf], after: [Shelf], shelf: Int) -> Bool {
+  after.size == before.size and every each in 0..after.size {
+    after[each].fitting == before[each].fitting
+      and (each == shelf or after[each].blocks == before[each].blocks)
+  }
+}
+
 // The clear height above a shelf, up to the underside of the next one or the top of the bay.
 pub fn headroom(bay: Bay, shelves: [Shelf], index: Size) -> Int {
   require index < shelves.size

@@ -1,7 +1,7 @@
 // The steps that turn one arrangement into another, in an order in which they can be done in the
 // aisle: make room, then see to the shelves, then fill them.
 import diff
-import ./arrangement { Bay, Block, Shelf, Spot }
+import ./arrangement { Bay, Block, Shelf, Spot, only_blocks_differ }
 import ./capacity { Fill }
 import ./measures { Millimeters }
 import ./products { Catalog, Product }
@@ -135,13 +135,6 @@ fn add_shelves(edit sheet: Worksheet, after: [Shelf]) {
   while sheet.shelves.size > after.size {
     fill(edit sheet, after.size, [])
     sheet.remove_shelf(after.size)
-  }
-}
-
-spec fn only_blocks_differ(before: [Shelf], after: [Shelf], shelf: Int) -> Bool {
-  after.size == before.size and every each in 0..after.size {
-    after[each].fitting == before[each].fitting
-      and (each == shelf or after[each].blocks == before[each].blocks)
   }
 }
 

@@ -8,11 +8,16 @@ pub spec fn clear_height(bay: Bay, shelves: [Shelf], index: Int) -> Int {
   shelves[index + 1].fitting.level - shelf_thickness - shelves[index].fitting.level
 }
 
+// The whole packages behind and above one facing, including itself.
+pub spec fn per_facing(product: Product, depth: Int, height: Int) -> Int {
+  layers = height / product.height
+  (depth / product.depth) * min(layers, product.max_stack else layers)
+}
+
 // The whole packages in a full block, on a shelf of this depth and clear height.
 pub spec fn packages_in(catalog: Catalog, block: Block, depth: Int, height: Int) -> Int {
   product = catalog.get(block.code) else return 0
-  layers = height / product.height
-  block.facings * ((depth / product.depth) * min(layers, product.max_stack else layers))
+  block.facings * per_facing(product, depth, height)
 }
 
 pub spec fn grams_in(catalog: Catalog, block: Block, depth: Int, height: Int) -> Int {

@@ -1,7 +1,10 @@
 // Suggests who should give up space, so that a product can have one more facing.
-import ./arrangement { Block, Spot }
+part proofs/trades
+
+import ./arrangement { Bay, Block, Shelf, Spot, only_blocks_differ }
+import ./fit
 import ./layout { Layout }
-import ./products { Product }
+import ./products { Catalog, Product }
 import ./supply { lasts }
 
 pub data Gift { donor: Product, facings: Int }
@@ -22,33 +25,31 @@ spec fn spares_donors(before: Layout, after: Layout) -> Bool {
   }
 }
 
+// The taker gains packages, and whichever product loses some is named as a donor. Nothing changes
+// but the blocks of one shelf.
+spec fn is_as_described(trade: Trade, before: Layout, taker: Product) -> Bool {
+  after = trade.after
+  identical(after.catalog, before.catalog)
+    and after.bay == before.bay
+    and only_blocks_differ(before.shelves, after.shelves, trade.spot.shelf)
+    and (after.stocks.get(taker.code) else 0) > (before.stocks.get(taker.code) else 0)
+    and every code, product in before.catalog.value {
+      (after.stocks.get(code) else 0) >= (before.stocks.get(code) else 0)
+        or any gift in trade.gifts { gift.donor == product }
+    }
+}
+
 // Tries the shelves that the product is on, and then the nearest others.
 pub fn suggest(layout: Layout, product: Product) -> Trade? {
+  require layout.catalog.value.get(product.code) == product
   claim if result is some(trade) { spares_donors(layout, trade.after) }
-  claim if result is some(trade) { trade.after.stock(product.code) > layout.stock(product.code) }
-  claim if result is some(trade) {
-    identical(trade.after.catalog, layout.catalog) and trade.after.bay == layout.bay
-  }
+  claim if result is some(trade) { is_as_described(trade, layout, product) }
 
   for shelf in shelves_by_distance(layout, product) {
-    trade = propose(layout, product, shelf) else continue
-    if not is_fair(layout, trade.after, product) { panic("a trade takes only what can be spared") }
-    return trade
+    if propose(layout, product, shelf) is some(trade) { return trade }
   }
 
   none
-}
-
-fn is_fair(before: Layout, after: Layout, taker: Product) -> Bool {
-  claim result
-    == (spares_donors(before, after) and after.stock(taker.code) > before.stock(taker.code))
-
-  for code, product in before.catalog.value {
-    left = after.stock(code)
-    if left < before.stock(code) and left < supply.needed(product) { return false }
-  }
-
-  after.stock(taker.code) > before.stock(taker.code)
 }
 
 fn shelves_by_distance(layout: Layout, product: Product) -> List<Int> {
@@ -76,6 +77,9 @@ fn Offer.facing(self) -> Room {
 // Orders the offers by how long the donor would last past its refill if it gave one more facing. At
 // a tie, a member deal is the last to give. An offer that's used up comes below all the others.
 fn Offer.comfort(self) -> (Int, Bool) {
+  proved require is_affordable(self)
+  claim (result.0 >= 0) == (@taken < @spare)
+
   if @taken == @spare { return (-1, false) }
 
   tenths = supply.supply(@donor, @stock - (@taken + 1) * @packages).tenths else Int.max_value()
@@ -84,8 +88,15 @@ fn Offer.comfort(self) -> (Int, Bool) {
 
 // A donor keeps at least one facing, since dropping a product isn't the program's decision.
 fn offers_on(layout: Layout, shelf: Size, taker: Product) -> List<Offer> {
+  require shelf < layout.shelves.size
+  claim are_sound(layout, shelf, result)
+  claim every offer in result { offer.taken == 0 and offer.donor.code != taker.code }
+
   var offers = List<Offer>()
   for place, block in layout.shelves[shelf].blocks {
+    invariant are_sound(layout, shelf, offers)
+    invariant every offer in offers { offer.place < place }
+
     donor = layout.product(block)
     stock = layout.stock(block.code)
     packages = layout.fill(shelf, donor).packages()
@@ -100,13 +111,28 @@ fn offers_on(layout: Layout, shelf: Size, taker: Product) -> List<Offer> {
 
 // Takes facings from the offers until nothing is lacking. Returns false if they don't have enough.
 fn collect(edit offers: List<Offer>, wanted: Room) -> Bool {
+  proved require every offer in offers { offer.taken == 0 and is_affordable(offer) }
+  claim only_taken_differs(old offers, offers)
+  claim if result {
+    width_given(offers) >= wanted.width and grams_given(offers) >= wanted.grams
+  }
+
   var at_best = wanted
   for offer in offers { at_best = at_best.plus(offer.facing(), -offer.spare) }
+  prove at_best.width == wanted.width - width_offered(offers)
+  prove at_best.grams == wanted.grams - grams_offered(offers)
   if at_best.is_lacking() { return false }
 
   var lacking = wanted
   while lacking.is_lacking() {
+    invariant only_taken_differs(old offers, offers)
+    invariant lacking.width == wanted.width - width_given(offers)
+    invariant lacking.grams == wanted.grams - grams_given(offers)
+
+    proof some_are_left(old offers, offers)
+    prove any offer in offers { offer.taken < offer.spare }
     best = offers.find_max_by(offer => offer.comfort()) else panic("the offers have enough")
+    prove offers[best].taken < offers[best].spare
     offers[best].taken += 1
     lacking = lacking.plus(offers[best].facing(), -1)
   }
@@ -122,33 +148,88 @@ fn collect(edit offers: List<Offer>, wanted: Room) -> Bool {
   true
 }
 
-fn propose(layout: Layout, taker: Product, shelf: Size) -> Trade? {
+// The shelf's blocks once the donors have given what was taken.
+fn narrowed(layout: Layout, shelf: Size, offers: [Offer]) -> List<Block> {
+  proved require shelf < layout.shelves.size and are_sound(layout, shelf, offers)
+  claim is_narrowed(layout, shelf, offers, result)
+
+  var blocks = layout.shelves[shelf].blocks
+  for done, offer in offers {
+    invariant is_narrowed(layout, shelf, offers[..done], blocks)
+    invariant every later in done..offers.size {
+      blocks[offers[later].place] == layout.shelves[shelf].blocks[offers[later].place]
+    }
+
+    proof narrow_one(layout, shelf, offers, done, blocks)
+    blocks[offer.place].facings -= offer.taken
+  }
+
+  blocks
+}
+
+// Widens the product's block, or starts one at the right. Returns its place.
+fn add_facing(edit blocks: List<Block>, code: Str) -> Size {
+  claim has_gained(old blocks, blocks, code, result)
+
+  place = blocks.find_where(block => block.code == code) else blocks.size
+  if place < blocks.size {
+    blocks[place].facings += 1
+  } else {
+    blocks.push(Block { code, facings: 1 })
+  }
+
+  place
+}
+
+// What the shelf lacks for one more facing, or none if the product can't stand there at all.
+fn lacking_for(layout: Layout, taker: Product, shelf: Size) -> Room? {
+  require shelf < layout.shelves.size
+  claim (result is none) == (facing_on(layout, shelf, taker) == 0)
+  claim if result is some(room) { is_lacking_for(layout, taker, shelf, room) }
+
   packages = layout.fill(shelf, taker).packages()
   if packages == 0 { return none }
 
   free_grams = layout.shelves[shelf].fitting.max_kilograms * 1000 - layout.full_grams(shelf)
-  wanted = Room {
-    width: taker.width - layout.free_width(shelf),
-    grams: packages * taker.grams - free_grams,
+  Room { width: taker.width - layout.free_width(shelf), grams: packages * taker.grams - free_grams }
+}
+
+fn gifts_of(offers: [Offer]) -> List<Gift> {
+  claim every offer in offers {
+    offer.taken <= 0 or any gift in result { gift.donor == offer.donor }
   }
 
+  var gifts = List<Gift>()
+  for offer in offers {
+    if offer.taken > 0 {
+      gifts.push(Gift { donor: offer.donor, facings: offer.taken })
+    }
+  }
+
+  gifts
+}
+
+fn propose(layout: Layout, taker: Product, shelf: Size) -> Trade? {
+  require shelf < layout.shelves.size
+  proved require layout.catalog.value.get(taker.code) == taker
+  claim if result is some(trade) { spares_donors(layout, trade.after) }
+  claim if result is some(trade) { is_as_described(trade, layout, taker) }
+
+  wanted = try lacking_for(layout, taker, shelf)
   var offers = offers_on(layout, shelf, taker)
   if not collect(edit offers, wanted) { return none }
 
-  var shelves = layout.shelves, gifts = List<Gift>()
-  edit blocks = shelves[shelf].blocks
-  for offer in offers.filter(offer => offer.taken > 0) {
-    blocks[offer.place].facings -= offer.taken
-    gifts.push(Gift { donor: offer.donor, facings: offer.taken })
-  }
+  var blocks = narrowed(layout, shelf, offers), shelves = layout.shelves
+  spec given = blocks
+  place = add_facing(edit blocks, taker.code)
+  proof gain_one(layout, shelf, given, blocks, taker, place)
+  shelves[shelf].blocks = blocks
+  proof one_shelf_changes(layout, shelves, shelf)
+  proof still_fits(layout, shelves, shelf)
+  proof donors_last(layout, shelf, offers, given)
 
-  place = blocks.find_where(block => block.code == taker.code) else blocks.size
-  if place < blocks.size {
-    blocks[place].facings += 1
-  } else {
-    blocks.push(Block { code: taker.code, facings: 1 })
-  }
-
+  // This shows that the panic is never reached.
+  prove fit.fits(layout.catalog.value, layout.bay, shelves)
   after = layout.rearranged(shelves) catch misfit { panic("the gifts make enough room: {misfit}") }
-  Trade { spot: Spot { shelf, place }, gifts, after }
+  Trade { spot: Spot { shelf, place }, gifts: gifts_of(offers), after }
 }

@@ -1,4 +1,3 @@
-import ./arrangement { Shelf }
 import ./samples { Sketch, blocks_text, layout_of, shelf }
 
 fn traded(take shelves: List<Shelf>, code: Str) -> Text {
@@ -42,13 +41,6 @@ test "a donor can give up weight where there's width to spare" {
 
 test "a product whose own shelf can't help gets a block on the nearest that can" {
   expect traded([shelf(25), shelf(400, "O2"), shelf(840, "B5 T3")], "B") == " | O2 B1 | B5 T3"
-}
-
-test "the check turns down a trade that starves its donor, or gives nothing" {
-  before = layout_of([shelf(840, "B4 T4")])
-  beans = before.catalog.value["B"]
-  expect not is_fair(before, layout_of([shelf(840, "B5 T2")]), beans)
-  expect not is_fair(before, before, beans)
 }
 
 // Whether the product can gain a facing on a shelf, if its neighbors are narrowed one facing at a

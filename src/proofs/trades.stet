@@ -1,0 +1,272 @@
+// Why a trade fits its shelf, and leaves its donors enough.
+part of trades
+
+spec fn height_of(layout: Layout, shelf: Int) -> Int {
+  fit.clear_height(layout.bay, layout.shelves, shelf)
+}
+
+spec fn depth_of(layout: Layout, shelf: Int) -> Int {
+  layout.shelves.get(shelf)?.fitting.depth else 0
+}
+
+spec fn blocks_of(layout: Layout, shelf: Int) -> [Block] {
+  found = layout.shelves.get(shelf) else return []
+  found.blocks
+}
+
+// What these blocks would hold, take up and weigh on one of the layout's shelves.
+spec fn stock_on(layout: Layout, shelf: Int, blocks: [Block], code: Str) -> Int {
+  fit.stock_in(
+    layout.catalog.value,
+    blocks,
+    depth_of(layout, shelf),
+    height_of(layout, shelf),
+    code,
+  )
+}
+
+spec fn width_on(layout: Layout, blocks: [Block]) -> Int {
+  blocks.sum(block => fit.width_of(layout.catalog.value, block))
+}
+
+spec fn grams_on(layout: Layout, shelf: Int, blocks: [Block]) -> Int {
+  blocks.sum(
+    block => fit.grams_in(
+      layout.catalog.value,
+      block,
+      depth_of(layout, shelf),
+      height_of(layout, shelf),
+    )
+  )
+}
+
+spec fn facing_on(layout: Layout, shelf: Int, product: Product) -> Int {
+  fit.per_facing(product, depth_of(layout, shelf), height_of(layout, shelf))
+}
+
+// The donor would last even if all of its offer were taken.
+spec fn is_affordable(offer: Offer) -> Bool {
+  offer.packages > 0
+    and 0 <= offer.taken <= offer.spare
+    and lasts(offer.donor, offer.stock - offer.spare * offer.packages)
+}
+
+// An offer is affordable, and true to its block.
+spec fn is_sound(layout: Layout, shelf: Int, offer: Offer) -> Bool {
+  blocks_of(layout, shelf).get(offer.place) is some(block)
+    and block.code == offer.donor.code
+    and layout.catalog.value.get(block.code) == offer.donor
+    and offer.stock == (layout.stocks.get(block.code) else 0)
+    and offer.packages == facing_on(layout, shelf, offer.donor)
+    and offer.spare < block.facings
+    and is_affordable(offer)
+}
+
+spec fn are_sound(layout: Layout, shelf: Int, offers: [Offer]) -> Bool {
+  (every offer in offers { is_sound(layout, shelf, offer) }) and every i in 0..offers.size {
+    every j in 0..i {
+      offers[j].place < offers[i].place and offers[j].donor.code != offers[i].donor.code
+    }
+  }
+}
+
+spec fn only_taken_differs(before: [Offer], after: [Offer]) -> Bool {
+  after.size == before.size and every i in 0..after.size {
+    after[i] == Offer { ..before[i], taken: after[i].taken }
+      and 0 <= after[i].taken <= after[i].spare
+  }
+}
+
+spec fn width_given(offers: [Offer]) -> Int { offers.sum(offer => offer.taken * offer.donor.width) }
+
+spec fn grams_given(offers: [Offer]) -> Int {
+  offers.sum(offer => offer.taken * (offer.packages * offer.donor.grams))
+}
+
+spec fn width_offered(offers: [Offer]) -> Int {
+  offers.sum(offer => offer.spare * offer.donor.width)
+}
+
+spec fn grams_offered(offers: [Offer]) -> Int {
+  offers.sum(offer => offer.spare * (offer.packages * offer.donor.grams))
+}
+
+// Until all that was offered has been given, some offer has more.
+proof fn some_are_left(first: [Offer], now: [Offer]) {
+  require only_taken_differs(first, now)
+  claim if every offer in now { offer.taken == offer.spare } {
+    width_given(now) == width_offered(first) and grams_given(now) == grams_offered(first)
+  }
+
+  if now.size > 0 { some_are_left(first[..first.size - 1], now[..now.size - 1]) }
+}
+
+// The shelf's blocks have lost just what these offers gave.
+spec fn is_narrowed(layout: Layout, shelf: Int, offers: [Offer], blocks: [Block]) -> Bool {
+  own = blocks_of(layout, shelf)
+  blocks.size == own.size
+    and (every place in 0..own.size { blocks[place].code == own[place].code })
+    and width_on(layout, blocks) == width_on(layout, own) - width_given(offers)
+    and grams_on(layout, shelf, blocks) == grams_on(layout, shelf, own) - grams_given(offers)
+    and every code: Text {
+      lost = stock_on(layout, shelf, own, code) - stock_on(layout, shelf, blocks, code)
+      lost == 0 or any offer in offers {
+        offer.donor.code == code and lost == offer.taken * offer.packages
+      }
+    }
+}
+
+spec fn is_lacking_for(layout: Layout, taker: Product, shelf: Int, room: Room) -> Bool {
+  layout.shelves.get(shelf) is some(own)
+    and facing_on(layout, shelf, taker) > 0
+    and taker.depth <= depth_of(layout, shelf)
+    and taker.height <= height_of(layout, shelf)
+    and room.width == width_on(layout, own.blocks) + taker.width - layout.bay.width
+    and room.grams
+      == grams_on(layout, shelf, own.blocks)
+        + facing_on(layout, shelf, taker) * taker.grams
+        - own.fitting.max_kilograms * 1000
+}
+
+spec fn has_gained(before: [Block], after: [Block], code: Str, place: Int) -> Bool {
+  after.get(place) is some(block)
+    and block.code == code
+    and if place < before.size {
+      before[place].code == code
+        and block.facings == before[place].facings + 1
+        and after == before.with_item_at(place, block)
+    } else {
+      not fit.has_code(before, code) and block.facings == 1 and after == before + [block]
+    }
+}
+
+// Changing one block's facings changes each total in proportion.
+proof fn resize_one(
+  layout: Layout,
+  shelf: Int,
+  blocks: [Block],
+  place: Int,
+  block: Block,
+  product: Product,
+  gain: Int,
+) {
+  require 0 <= place < blocks.size, layout.catalog.value.get(block.code) == product
+  require block.code == blocks[place].code, block.facings == blocks[place].facings + gain
+
+  spec after = blocks.with_item_at(place, block)
+  claim width_on(layout, after) == width_on(layout, blocks) + gain * product.width
+  claim grams_on(layout, shelf, after)
+    == grams_on(layout, shelf, blocks) + gain * (facing_on(layout, shelf, product) * product.grams)
+  claim every code: Text {
+    stock_on(layout, shelf, after, code)
+      == stock_on(layout, shelf, blocks, code)
+        + if code == block.code { gain * facing_on(layout, shelf, product) } else { 0 }
+  }
+}
+
+proof fn narrow_one(layout: Layout, shelf: Int, offers: [Offer], done: Int, blocks: [Block]) {
+  require 0 <= done < offers.size,
+    are_sound(layout, shelf, offers),
+    is_narrowed(layout, shelf, offers[..done], blocks)
+
+  spec offer = offers[done]
+
+  require blocks[offer.place] == blocks_of(layout, shelf)[offer.place]
+
+  spec block = Block { ..blocks[offer.place], facings: blocks[offer.place].facings - offer.taken }
+  claim is_narrowed(layout, shelf, offers[..done + 1], blocks.with_item_at(offer.place, block))
+
+  resize_one(layout, shelf, blocks, offer.place, block, offer.donor, -offer.taken)
+}
+
+proof fn gain_one(
+  layout: Layout,
+  shelf: Int,
+  before: [Block],
+  after: [Block],
+  taker: Product,
+  place: Int,
+) {
+  require has_gained(before, after, taker.code, place),
+    layout.catalog.value.get(taker.code) == taker
+  claim width_on(layout, after) == width_on(layout, before) + taker.width
+  claim grams_on(layout, shelf, after)
+    == grams_on(layout, shelf, before) + facing_on(layout, shelf, taker) * taker.grams
+  claim every code: Text {
+    stock_on(layout, shelf, after, code)
+      == stock_on(layout, shelf, before, code)
+        + if code == taker.code { facing_on(layout, shelf, taker) } else { 0 }
+  }
+
+  if place < before.size {
+    resize_one(layout, shelf, before, place, after[place], taker, 1)
+  }
+}
+
+proof fn donors_last(layout: Layout, shelf: Int, offers: [Offer], blocks: [Block]) {
+  require are_sound(layout, shelf, offers), is_narrowed(layout, shelf, offers, blocks)
+  claim every code, product in layout.catalog.value {
+    lost = stock_on(layout, shelf, blocks_of(layout, shelf), code)
+      - stock_on(layout, shelf, blocks, code)
+    lost == 0
+      or (lasts(product, (layout.stocks.get(code) else 0) - lost)
+        and any offer in offers { offer.donor == product and offer.taken > 0 })
+  }
+
+  prove every offer in offers { offer.taken * offer.packages <= offer.spare * offer.packages }
+}
+
+// The other shelves fit as they did, so only the one that changed needs a look.
+proof fn still_fits(layout: Layout, shelves: [Shelf], shelf: Int) {
+  require 0 <= shelf < shelves.size, only_blocks_differ(layout.shelves, shelves, shelf)
+
+  spec blocks = shelves[shelf].blocks
+
+  require fit.has_no_repeats(blocks)
+  require every block in blocks {
+    fit.stands_in(layout.catalog.value, block, depth_of(layout, shelf), height_of(layout, shelf))
+  }
+
+  require width_on(layout, blocks) <= layout.bay.width
+  require grams_on(layout, shelf, blocks) <= shelves[shelf].fitting.max_kilograms * 1000
+
+  claim fit.fits(layout.catalog.value, layout.bay, shelves)
+
+  prove every each in 0..shelves.size {
+    fit.clear_height(layout.bay, shelves, each) == height_of(layout, each)
+  }
+
+  prove every each in 0..shelves.size { each == shelf or shelves[each] == layout.shelves[each] }
+}
+
+// A product's stock changes by just what changes on the one shelf.
+proof fn one_shelf_changes(layout: Layout, shelves: [Shelf], shelf: Int) {
+  require 0 <= shelf < shelves.size, only_blocks_differ(layout.shelves, shelves, shelf)
+  claim every code: Text {
+    fit.stock(layout.catalog.value, layout.bay, shelves, code) - (layout.stocks.get(code) else 0)
+      == stock_on(layout, shelf, shelves[shelf].blocks, code)
+        - stock_on(layout, shelf, blocks_of(layout, shelf), code)
+  } by {
+    lower_shelves_change(layout, shelves, shelf, shelves.size, code)
+  }
+}
+
+proof fn lower_shelves_change(layout: Layout, shelves: [Shelf], shelf: Int, count: Int, code: Str) {
+  require 0 <= shelf < shelves.size,
+    0 <= count <= shelves.size,
+    only_blocks_differ(layout.shelves, shelves, shelf)
+
+  spec catalog = layout.catalog.value
+  claim fit.stock_below(catalog, layout.bay, shelves, count, code)
+      - fit.stock_below(catalog, layout.bay, layout.shelves, count, code)
+    == if count <= shelf {
+      0
+    } else {
+      stock_on(layout, shelf, shelves[shelf].blocks, code)
+        - stock_on(layout, shelf, blocks_of(layout, shelf), code)
+    }
+
+  if count > 0 {
+    lower_shelves_change(layout, shelves, shelf, count - 1, code)
+  }
+}
