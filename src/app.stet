@@ -186,9 +186,11 @@ pub fn App.add_shelf(edit self) {
 }
 
 pub fn App.remove_shelf(edit self) {
-  if @selected_block() is not none { return @refuse("Take the products off this shelf first.") }
-
   spot = @selected
+  if not @layout.shelves[spot.shelf].blocks.is_empty() {
+    return @refuse("Take the products off this shelf first.")
+  }
+
   _ = @change(spot, layout => edits.remove_shelf(layout, spot.shelf))
 }
 

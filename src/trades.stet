@@ -3,7 +3,7 @@ part proofs/trades
 
 import ./arrangement { Bay, Block, Shelf, Spot, only_blocks_differ }
 import ./fit
-import ./layout { Layout }
+import ./layout { Layout, blocks_on, is_same_bay }
 import ./products { Catalog, Product }
 import ./supply { lasts }
 
@@ -29,8 +29,7 @@ spec fn spares_donors(before: Layout, after: Layout) -> Bool {
 // but the blocks of one shelf.
 spec fn is_as_described(trade: Trade, before: Layout, taker: Product) -> Bool {
   after = trade.after
-  identical(after.catalog, before.catalog)
-    and after.bay == before.bay
+  is_same_bay(before, after)
     and only_blocks_differ(before.shelves, after.shelves, trade.spot.shelf)
     and (after.stocks.get(taker.code) else 0) > (before.stocks.get(taker.code) else 0)
     and every code, product in before.catalog.value {

@@ -9,11 +9,6 @@ spec fn depth_of(layout: Layout, shelf: Int) -> Int {
   layout.shelves.get(shelf)?.fitting.depth else 0
 }
 
-spec fn blocks_of(layout: Layout, shelf: Int) -> [Block] {
-  found = layout.shelves.get(shelf) else return []
-  found.blocks
-}
-
 // What these blocks would hold, take up and weigh on one of the layout's shelves.
 spec fn stock_on(layout: Layout, shelf: Int, blocks: [Block], code: Str) -> Int {
   fit.stock_in(
@@ -53,7 +48,7 @@ spec fn is_affordable(offer: Offer) -> Bool {
 
 // An offer is affordable, and true to its block.
 spec fn is_sound(layout: Layout, shelf: Int, offer: Offer) -> Bool {
-  blocks_of(layout, shelf).get(offer.place) is some(block)
+  blocks_on(layout, shelf).get(offer.place) is some(block)
     and block.code == offer.donor.code
     and layout.catalog.value.get(block.code) == offer.donor
     and offer.stock == (layout.stocks.get(block.code) else 0)
@@ -103,7 +98,7 @@ proof fn some_are_left(first: [Offer], now: [Offer]) {
 
 // The shelf's blocks have lost just what these offers gave.
 spec fn is_narrowed(layout: Layout, shelf: Int, offers: [Offer], blocks: [Block]) -> Bool {
-  own = blocks_of(layout, shelf)
+  own = blocks_on(layout, shelf)
   blocks.size == own.size
     and (every place in 0..own.size { blocks[place].code == own[place].code })
     and width_on(layout, blocks) == width_on(layout, own) - width_given(offers)
@@ -171,7 +166,7 @@ proof fn narrow_one(layout: Layout, shelf: Int, offers: [Offer], done: Int, bloc
 
   spec offer = offers[done]
 
-  require blocks[offer.place] == blocks_of(layout, shelf)[offer.place]
+  require blocks[offer.place] == blocks_on(layout, shelf)[offer.place]
 
   spec block = Block { ..blocks[offer.place], facings: blocks[offer.place].facings - offer.taken }
   claim is_narrowed(layout, shelf, offers[..done + 1], blocks.with_item_at(offer.place, block))
@@ -206,7 +201,7 @@ proof fn gain_one(
 proof fn donors_last(layout: Layout, shelf: Int, offers: [Offer], blocks: [Block]) {
   require are_sound(layout, shelf, offers), is_narrowed(layout, shelf, offers, blocks)
   claim every code, product in layout.catalog.value {
-    lost = stock_on(layout, shelf, blocks_of(layout, shelf), code)
+    lost = stock_on(layout, shelf, blocks_on(layout, shelf), code)
       - stock_on(layout, shelf, blocks, code)
     lost == 0
       or (lasts(product, (layout.stocks.get(code) else 0) - lost)
@@ -245,7 +240,7 @@ proof fn one_shelf_changes(layout: Layout, shelves: [Shelf], shelf: Int) {
   claim every code: Text {
     fit.stock(layout.catalog.value, layout.bay, shelves, code) - (layout.stocks.get(code) else 0)
       == stock_on(layout, shelf, shelves[shelf].blocks, code)
-        - stock_on(layout, shelf, blocks_of(layout, shelf), code)
+        - stock_on(layout, shelf, blocks_on(layout, shelf), code)
   } by {
     lower_shelves_change(layout, shelves, shelf, shelves.size, code)
   }
@@ -263,7 +258,7 @@ proof fn lower_shelves_change(layout: Layout, shelves: [Shelf], shelf: Int, coun
       0
     } else {
       stock_on(layout, shelf, shelves[shelf].blocks, code)
-        - stock_on(layout, shelf, blocks_of(layout, shelf), code)
+        - stock_on(layout, shelf, blocks_on(layout, shelf), code)
     }
 
   if count > 0 {
