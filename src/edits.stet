@@ -1,5 +1,6 @@
 // The changes that can be made to a layout. Each returns the new layout, or fails with a Misfit.
-// Their claims give the whole of the new arrangement, so nothing else can change unnoticed.
+// Their claims give the whole of the new arrangement, so nothing else can change unnoticed. Every
+// Layout fits, so the claims about failing say that only what wouldn't fit is refused.
 import ./arrangement {
   Block, Facings, Fitting, Shelf, Spot, notch, only_blocks_differ, shelf_thickness,
 }
@@ -13,6 +14,17 @@ spec fn has_blocks(before: Layout, after: Layout, shelf: Int, blocks: [Block]) -
     and blocks_on(after, shelf) == blocks
 }
 
+spec fn is_put_on(before: Layout, after: Layout, spot: Spot, block: Block) -> Bool {
+  blocks = blocks_on(before, spot.shelf)
+  spot.place <= blocks.size
+    and has_blocks(before, after, spot.shelf, blocks[..spot.place] + [block] + blocks[spot.place..])
+}
+
+spec fn is_taken_off(before: Layout, after: Layout, spot: Spot) -> Bool {
+  blocks = blocks_on(before, spot.shelf)
+  spot.place < blocks.size and has_blocks(before, after, spot.shelf, blocks.without(spot.place))
+}
+
 // One block has gained this many facings, and all else is as it was.
 spec fn is_resized(before: Layout, after: Layout, spot: Spot, gain: Int) -> Bool {
   blocks = blocks_on(before, spot.shelf)
@@ -23,6 +35,20 @@ spec fn is_resized(before: Layout, after: Layout, spot: Spot, gain: Int) -> Bool
     and has_blocks(before, after, spot.shelf, blocks.with_item_at(spot.place, now))
 }
 
+// One block is somewhere else, and apart from it every shelf is as it was.
+spec fn is_moved(before: Layout, after: Layout, from: Spot, to: Spot) -> Bool {
+  is_same_bay(before, after)
+    and after.shelves.size == before.shelves.size
+    and blocks_on(before, from.shelf).get(from.place) is some(block)
+    and blocks_on(after, to.shelf).get(to.place) == block
+    and every index, was in before.shelves {
+      now = after.shelves[index]
+      now.fitting == was.fitting
+        and (if index == to.shelf { now.blocks.without(to.place) } else { now.blocks })
+          == if index == from.shelf { was.blocks.without(from.place) } else { was.blocks }
+    }
+}
+
 // One shelf now has this fitting under the same blocks, and all else is as it was.
 spec fn has_fitting(before: Layout, after: Layout, shelf: Int, fitting: Fitting) -> Bool {
   is_same_bay(before, after)
@@ -30,15 +56,24 @@ spec fn has_fitting(before: Layout, after: Layout, shelf: Int, fitting: Fitting)
     and after.shelves == before.shelves.with_item_at(shelf, Shelf { ..was, fitting })
 }
 
+spec fn is_raised(before: Layout, after: Layout, shelf: Int, millimeters: Int) -> Bool {
+  before.shelves.get(shelf) is some(was)
+    and after.shelves.get(shelf) is some(now)
+    and now.fitting.level == was.fitting.level + millimeters
+    and has_fitting(before, after, shelf, Fitting { ..was.fitting, level: now.fitting.level })
+}
+
+// One shelf is gone, and all else is as it was.
+spec fn lacks_shelf(before: Layout, after: Layout, shelf: Int) -> Bool {
+  is_same_bay(before, after)
+    and 0 <= shelf < before.shelves.size
+    and after.shelves == before.shelves.without(shelf)
+}
+
 pub fn place(layout: Layout, spot: Spot, take block: Block) -> Layout {
-  spec blocks = blocks_on(layout, spot.shelf)
-  claim if succeeds {
-    has_blocks(
-      layout,
-      result,
-      spot.shelf,
-      blocks[..spot.place] + [old block] + blocks[spot.place..],
-    )
+  claim if succeeds { is_put_on(layout, result, spot, old block) }
+  claim if fails {
+    every after: Layout { not is_put_on(layout, after, spot, old block) }
   }
 
   var shelves = layout.shelves
@@ -47,8 +82,9 @@ pub fn place(layout: Layout, spot: Spot, take block: Block) -> Layout {
 }
 
 pub fn take_off(layout: Layout, spot: Spot) -> Layout {
-  claim if succeeds {
-    has_blocks(layout, result, spot.shelf, blocks_on(layout, spot.shelf).without(spot.place))
+  claim if succeeds { is_taken_off(layout, result, spot) }
+  claim if fails {
+    every after: Layout { not is_taken_off(layout, after, spot) }
   }
 
   var shelves = layout.shelves
@@ -58,6 +94,9 @@ pub fn take_off(layout: Layout, spot: Spot) -> Layout {
 
 pub fn widen(layout: Layout, spot: Spot) -> Layout {
   claim if succeeds { is_resized(layout, result, spot, 1) }
+  claim if fails {
+    every after: Layout { not is_resized(layout, after, spot, 1) }
+  }
 
   var shelves = layout.shelves
   edit block = shelves[spot.shelf].blocks[spot.place]
@@ -71,6 +110,9 @@ pub fn widen(layout: Layout, spot: Spot) -> Layout {
 pub fn narrow(layout: Layout, spot: Spot) -> Layout {
   require layout.shelves[spot.shelf].blocks[spot.place].facings > 1
   claim if succeeds { is_resized(layout, result, spot, -1) }
+  claim if fails {
+    every after: Layout { not is_resized(layout, after, spot, -1) }
+  }
 
   var shelves = layout.shelves
   shelves[spot.shelf].blocks[spot.place].facings -= 1
@@ -79,20 +121,9 @@ pub fn narrow(layout: Layout, spot: Spot) -> Layout {
 
 // `to` is where the block is afterward.
 pub fn move_block(layout: Layout, from: Spot, to: Spot) -> Layout {
-  claim if succeeds {
-    is_same_bay(layout, result)
-      and result.shelves.size == layout.shelves.size
-      and result.shelves[to.shelf].blocks[to.place] == layout.shelves[from.shelf].blocks[from.place]
-  }
-
-  // Apart from that block, every shelf is as it was.
-  claim if succeeds {
-    every index, was in layout.shelves {
-      now = result.shelves[index]
-      now.fitting == was.fitting
-        and (if index == to.shelf { now.blocks.without(to.place) } else { now.blocks })
-          == if index == from.shelf { was.blocks.without(from.place) } else { was.blocks }
-    }
+  claim if succeeds { is_moved(layout, result, from, to) }
+  claim if fails {
+    every after: Layout { not is_moved(layout, after, from, to) }
   }
 
   var shelves = layout.shelves
@@ -103,6 +134,9 @@ pub fn move_block(layout: Layout, from: Spot, to: Spot) -> Layout {
 
 pub fn set_fitting(layout: Layout, shelf: Size, fitting: Fitting) -> Layout {
   claim if succeeds { has_fitting(layout, result, shelf, fitting) }
+  claim if fails {
+    every after: Layout { not has_fitting(layout, after, shelf, fitting) }
+  }
 
   var shelves = layout.shelves
   shelves[shelf].fitting = fitting
@@ -111,10 +145,9 @@ pub fn set_fitting(layout: Layout, shelf: Size, fitting: Fitting) -> Layout {
 
 // Moves a shelf up with all that's on it, or down if `notches` is negative.
 pub fn move_shelf(layout: Layout, shelf: Size, notches: Int) -> Layout {
-  claim if succeeds {
-    (was, level) = (layout.shelves[shelf].fitting, result.shelves[shelf].fitting.level)
-    level == was.level + notches * 25
-      and has_fitting(layout, result, shelf, Fitting { ..was, level })
+  claim if succeeds { is_raised(layout, result, shelf, notches * 25) }
+  claim if fails {
+    every after: Layout { not is_raised(layout, after, shelf, notches * 25) }
   }
 
   fitting = layout.shelves[shelf].fitting
@@ -127,8 +160,7 @@ pub fn move_shelf(layout: Layout, shelf: Size, notches: Int) -> Layout {
 pub fn add_shelf_above(layout: Layout, shelf: Size) -> Layout {
   claim if succeeds {
     added = result.shelves[shelf + 1]
-    is_same_bay(layout, result)
-      and result.shelves.without(shelf + 1) == layout.shelves
+    lacks_shelf(result, layout, shelf + 1)
       and added.blocks.is_empty()
       and added.fitting == Fitting { ..layout.shelves[shelf].fitting, level: added.fitting.level }
   }
@@ -146,8 +178,9 @@ pub fn add_shelf_above(layout: Layout, shelf: Size) -> Layout {
 pub fn remove_shelf(layout: Layout, shelf: Size) -> Layout {
   // No block goes with the shelf.
   proved require blocks_on(layout, shelf).size == 0
-  claim if succeeds {
-    is_same_bay(layout, result) and result.shelves == layout.shelves.without(shelf)
+  claim if succeeds { lacks_shelf(layout, result, shelf) }
+  claim if fails {
+    every after: Layout { not lacks_shelf(layout, after, shelf) }
   }
 
   var shelves = layout.shelves
