@@ -4,8 +4,9 @@
 import ./arrangement {
   Block, Facings, Fitting, Shelf, Spot, notch, only_blocks_differ, shelf_thickness,
 }
-import ./layout { Layout, Misfit, blocks_on, is_same_bay }
+import ./layout { Layout, Misfit }
 import ./measures { Millimeters }
+import ./terms { blocks_on, is_same_bay }
 
 // One shelf now has these blocks, and all else is as it was.
 spec fn has_blocks(before: Layout, after: Layout, shelf: Int, blocks: [Block]) -> Bool {

@@ -19,15 +19,6 @@ pub type Layout {
   }
   claim every code: Text { @stocks.has(code) == fit.is_placed(@shelves, code) }
 
-pub spec fn is_same_bay(before: Layout, after: Layout) -> Bool {
-  identical(after.catalog, before.catalog) and after.bay == before.bay
-}
-
-pub spec fn blocks_on(layout: Layout, shelf: Int) -> [Block] {
-  found = layout.shelves.get(shelf) else return []
-  found.blocks
-}
-
 // Why an arrangement doesn't fit. It's always about one shelf, which counts from 0 at the bottom.
 pub data Misfit { shelf: Size, reason: Reason }
 

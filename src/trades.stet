@@ -3,9 +3,12 @@ part proofs/trades
 
 import ./arrangement { Bay, Block, Shelf, Spot, only_blocks_differ }
 import ./fit
-import ./layout { Layout, blocks_on, is_same_bay }
+import ./layout { Layout }
 import ./products { Catalog, Product }
 import ./supply { lasts }
+import ./terms {
+  blocks_on, depth_of, facing_on, grams_on, height_of, is_same_bay, stock_on, width_on,
+}
 
 pub data Gift { donor: Product, facings: Int }
 

@@ -1,44 +1,6 @@
 // Why a trade fits its shelf, and leaves its donors enough.
 part of trades
 
-spec fn height_of(layout: Layout, shelf: Int) -> Int {
-  fit.clear_height(layout.bay, layout.shelves, shelf)
-}
-
-spec fn depth_of(layout: Layout, shelf: Int) -> Int {
-  layout.shelves.get(shelf)?.fitting.depth else 0
-}
-
-// What these blocks would hold, take up and weigh on one of the layout's shelves.
-spec fn stock_on(layout: Layout, shelf: Int, blocks: [Block], code: Str) -> Int {
-  fit.stock_in(
-    layout.catalog.value,
-    blocks,
-    depth_of(layout, shelf),
-    height_of(layout, shelf),
-    code,
-  )
-}
-
-spec fn width_on(layout: Layout, blocks: [Block]) -> Int {
-  blocks.sum(block => fit.width_of(layout.catalog.value, block))
-}
-
-spec fn grams_on(layout: Layout, shelf: Int, blocks: [Block]) -> Int {
-  blocks.sum(
-    block => fit.grams_in(
-      layout.catalog.value,
-      block,
-      depth_of(layout, shelf),
-      height_of(layout, shelf),
-    )
-  )
-}
-
-spec fn facing_on(layout: Layout, shelf: Int, product: Product) -> Int {
-  fit.per_facing(product, depth_of(layout, shelf), height_of(layout, shelf))
-}
-
 // The donor would last even if all of its offer were taken.
 spec fn is_affordable(offer: Offer) -> Bool {
   offer.packages > 0
