@@ -10,18 +10,39 @@ import ./supply
 import ./trades { Trade }
 import ./wording
 
-pub data App {
-  layout: Layout,
-  last_week: List<Shelf>,
+pub type App {
+  pub readonly layout: Layout,
+  pub readonly last_week: List<Shelf>,
+  pub readonly past: List<Frozen<Version>> = [],
   // A block, or place 0 of an empty shelf.
-  selected: Spot = Spot { shelf: 0, place: 0 },
+  pub readonly selected: Spot = Spot { shelf: 0, place: 0 },
   // The block that was last taken off, which can be put down again.
-  in_hand: Block? = none,
-  dialog: Dialog? = none,
+  pub readonly in_hand: Block? = none,
+  pub dialog: Dialog? = none,
   // What came of the last key.
-  notice: Notice? = none,
-  is_printout_wanted: Bool = false,
-  past: List<Frozen<Version>> = [],
+  pub notice: Notice? = none,
+  pub is_printout_wanted: Bool = false,
+}
+  // Only these methods can change the plan, and each change but an undo can itself be undone.
+  claim every method {
+    before = History { layout: old @layout, last_week: old @last_week, past: old @past }
+    after = History { layout: @layout, last_week: @last_week, past: @past }
+    identical(after, before) or undoes_to(after, before) or undoes_to(before, after)
+  }
+
+// The plan, and all that an undo could bring back.
+spec data History { layout: Layout, last_week: List<Shelf>, past: List<Frozen<Version>> }
+
+spec fn history(app: App) -> History {
+  History { layout: app.layout, last_week: app.last_week, past: app.past }
+}
+
+// Whether one undo would turn `later` into `earlier`.
+spec fn undoes_to(later: History, earlier: History) -> Bool {
+  later.past.last() is some(version)
+    and identical(version.layout, earlier.layout)
+    and version.last_week == earlier.last_week
+    and identical(later.past[..later.past.size - 1], earlier.past)
 }
 
 pub type Dialog =
@@ -43,6 +64,15 @@ pub data Version { layout: Layout, last_week: List<Shelf>, selected: Spot }
 
 // Fails with a Misfit if the plan's shelves are impossible.
 pub fn App.new(catalog: Frozen<Catalog>, plan: Plan) -> App {
+  // A plan opens just as it was saved, or else it can't be saved until that's accepted.
+  claim if succeeds {
+    result.plan_to_save() is none or result.plan_to_save() == plan
+  }
+
+  claim if succeeds {
+    result.layout.bay == plan.bay and result.last_week == plan.last_week
+  }
+
   layout = refit(catalog, plan.bay, plan.this_week)
   changes = wording.change_list(plan.this_week, layout)
   App {
@@ -105,6 +135,14 @@ fn App.refuse(edit self, reason: Str) { @notice = :refused(reason) }
 // Makes a change that can be undone, and selects `spot`. If the result wouldn't fit, it says why,
 // changes nothing and returns false.
 fn App.change(edit self, spot: Spot, make: fn(Layout) -> Layout fails Misfit) -> Bool {
+  claim if result {
+    undoes_to(history(self), history(old self))
+  } else {
+    identical(history(self), history(old self)) and @notice is some(:refused(_))
+  }
+
+  claim @last_week == old @last_week
+
   changed = make(@layout) catch misfit {
     @refuse("{misfit}")
     return false
@@ -121,6 +159,12 @@ fn App.remember(edit self) {
 }
 
 pub fn App.undo(edit self) {
+  claim if (old @past).is_empty() {
+    identical(history(self), history(old self))
+  } else {
+    undoes_to(history(old self), history(self))
+  }
+
   version = @past.pop() else return @refuse("There's nothing to undo.")
   (@layout, @last_week, @selected) = (version.layout, version.last_week, version.selected)
 }
@@ -187,10 +231,6 @@ pub fn App.add_shelf(edit self) {
 
 pub fn App.remove_shelf(edit self) {
   spot = @selected
-  if not @layout.shelves[spot.shelf].blocks.is_empty() {
-    return @refuse("Take the products off this shelf first.")
-  }
-
   _ = @change(spot, layout => edits.remove_shelf(layout, spot.shelf))
 }
 
@@ -228,6 +268,10 @@ pub fn App.accept(edit self, trade: Trade) {
 }
 
 pub fn App.start_week(edit self) {
+  claim identical(@layout, old @layout)
+    and @last_week == @layout.shelves
+    and undoes_to(history(self), history(old self))
+
   @remember()
   @last_week = @layout.shelves
   @dialog = none

@@ -64,10 +64,11 @@ spec fn is_raised(before: Layout, after: Layout, shelf: Int, millimeters: Int) -
     and has_fitting(before, after, shelf, Fitting { ..was.fitting, level: now.fitting.level })
 }
 
-// One shelf is gone, and all else is as it was.
+// One empty shelf is gone, and all else is as it was.
 spec fn lacks_shelf(before: Layout, after: Layout, shelf: Int) -> Bool {
   is_same_bay(before, after)
     and 0 <= shelf < before.shelves.size
+    and before.shelves[shelf].blocks.is_empty()
     and after.shelves == before.shelves.without(shelf)
 }
 
@@ -162,7 +163,6 @@ pub fn add_shelf_above(layout: Layout, shelf: Size) -> Layout {
   claim if succeeds {
     added = result.shelves[shelf + 1]
     lacks_shelf(result, layout, shelf + 1)
-      and added.blocks.is_empty()
       and added.fitting == Fitting { ..layout.shelves[shelf].fitting, level: added.fitting.level }
   }
 
@@ -177,12 +177,12 @@ pub fn add_shelf_above(layout: Layout, shelf: Size) -> Layout {
 }
 
 pub fn remove_shelf(layout: Layout, shelf: Size) -> Layout {
-  // No block goes with the shelf.
-  proved require blocks_on(layout, shelf).size == 0
   claim if succeeds { lacks_shelf(layout, result, shelf) }
   claim if fails {
     every after: Layout { not lacks_shelf(layout, after, shelf) }
   }
+
+  if not layout.shelves[shelf].blocks.is_empty() { fail Misfit { shelf, reason: :not_empty } }
 
   var shelves = layout.shelves
   _ = shelves.remove(shelf)

@@ -24,6 +24,7 @@ pub data Misfit { shelf: Size, reason: Reason }
 
 pub type Reason =
   | missing
+  | not_empty
   | below_floor
   | no_headroom
   | unlisted(code: Text)
@@ -38,6 +39,7 @@ pub Misfit is Shown {
     number = @shelf + 1
     match @reason {
       :missing => "A bay needs at least one shelf."
+      :not_empty => "Take the products off this shelf first."
       :below_floor => "Shelf {number} would be below the floor."
       :no_headroom => "There would be no room above shelf {number}."
       :unlisted(code) => "{code} isn't in the product file."

@@ -2,6 +2,7 @@
 import extra/term_ui as ui
 import ./app { App }
 import ./arrangement { Shelf }
+import ./plan { Plan }
 import ./samples
 import ./view
 
@@ -14,11 +15,9 @@ pub const left = "\x1b[D"
 pub data Screen { app: App, session: ui.Session, text: Text = "" }
 
 pub fn Screen.new(take shelves: List<Shelf>, size: (Int, Int) = (80, 24)) -> Screen {
-  var screen = Screen {
-    app: App { last_week: shelves, layout: samples.layout_of(shelves) },
-    session: ui.Session.new(size),
-  }
-
+  plan = Plan { bay: samples.bay, last_week: shelves, this_week: shelves }
+  app = App(samples.catalog(), plan) catch e { panic("the sample shelves: {e}") }
+  var screen = Screen { app, session: ui.Session.new(size) }
   screen.press("")
   screen
 }

@@ -10,6 +10,9 @@ pub const how_to_read = "Do these in order. Shelves count from the bottom and pl
 
 // One sentence for each step from `before` to the layout.
 pub fn change_list(before: [Shelf], layout: Layout) -> List<Text> {
+  // It never says that nothing has changed when something has.
+  claim if result.is_empty() { before == layout.shelves }
+
   catalog = layout.catalog.value
   changes.between(catalog, layout.bay, before, layout.shelves).map(step => sentence(step, catalog))
 }
