@@ -37,6 +37,18 @@ Options is cli.Cli {
 const time_to_stop = 5s
 const save_interval = 250ms
 
+// Nothing else writes or removes a file.
+claim never uses files except [
+  io.read,
+  io.read_text,
+  io.make_folders,
+  io.lock,
+  zone.local,
+  system.time_zone,
+  State.save,
+  save_printout,
+]
+
 type Failure { message: LogLine }
 
 // `saved` is the plan that the file holds, and `save_problem` is why the last save failed.
@@ -100,6 +112,15 @@ fn State.unsaved_plan(self) -> Plan? {
 }
 
 fn State.save(edit self, folder: Path) {
+  // Only the plan on the screen is written, and never one whose refit hasn't been accepted.
+  claim before io.save(_, bytes, is_durable) {
+    is_durable and (old @app).plan_to_save() is some(shown) and bytes == shown.to_json().bytes
+  }
+
+  // It counts as saved only once the disk has it.
+  claim @saved == old @saved or io.save returned _
+  claim if succeeds { @app.plan_to_save() is none or @saved == @app.plan_to_save() }
+
   current = @unsaved_plan() else return
   io.save(plan_path(folder), current.to_json())
   @saved = current
@@ -156,6 +177,8 @@ fn run_on_screen(folder: Path, edit state: State) -> ui.Ending {
 
 // This changes nothing, so it can run while the plan is open.
 fn print(options: Options) -> u8 {
+  claim never uses files except [io.read, io.read_text, zone.local, system.time_zone]
+
   state = load(options, load_catalog(options.products.path()))
   if state.saved is none { fail Failure { message: "that folder has no plan" } }
   if state.app.plan_to_save() is none {

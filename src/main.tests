@@ -146,6 +146,30 @@ test "a plan that no longer fits is changed only if that's accepted" with scenar
   })
 }
 
+test "no other key accepts a refit or prints it, even one that's typed ahead" with scenarios {
+  with_tool(() => {
+    save_beans()
+    saved = read_file("bay/plan.json")
+    write_file("products.csv", products_file.replace("Beans,100", "Beans,700"))
+    process = start_command(arguments, has_terminal: true)
+    process.type_text(each("c", "p", "x", "\x1b"))
+    press(process, "", "The products have changed")
+
+    for key in ' '..='~' {
+      if key != 'y' and key != 'q' { process.type_text("{Char(key)}") }
+    }
+
+    for keys in ["\r", "\t", "\x1b[3~", "\x1b[<0;1;1M", "\x1b[200~y\x1b[201~", "\x1b"] {
+      process.type_text(keys)
+      _ = tasks.sleep(1s)
+    }
+
+    press(process, "", "The products have changed")
+    quit(process)
+    expect read_file("bay/plan.json") == saved and read_file("bay/printout.txt") is none
+  })
+}
+
 test "a bay's size is chosen when it's new" with scenarios {
   with_tool(() => {
     expect complaint("--height 100")
