@@ -1,4 +1,5 @@
-import ./samples { shelf }
+import ./plan { Plan }
+import ./samples { Sketch, shelf }
 import ./screen { Screen, down, escape, up }
 
 test "a product is found by name, and placed to the right of the selection" {
@@ -70,6 +71,39 @@ test "the change list has what differs from last week, and not each key that was
   screen.press("+++-udc")
   expect screen.shows("1. Shelf 1, place 1: widen Beans [B] from 2 to 4.")
     and not screen.shows("2. ")
+}
+
+test "every step of the change list can be read in full on the screen" (
+  first: Sketch,
+  second: Sketch,
+) {
+  plan = Plan {
+    bay: samples.bay,
+    last_week: first.layout().shelves,
+    this_week: second.layout().shelves,
+  }
+
+  var screen = Screen(plan.this_week)
+  screen.app = App(samples.catalog(), plan)
+  screen.press("c")
+  for index, step in wording.change_list(plan.last_week, screen.app.layout) {
+    while not dialog_words(screen).contains(" {index + 1}. {step}") {
+      shown = screen.text
+      screen.press(down)
+      expect screen.text != shown
+    }
+  }
+}
+
+// The words inside a dialog that's 76 columns wide, unwrapped and without the scroll bar.
+fn dialog_words(screen: Screen) -> Text {
+  var text = ""
+  for line in screen.text.lines() {
+    for character in line.pad_end(80).char_list()[3..76] { text.push_char(character) }
+    text.push(' ')
+  }
+
+  text.replace("┃", " ").words().list().join(" ")
 }
 
 test "a new week starts only after y, and can be undone" {
