@@ -103,8 +103,6 @@ fn blocks_that_fit(bare: Layout, shelf: Size, saved: [Block]) -> List<Block> {
     if fit.stands_in(bare.catalog.value, block, depth_of(bare, shelf), height_of(bare, shelf)) {
       grams_across(bare, shelf, block) > 0
     }
-  } by {
-    standing_blocks_weigh(bare, shelf, block)
   }
 
   proof totals_split(bare, shelf, saved)

@@ -157,6 +157,7 @@ fn narrowed(layout: Layout, shelf: Size, offers: [Offer]) -> List<Block> {
 
   var blocks = layout.shelves[shelf].blocks
   for done, offer in offers {
+    // The offers so far have been taken, and the blocks of the others are untouched.
     invariant is_narrowed(layout, shelf, offers[..done], blocks)
     invariant every later in done..offers.size {
       blocks[offers[later].place] == layout.shelves[shelf].blocks[offers[later].place]

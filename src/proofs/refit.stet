@@ -121,9 +121,3 @@ proof fn totals_split(bare: Layout, shelf: Int, blocks: [Block]) {
 
   if blocks.size > 0 { totals_split(bare, shelf, blocks[..blocks.size - 1]) }
 }
-
-proof fn standing_blocks_weigh(bare: Layout, shelf: Int, block: Block) {
-  claim if fit.stands_in(bare.catalog.value, block, depth_of(bare, shelf), height_of(bare, shelf)) {
-    grams_across(bare, shelf, block) > 0
-  }
-}

@@ -188,12 +188,6 @@ proof fn still_fits(layout: Layout, shelves: [Shelf], shelf: Int) {
   require grams_on(layout, shelf, blocks) <= shelves[shelf].fitting.max_kilograms * 1000
 
   claim fit.fits(layout.catalog.value, layout.bay, shelves)
-
-  prove every each in 0..shelves.size {
-    fit.clear_height(layout.bay, shelves, each) == height_of(layout, each)
-  }
-
-  prove every each in 0..shelves.size { each == shelf or shelves[each] == layout.shelves[each] }
 }
 
 // A product's stock changes by just what changes on the one shelf.
