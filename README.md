@@ -60,14 +60,35 @@ It's CSV in UTF-8, with commas, or with semicolons and decimal commas. Other col
   weight limit when full. Each change is checked as it's made, and that check is proved to accept
   exactly what fits.
 - A product is rated as running out exactly when its stock is less than it sells before its refill,
-  with the lift.
-- The steps of the change list can each be followed, and give exactly the new arrangement. Putting
-  them into words is only tested.
+  with the lift. Its days are rounded down to a tenth, and the other ratings change where this page
+  says. Drawing them is only tested.
+- The list of shortages has each placed product that runs out, once, and nothing else, with member
+  deals first. Their order by days, and the heading and printout that show them, are only tested.
+- A suggested trade fits, adds to the short product's stock and changes just one shelf. Any product
+  that loses packages is named as a donor, and still lasts until its refill. That a trade is found
+  whenever one shelf can spare a facing, and the numbers shown with it, are only tested.
+- The steps of the change list find the shelves and blocks that they name, and give exactly the new
+  arrangement. The list is never empty if something has changed. The proof stops before the words,
+  and doesn't cover room or weight between steps: see the packer below.
+- An edit changes just the block or shelf that it's given, and is refused only if the result wouldn't
+  fit, or if a shelf to be removed isn't empty. Where a new shelf goes and when it's refused, and
+  which edit each key makes, are only tested.
+- A refused edit leaves the plan alone, and one undo takes back any edit, trade or new week.
+- A refit moves no shelf, and adds, widens or reorders no block. It leaves alone a shelf that still
+  fits, and takes facings from a block only if there's no room for another. That it finds an answer
+  whenever the shelves themselves are possible is only tested.
+- A plan opens just as it was saved, or else isn't saved again while its refit is waiting. That only
+  `y` ends the wait is tested. A save writes the plan on the screen, and counts only once the write
+  has succeeded. `--print` writes no file.
 
-**Checked on every suggestion,** by a check that's proved: a trade adds to the short product's stock,
-and any product that loses packages still lasts until its refill.
+**Tested by a simulated packer,** who reads only the printed sheet and starts from full shelves. On
+generated pairs of weeks, with shelves of several depths and limits, the words lead to exactly the
+new arrangement, and after no step is a shelf overloaded or a package without room. That supposes
+that last week's arrangement fits today's product file, and that nobody refills halfway through.
 
-**Only tested:** that a trade is found whenever one shelf's blocks can spare a facing; that the
-change list's order always leaves room for the next step; the other colors, the days shown and the
-list of shortages; reading products; refitting; the keys, the picture and the printout; and saving,
-through signals, a full disk, a power cut and a second copy of the program.
+**Also only tested:** reading products; the keys, the picture and the printout; that every step can
+be read on the screen; that a saved plan reads back the same; and when it's saved, through signals, a
+full disk, a power cut and a second copy of the program.
+
+**Checked as it runs:** indexes and arithmetic that the compiler couldn't prove safe. The proofs are
+about calls that return, so they don't rule out a panic from one of those checks.
