@@ -170,6 +170,21 @@ test "no other key accepts a refit or prints it, even one that's typed ahead" wi
   })
 }
 
+test "the change list knows how high last week's stacks were" with scenarios {
+  with_tool(() => {
+    // Four facings of these, stacked two high, are all that the shelf can carry.
+    write_file("products.csv", products_file.replace("100,500,2", "100,2500,2"))
+    first = open()
+    press(first, "abeans\r+++wy", "80.0 of 80 kg")
+    quit(first)
+
+    write_file("products.csv", products_file.replace("100,500,2", "100,2500,1"))
+    second = open()
+    press(second, "++++", "Beans  8 wide")
+    press(second, "c", "1. Shelf 1, place 1: take packages off Beans")
+  })
+}
+
 test "a bay's size is chosen when it's new" with scenarios {
   with_tool(() => {
     expect complaint("--height 100")
