@@ -1,11 +1,13 @@
 // Someone in the aisle who has only the printed sheet, and does just what its words say. It doesn't
 // use the steps that the words were made from, so that a slip in the wording can't go unseen.
 import time
+import ./app { App }
 import ./arrangement { Bay, Block, Fitting, Shelf }
 import ./layout { Layout }
 import ./printout { printout }
 import ./measures { LimitKilograms, Millimeters }
-import ./products { Catalog }
+import ./plan { Plan }
+import ./products { Catalog, Product }
 import ./samples { Sketch, layout_of, shelf }
 
 type Packer {
@@ -16,7 +18,8 @@ type Packer {
   piles: List<List<Pile>> = [],
 }
 
-data Pile { deep: Int, high: Int }
+// `product` is as the file gave it when the pile was put there.
+data Pile { product: Product, deep: Int, high: Int }
 
 // At worst, last week's shelves have just been refilled.
 fn Packer.new(before: Layout) -> Packer {
@@ -40,7 +43,7 @@ fn Packer.clearance(self, index: Size) -> Int {
 
 fn Packer.full_pile(self, index: Size, code: Str) -> Pile {
   product = @catalog.value[code]
-  var pile = Pile { deep: 0, high: 0 }
+  var pile = Pile { product, deep: 0, high: 0 }
   while (pile.deep + 1) * product.depth <= @shelves[index].fitting.depth { pile.deep += 1 }
   while (pile.high + 1) * product.height <= @clearance(index) and product.max_stack != pile.high {
     pile.high += 1
@@ -49,12 +52,24 @@ fn Packer.full_pile(self, index: Size, code: Str) -> Pile {
   pile
 }
 
+// A refill takes nothing off.
+fn Packer.refill(edit self) {
+  for index, each in copy @shelves {
+    for place, block in each.blocks {
+      full = @full_pile(index, block.code)
+      edit pile = @piles[index][place]
+      (pile.deep, pile.high) = (max(pile.deep, full.deep), max(pile.high, full.high))
+    }
+  }
+}
+
 // No shelf is overloaded, and no package is crushed or hangs over an edge.
 fn Packer.expect_safe(self) {
   for index, each in @shelves {
     var width = 0, grams = 0
     for place, block in each.blocks {
-      (product, pile) = (@catalog.value[block.code], @piles[index][place])
+      pile = @piles[index][place]
+      product = pile.product
       expect 0 < pile.deep * product.depth <= each.fitting.depth
       expect 0 < pile.high * product.height <= @clearance(index)
       width += block.facings * product.width
@@ -115,6 +130,7 @@ fn Packer.handle_block(edit self, index: Size, place: Size, code: Str, action: S
   } else if blanks(action, "take packages off it, leaving at most _ deep and _ high")
       is some([deep, high]) {
     left = Pile {
+      ..piles[place],
       deep: min(piles[place].deep, number(deep)),
       high: min(piles[place].high, number(high)),
     }
@@ -153,9 +169,18 @@ fn Packer.handle_shelf(edit self, index: Size, action: Str) {
   }
 }
 
+// A week starts with one product file. The saved plan is later changed and printed with another.
+fn printed_sheet(before: Layout, after: Layout) -> Text {
+  var app = App(before.catalog, Plan { ..Plan(before.bay), this_week: before.shelves })
+  app.start_week()
+  saved = Plan.from_json((app.plan_to_save() else panic("it fits")).to_json().bytes)
+
+  app = App(after.catalog, Plan { ..saved, this_week: after.shelves })
+  printout(app.layout, app.last_week, time.Date.of(2027, 1, 8) else panic("that's a date"))
+}
+
 // The sheet's numbered sentences, each on one line again.
-fn printed_sentences(before: Layout, after: Layout) -> List<Text> {
-  sheet = printout(after, before.shelves, time.Date.of(2027, 1, 8) else panic("that's a date"))
+fn sentences_on(sheet: Str) -> List<Text> {
   var sentences = List<Text>()
   for paragraph in sheet.split_text("\n[ ] ").list()[1..] {
     line = paragraph.words().list().join(" ")
@@ -168,8 +193,13 @@ fn printed_sentences(before: Layout, after: Layout) -> List<Text> {
 
 fn reset_by_the_sheet(before: Layout, after: Layout) {
   var packer = Packer(before)
-  for sentence in printed_sentences(before, after) { packer.follow(sentence) }
+  packer.catalog = after.catalog
+  for sentence in sentences_on(printed_sheet(before, after)) { packer.follow(sentence) }
   expect packer.shelves == after.shelves
+
+  // A refill then gives just the packages that this week's plan counts on.
+  packer.refill()
+  expect packer.piles == Packer(after).piles
 }
 
 test "following the printed words is safe at each step, and gives exactly this week's arrangement" (
@@ -187,6 +217,37 @@ test "so it is when the names are long enough to wrap" (first: Sketch, second: S
     )
   )
   reset_by_the_sheet(first.layout(catalog), second.layout(catalog))
+}
+
+type Measure = width | height | depth | weight | stack
+
+// The sample products, after each revision has changed one measure of one of them.
+fn revised(revisions: [(u8, Measure, Bool)]) -> Frozen<Catalog> {
+  var all = samples.catalog().value.values()
+  for (index, measure, grows) in revisions.first_items(4) {
+    edit product = all[index % all.size]
+    halves = if grows { 3 } else { 1 }
+    match measure {
+      :width => product.width = product.width * halves / 2
+      :height => product.height = product.height * halves / 2
+      :depth => product.depth = product.depth * halves / 2
+      :weight => product.grams = product.grams * halves / 2
+      :stack => product.max_stack = if grows { none } else { 1 }
+    }
+  }
+
+  catalog: Catalog = Map.of(all, product => (product.code, product))
+  Frozen.of(catalog)
+}
+
+test "so it is when packages have changed since last week" (
+  first: Sketch,
+  second: Sketch,
+  revisions: List<(u8, Measure, Bool)>,
+) {
+  catalog = revised(revisions)
+  reset_by_the_sheet(first.layout(), first.layout(catalog))
+  reset_by_the_sheet(first.layout(), second.layout(catalog))
 }
 
 test "every kind of step can be followed, there and back" {
@@ -214,7 +275,7 @@ test "the top layers come off before a weaker shelf goes in" {
   (some(before), some(after)) =
     (cubes(10, 100, 400, 80, 525), cubes(10, 75, 400, 40, 300)) else panic("both fit")
   reset_by_the_sheet(before, after)
-  expect printed_sentences(before, after) == [
+  expect sentences_on(printed_sheet(before, after)) == [
     "Shelf 1, place 1: take packages off Cube [C], leaving at most 4 deep and 2 high.",
     "Shelf 1: lower it from 100 to 75 mm, and swap it for one 400 mm deep for 40 kg.",
     "Shelf 2: lower it from 525 to 300 mm.",
