@@ -10,8 +10,11 @@
 - **Should a full shelf that's too heavy be refused, or be filled only in part?** We refuse the
   change, since whoever packs a shelf will fill it.
 - **What's on the shelves while the change list is followed?** We take it that they start full, of
-  packages as today's product file gives them, and that nobody refills them before the last step.
-  Last week's sizes and weights aren't kept, so the list can't allow for a package that has changed.
+  packages as the product file gave them when the week was started, and that nobody refills them
+  before the last step.
+- **May old packages be sold through when a product's size or weight changes?** We have them taken
+  off and the new ones put on, since the shelf's room and weight are worked out for the new ones. The
+  program can't tell a new package from a corrected figure, so a correction gets those two steps too.
 - **When does a week end?** When the merchandiser says so, and not by the calendar.
 
 ## Rules that must always hold
@@ -42,6 +45,7 @@
 - In the change list, a block that moves is taken off and put on again. One that stays, but will hold
   fewer rows or layers, has those taken off before any shelf moves. A new bay's last week is its empty
   shelves.
+- A plan that was saved without last week's packages takes them to be today's, until its next new week.
 - If the product file has changed so that the plan no longer fits, blocks are narrowed or taken off,
   and nothing is saved or printed until that's accepted. Each product gets one facing, from the left,
   before any gets the rest of its own.

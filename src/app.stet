@@ -1,5 +1,5 @@
 // The state of the screen, and what the merchandiser can do to it. There are no ports here.
-import ./arrangement { Block, Fitting, Shelf, Spot }
+import ./arrangement { Block, Fitting, Spot }
 import ./edits
 import ./layout { Layout, Misfit }
 import ./measures { LimitKilograms, Millimeters }
@@ -8,11 +8,12 @@ import ./products { Catalog }
 import ./refit { refit }
 import ./supply
 import ./trades { Trade }
+import ./week { Week }
 import ./wording
 
 pub type App {
   pub readonly layout: Layout,
-  pub readonly last_week: List<Shelf>,
+  pub readonly last_week: Week,
   pub readonly past: List<Frozen<Version>> = [],
   // A block, or place 0 of an empty shelf.
   pub readonly selected: Spot = Spot { shelf: 0, place: 0 },
@@ -31,7 +32,7 @@ pub type App {
   }
 
 // The plan, and all that an undo could bring back.
-spec data History { layout: Layout, last_week: List<Shelf>, past: List<Frozen<Version>> }
+spec data History { layout: Layout, last_week: Week, past: List<Frozen<Version>> }
 
 spec fn history(app: App) -> History {
   History { layout: app.layout, last_week: app.last_week, past: app.past }
@@ -60,7 +61,7 @@ pub data ShelfForm { depth: Text, max_kilograms: Text }
 pub type Notice = done(Text) | refused(Text)
 
 // What an undo brings back.
-pub data Version { layout: Layout, last_week: List<Shelf>, selected: Spot }
+pub data Version { layout: Layout, last_week: Week, selected: Spot }
 
 // Fails with a Misfit if the plan's shelves are impossible.
 pub fn App.new(catalog: Frozen<Catalog>, plan: Plan) -> App {
@@ -70,14 +71,15 @@ pub fn App.new(catalog: Frozen<Catalog>, plan: Plan) -> App {
   }
 
   claim if succeeds {
-    result.layout.bay == plan.bay and result.last_week == plan.last_week
+    result.layout.bay == plan.bay
+      and result.last_week == Week { shelves: plan.last_week, packages: plan.last_packages }
   }
 
   layout = refit(catalog, plan.bay, plan.this_week)
-  changes = wording.change_list(plan.this_week, layout)
+  changes = wording.change_list(Week { shelves: plan.this_week, packages: Map() }, layout)
   App {
     layout,
-    last_week: plan.last_week,
+    last_week: Week { shelves: plan.last_week, packages: plan.last_packages },
     dialog: if changes.is_empty() { none } else { :refitted(changes) },
   }
 }
@@ -86,7 +88,12 @@ pub fn App.new(catalog: Frozen<Catalog>, plan: Plan) -> App {
 // product file can't empty it.
 pub fn App.plan_to_save(self) -> Plan? {
   if @dialog is some(:refitted(_)) { return none }
-  Plan { bay: @layout.bay, last_week: @last_week, this_week: @layout.shelves }
+  Plan {
+    bay: @layout.bay,
+    last_week: @last_week.shelves,
+    last_packages: @last_week.packages,
+    this_week: @layout.shelves,
+  }
 }
 
 pub fn App.selected_block(self) -> Block? {
@@ -269,11 +276,11 @@ pub fn App.accept(edit self, trade: Trade) {
 
 pub fn App.start_week(edit self) {
   claim identical(@layout, old @layout)
-    and @last_week == @layout.shelves
+    and @last_week.shelves == @layout.shelves
     and undoes_to(history(self), history(old self))
 
   @remember()
-  @last_week = @layout.shelves
+  @last_week = Week(@layout)
   @dialog = none
   @notice = :done("A new week has started. Changes now count from this arrangement.")
 }

@@ -5,17 +5,18 @@ import ./arrangement { Bay, Block, Shelf, Spot, only_blocks_differ }
 import ./capacity { Fill }
 import ./measures { Millimeters }
 import ./products { Catalog, Product }
+import ./week { Week }
 import ./worksheet { Step, Worksheet, boards, followed }
 
-pub fn between(catalog: Catalog, bay: Bay, before: [Shelf], after: [Shelf]) -> List<Step> {
+pub fn between(catalog: Catalog, bay: Bay, before: Week, after: [Shelf]) -> List<Step> {
   // Every step can be done as it's written, and together they give exactly the new arrangement.
-  claim followed(boards(before), result) == boards(after)
+  claim followed(boards(before.shelves), result) == boards(after)
 
-  var sheet = Worksheet(before)
+  var sheet = Worksheet(before.shelves)
 
   // These keep the list short, and each step safe. The rest reaches `after` from any start.
-  successors = match_shelves(before, after)
-  make_room(edit sheet, catalog, bay, after, successors)
+  successors = match_shelves(before.shelves, after)
+  make_room(edit sheet, catalog, bay, before, after, successors)
   move_shelves(edit sheet, after, successors)
 
   add_shelves(edit sheet, after)
@@ -66,6 +67,7 @@ fn make_room(
   edit sheet: Worksheet,
   catalog: Catalog,
   bay: Bay,
+  before: Week,
   after: [Shelf],
   successors: [Size?],
 ) {
@@ -74,7 +76,11 @@ fn make_room(
   for shelf, successor in successors {
     blocks = copy sheet.shelves[shelf].blocks
     wanted: [Block] = if successor is some(index) { after[index].blocks } else { [] }
-    for _, change in reverse diff.items(codes_of(blocks), codes_of(wanted)) {
+
+    // A block of old packages matches none of this week's.
+    old_keys = blocks.map(block => (block.code, before.is_repackaged(catalog, block.code)))
+    new_keys = wanted.map(block => (block.code, false))
+    for _, change in reverse diff.items(old_keys, new_keys) {
       match change {
         :removed(place) => sheet.take_off(Spot { shelf, place })
         :same(place, new_place) => {
@@ -84,7 +90,7 @@ fn make_room(
           }
 
           if catalog.get(blocks[place].code) is some(product) and successor is some(index) {
-            had = fill_on(product, bay, sheet.start, shelf)
+            had = fill_on(before.as_it_was(product), bay, before.shelves, shelf)
             most = fill_on(product, bay, after, index)
             if had.deep > most.deep or had.high > most.high { sheet.thin(spot, most) }
           }

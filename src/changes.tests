@@ -1,7 +1,7 @@
 import ./samples { Sketch, shelf }
 
 fn steps_for(before: [Shelf], after: [Shelf]) -> List<Step> {
-  between(samples.catalog().value, samples.bay, before, after)
+  between(samples.catalog().value, samples.bay, samples.week_of(before), after)
 }
 
 // Does a step by hand, without checking it.

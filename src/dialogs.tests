@@ -86,7 +86,7 @@ test "every step of the change list can be read in full on the screen" (
   var screen = Screen(plan.this_week)
   screen.app = App(samples.catalog(), plan)
   screen.press("c")
-  for index, step in wording.change_list(plan.last_week, screen.app.layout) {
+  for index, step in wording.change_list(screen.app.last_week, screen.app.layout) {
     while not dialog_words(screen).contains(" {index + 1}. {step}") {
       shown = screen.text
       screen.press(down)
@@ -109,7 +109,7 @@ fn dialog_words(screen: Screen) -> Text {
 test "a new week starts only after y, and can be undone" {
   var screen = Screen([shelf(100, "B2")])
   screen.press("+w{escape}")
-  expect screen.app.last_week == [shelf(100, "B2")]
+  expect screen.app.last_week.shelves == [shelf(100, "B2")]
   screen.press("wyc")
   expect screen.shows("Nothing has changed since last week.")
   screen.press(escape)

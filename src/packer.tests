@@ -52,12 +52,13 @@ fn Packer.full_pile(self, index: Size, code: Str) -> Pile {
   pile
 }
 
-// A refill takes nothing off.
+// A refill goes by today's stack limits, and takes nothing off.
 fn Packer.refill(edit self) {
   for index, each in copy @shelves {
     for place, block in each.blocks {
       full = @full_pile(index, block.code)
       edit pile = @piles[index][place]
+      pile.product.max_stack = full.product.max_stack
       (pile.deep, pile.high) = (max(pile.deep, full.deep), max(pile.high, full.high))
     }
   }
@@ -124,7 +125,9 @@ fn Packer.handle_block(edit self, index: Size, place: Size, code: Str, action: S
   }
 
   expect blocks[place].code == code
-  if blanks(action, "take off it, _ wide") is some([wide]) {
+  was = Product { ..piles[place].product, max_stack: full.product.max_stack }
+  why = if was == full.product { "" } else { ", as its package has changed" }
+  if blanks(action, "take off it, _ wide{why}") is some([wide]) {
     expect blocks.remove(place).facings == number(wide)
     _ = piles.remove(place)
   } else if blanks(action, "take packages off it, leaving at most _ deep and _ high")

@@ -1,8 +1,15 @@
 // What's saved about a bay.
 import json { Json }
 import ./arrangement { Bay, Shelf }
+import ./week { Package }
 
-pub data Plan { bay: Bay, last_week: List<Shelf>, this_week: List<Shelf> }
+pub data Plan {
+  bay: Bay,
+  last_week: List<Shelf>,
+  // The packages that stood on last week's shelves, by their codes.
+  last_packages: Map<Text, Package> = Map(),
+  this_week: List<Shelf>,
+}
 
 Plan is Json { is_saved = true }
 
@@ -17,4 +24,9 @@ pub fn Plan.from_json(saved: [u8]) -> Plan { json.decode_saved<Plan>(saved) }
 
 test "a plan reads back as it was saved" (plan: Plan) {
   expect Plan.from_json(plan.to_json().bytes) == plan
+}
+
+test "a plan that was saved without last week's packages can be read" {
+  saved = `{"bay": {"width": 900, "height": 900}, "last_week": [], "this_week": []}`
+  expect Plan.from_json(saved.bytes).last_packages.is_empty()
 }

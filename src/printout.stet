@@ -3,17 +3,17 @@ import printf
 import time
 import unicode
 import extra/tui { Frame, Run }
-import ./arrangement { Shelf }
 import ./layout { Layout }
 import ./picture { Corner, Scale, starred_name }
 import ./supply { Band }
+import ./week { Week }
 import ./wording
 
 // A bay that's too wide for the page is printed in strips, from left to right.
 const page_columns = 80
 const millimeters_per_row = 50
 
-pub fn printout(layout: Layout, last_week: [Shelf], date: time.Date) -> Text {
+pub fn printout(layout: Layout, last_week: Week, date: time.Date) -> Text {
   title =
     "SHELF PICTURE, {date}: a bay {layout.bay.width} mm wide and {layout.bay.height} mm high\n"
   [title, strips(layout), contents(layout), shortages(layout), changes(layout, last_week)].join(
@@ -87,7 +87,7 @@ fn shortages(layout: Layout) -> Text {
   "RUNNING OUT BEFORE THE NEXT REFILL\n\n{unicode.format_table(rows, [:left, :right, :right, :right, :right])}"
 }
 
-fn changes(layout: Layout, last_week: [Shelf]) -> Text {
+fn changes(layout: Layout, last_week: Week) -> Text {
   steps = wording.change_list(last_week, layout)
   if steps.is_empty() { return "{wording.no_changes}\n" }
 

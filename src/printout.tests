@@ -1,8 +1,9 @@
-import ./arrangement { Bay }
+import ./arrangement { Bay, Shelf }
 import ./samples { Sketch, layout_of, shelf }
 
 fn printed(layout: Layout, last_week: [Shelf]) -> Text {
-  printout(layout, last_week, time.Date.of(2027, 1, 8) else panic("that's a date"))
+  date = time.Date.of(2027, 1, 8) else panic("that's a date")
+  printout(layout, samples.week_of(last_week), date)
 }
 
 test "the sheet has the picture, the shelves, the shortages and the changes" {

@@ -3,6 +3,7 @@ import ./arrangement { Bay, Block, Facings, Fitting, Shelf }
 import ./layout { Layout }
 import ./measures { LimitKilograms, Millimeters }
 import ./products { Catalog, Product }
+import ./week { Week }
 
 pub const bay = Bay { width: 1000, height: 1000 }
 
@@ -34,6 +35,9 @@ pub fn shelf(level: Millimeters, blocks: Str = "", max_kilograms: LimitKilograms
 pub fn layout_of(take shelves: List<Shelf>) -> Layout {
   Layout.new(catalog(), bay, shelves) catch e { panic("the sample shelves: {e}") }
 }
+
+// A week whose packages weren't saved, and so are taken to be today's.
+pub fn week_of(shelves: [Shelf]) -> Week { Week { shelves: copy shelves, packages: Map() } }
 
 // The blocks of each shelf from the bottom up, as in "B3 T1 | M2".
 pub fn blocks_text(shelves: [Shelf]) -> Text {

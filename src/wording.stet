@@ -1,25 +1,35 @@
 // The change list in words, for whoever resets the bay.
-import ./arrangement { Block, Fitting, Shelf, Spot }
+import ./arrangement { Block, Fitting, Spot }
 import ./changes
 import ./layout { Layout }
 import ./products { Catalog }
+import ./week { Week }
 import ./worksheet { Step }
 
 pub const no_changes = "Nothing has changed since last week."
 pub const how_to_read = "Do these in order. Shelves count from the bottom and places from the left, as they are at that step."
 
 // One sentence for each step from `before` to the layout.
-pub fn change_list(before: [Shelf], layout: Layout) -> List<Text> {
+pub fn change_list(before: Week, layout: Layout) -> List<Text> {
   // It never says that nothing has changed when something has.
-  claim if result.is_empty() { before == layout.shelves }
+  claim if result.is_empty() { before.shelves == layout.shelves }
 
   catalog = layout.catalog.value
-  changes.between(catalog, layout.bay, before, layout.shelves).map(step => sentence(step, catalog))
+  steps = changes.between(catalog, layout.bay, before, layout.shelves)
+  steps.map(step => sentence(step, before, catalog))
 }
 
-fn sentence(step: Step, catalog: Catalog) -> Text {
+fn sentence(step: Step, before: Week, catalog: Catalog) -> Text {
   match step {
-    :take_off(spot, block) => "{at(spot)}: take off {name(block, catalog)}, {block.facings} wide."
+    :take_off(spot, block) => {
+      why = if before.is_repackaged(catalog, block.code) {
+        ", as its package has changed"
+      } else {
+        ""
+      }
+
+      "{at(spot)}: take off {name(block, catalog)}, {block.facings} wide{why}."
+    }
     :put_on(spot, block) => "{at(spot)}: put on {name(block, catalog)}, {block.facings} wide."
     :resize(spot, block, facings) => {
       verb = if facings > block.facings { "widen" } else { "narrow" }

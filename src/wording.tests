@@ -1,7 +1,8 @@
+import ./arrangement { Shelf }
 import ./samples { layout_of, shelf }
 
 fn list_for(before: [Shelf], take after: List<Shelf>) -> List<Text> {
-  change_list(before, layout_of(after))
+  change_list(samples.week_of(before), layout_of(after))
 }
 
 test "room is made first, then the shelves move, and then they're filled" {
@@ -39,4 +40,25 @@ test "a stronger shelf is swapped in, and a product that's no longer listed goes
     "Shelf 1, place 1: take off an unlisted product [X], 1 wide.",
     "Shelf 1: lower it from 100 to 75 mm, and swap it for one 400 mm deep for 90 kg.",
   ]
+}
+
+// The list for a block of beans that stays where it is, after one edit to the product file.
+fn list_after_edit(from: Str, to: Str) -> List<Text> {
+  before = layout_of([shelf(100, "B2")])
+  catalog = samples.catalog_of(samples.products_file.replace(from, to))
+  change_list(Week(before), Layout(catalog, before.bay, before.shelves))
+}
+
+test "old packages are replaced, and a stack that's now too high is thinned" {
+  expect list_after_edit("100,500,2", "100,450,2") == [
+    "Shelf 1, place 1: take off Beans [B], 2 wide, as its package has changed.",
+    "Shelf 1, place 1: put on Beans [B], 2 wide.",
+  ]
+  expect list_after_edit("100,500,2", "100,500,1")
+    == ["Shelf 1, place 1: take packages off Beans [B], leaving at most 4 deep and 1 high."]
+}
+
+test "new sales or a new name need no step" {
+  expect list_after_edit("2,5,,3", "2,9,40,2").is_empty()
+  expect list_after_edit("Beans", "Baked beans").is_empty()
 }
