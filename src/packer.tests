@@ -285,6 +285,12 @@ test "the top layers come off before a weaker shelf goes in" {
   ]
 }
 
+test "the sheet warns against a refill, which would overload the weaker shelf" {
+  (some(before), some(after)) =
+    (cubes(10, 100, 400, 80, 525), cubes(10, 75, 400, 40, 300)) else panic("both fit")
+  expect printed_sheet(before, after).contains("refill nothing until")
+}
+
 test "any block that's at its weight limit can safely become any other" {
   var layouts = List<Layout>()
   for facings in [5, 10] {
