@@ -16,6 +16,7 @@ type Packer {
   shelves: List<Shelf>,
   // The packages that really stand in each block. Moving a shelf doesn't change them.
   piles: List<List<Pile>> = [],
+  sheet: Text = "",
 }
 
 // `product` is as the file gave it when the pile was put there.
@@ -50,6 +51,22 @@ fn Packer.full_pile(self, index: Size, code: Str) -> Pile {
   }
 
   pile
+}
+
+fn Packer.is_told(self, words: Str) -> Bool { @sheet.words().list().join(" ").contains(words) }
+
+// The packer doesn't have the product file's stack limits, so only the sheet can stop a new block
+// from being stacked up to the shelf above.
+fn Packer.new_pile(self, index: Size, code: Str) -> Pile {
+  full = @full_pile(index, code)
+  if not @is_told("Fill each block only as deep and high as its table above says.") {
+    return Pile { ..full, high: @clearance(index) / full.product.height }
+  }
+
+  (_, some(rest)) = @sheet.cut_text("\nShelf {index + 1} at ") else panic("the shelf has no table")
+  rows = rest.cut_text("\n\n").0.lines()[2..].map(line => line.words().list())
+  row = rows.first_where(cells => cells.get(1) == code) else panic("{code} isn't in the table")
+  Pile { ..full, deep: number(row[row.size - 4]), high: number(row[row.size - 3]) }
 }
 
 // A refill goes by today's stack limits, and takes nothing off.
@@ -115,18 +132,18 @@ fn Packer.follow(edit self, sentence: Str) {
 }
 
 fn Packer.handle_block(edit self, index: Size, place: Size, code: Str, action: Str) {
-  full = @full_pile(index, code)
-  edit blocks = @shelves[index].blocks
-  edit piles = @piles[index]
+  today = @catalog.value[code]
   if blanks(action, "put on it, _ wide") is some([wide]) {
-    blocks.insert(place, Block { code, facings: number(wide) })
-    piles.insert(place, full)
+    @shelves[index].blocks.insert(place, Block { code, facings: number(wide) })
+    @piles[index].insert(place, @new_pile(index, code))
     return
   }
 
+  edit blocks = @shelves[index].blocks
+  edit piles = @piles[index]
   expect blocks[place].code == code
-  was = Product { ..piles[place].product, max_stack: full.product.max_stack }
-  why = if was == full.product { "" } else { ", as its package has changed" }
+  was = Product { ..piles[place].product, max_stack: today.max_stack }
+  why = if was == today { "" } else { ", as its package has changed" }
   if blanks(action, "take off it, _ wide{why}") is some([wide]) {
     expect blocks.remove(place).facings == number(wide)
     _ = piles.remove(place)
@@ -144,7 +161,10 @@ fn Packer.handle_block(edit self, index: Size, place: Size, code: Str, action: S
     expect blocks[place].facings == number(from) and from != to
     expect verb == if number(to) > number(from) { "widen" } else { "narrow" }
     blocks[place].facings = number(to)
-    if verb == "widen" { piles[place] = full }
+    if verb == "widen" {
+      expect was == today
+      @piles[index][place] = @new_pile(index, code)
+    }
   } else {
     panic("can't {action}")
   }
@@ -197,7 +217,13 @@ fn sentences_on(sheet: Str) -> List<Text> {
 fn reset_by_the_sheet(before: Layout, after: Layout) {
   var packer = Packer(before)
   packer.catalog = after.catalog
-  for sentence in sentences_on(printed_sheet(before, after)) { packer.follow(sentence) }
+  packer.sheet = printed_sheet(before, after)
+  may_refill = not packer.is_told("refill nothing until the last is done")
+  for sentence in sentences_on(packer.sheet) {
+    if may_refill { packer.refill() }
+    packer.follow(sentence)
+  }
+
   expect packer.shelves == after.shelves
 
   // A refill then gives just the packages that this week's plan counts on.
