@@ -10,7 +10,7 @@
 - **Should a full shelf that's too heavy be refused, or be filled only in part?** We refuse the
   change, since whoever packs a shelf will fill it.
 - **What's on the shelves while the change list is followed?** We take it that they start full, of
-  packages as the product file gave them when the week was started, and that nobody refills them
+  packages as the product file gave them when the week was started. The sheet says to refill nothing
   before the last step.
 - **May old packages be sold through when a product's size or weight changes?** We have them taken
   off and the new ones put on, since the shelf's room and weight are worked out for the new ones. The

@@ -85,7 +85,7 @@ It's CSV in UTF-8, with commas, or with semicolons and decimal commas. Other col
 generated pairs of weeks, with shelves of several depths and limits and packages that change between
 the weeks, the words lead to exactly the new arrangement, and after no step is a shelf overloaded or
 a package without room. That supposes that the bay matched the picture when the week was started, and
-that nobody refills halfway through.
+that nobody refills halfway through, which the sheet forbids.
 
 **Also only tested:** reading products; the keys, the picture and the printout; that every step can
 be read on the screen; that a saved plan reads back the same; and when it's saved, through signals, a

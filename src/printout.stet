@@ -91,7 +91,8 @@ fn changes(layout: Layout, last_week: Week) -> Text {
   steps = wording.change_list(last_week, layout)
   if steps.is_empty() { return "{wording.no_changes}\n" }
 
-  var text = "CHANGES FROM LAST WEEK\n\n{wrapped("", wording.how_to_read)}\n"
+  advice = "{wording.how_to_read} Fill each block only as deep and high as its table above says."
+  var text = "CHANGES FROM LAST WEEK\n\n{wrapped("", advice)}\n"
   for index, step in steps { text.add(wrapped("[ ] {index + 1}. ", step)) }
   text
 }

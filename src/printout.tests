@@ -54,8 +54,9 @@ test "the sheet has the picture, the shelves, the shortages and the changes" {
 
     CHANGES FROM LAST WEEK
 
-    Do these in order. Shelves count from the bottom and places from the left, as
-    they are at that step.
+    Do these in order, and refill nothing until the last is done. Shelves count from
+    the bottom and places from the left, as they are at that step. Fill each block
+    only as deep and high as its table above says.
 
     [ ] 1. Shelf 1, place 2: narrow Oil [O] from 2 to 1.
     [ ] 2. Shelf 2: raise it from 550 to 600 mm.

@@ -7,7 +7,7 @@ import ./week { Week }
 import ./worksheet { Step }
 
 pub const no_changes = "Nothing has changed since last week."
-pub const how_to_read = "Do these in order. Shelves count from the bottom and places from the left, as they are at that step."
+pub const how_to_read = "Do these in order, and refill nothing until the last is done. Shelves count from the bottom and places from the left, as they are at that step."
 
 // One sentence for each step from `before` to the layout.
 pub fn change_list(before: Week, layout: Layout) -> List<Text> {
