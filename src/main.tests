@@ -131,6 +131,21 @@ test "a full disk is reported, and the save is tried again or printed at the end
   })
 }
 
+test "an edit that's undone after its save failed doesn't come back" with scenarios {
+  with_tool(() => {
+    save_beans()
+    process = open()
+
+    // The file is replaced, and then its folder can't be synced.
+    main_host().edit_disk(disk => disk.syncs_before_failure = 1)
+    press(process, "+", "Not saved")
+    press(process, "z", "Beans  2 wide")
+    main_host().edit_disk(disk => disk.syncs_before_failure = none)
+    quit(process)
+    expect saved_blocks() == "B2"
+  })
+}
+
 test "a plan that no longer fits is changed only if that's accepted" with scenarios {
   with_tool(() => {
     save_beans()
