@@ -117,8 +117,12 @@ fn State.save(edit self, folder: Path) {
     is_durable and (old @app).plan_to_save() is some(shown) and bytes == shown.to_json().bytes
   }
 
-  // It counts as saved only once the disk has it.
-  claim @saved == old @saved or io.save returned _
+  // A plan counts as saved only once the disk has it, and only until another write is tried.
+  claim if io.save never called { @saved == old @saved }
+  claim if io.save called and @saved is some(known) {
+    last io.save(_, bytes, _) returned _ and bytes == known.to_json().bytes
+  }
+
   claim if succeeds { @app.plan_to_save() is none or @saved == @app.plan_to_save() }
 
   current = @unsaved_plan() else return
