@@ -51,7 +51,8 @@ claim never uses files except [
 
 type Failure { message: LogLine }
 
-// `saved` is the plan that the file holds, and `save_problem` is why the last save failed.
+// `saved` is the plan that the file is known to hold, and `save_problem` is why the last save
+// failed.
 type State { app: App, saved: Plan?, save_problem: Text? = none }
 
 fn plan_path(folder: Path) -> Path { "{folder}/plan.json" }
@@ -126,6 +127,9 @@ fn State.save(edit self, folder: Path) {
   claim if succeeds { @app.plan_to_save() is none or @saved == @app.plan_to_save() }
 
   current = @unsaved_plan() else return
+
+  // A save that fails may already have replaced the file.
+  @saved = none
   io.save(plan_path(folder), current.to_json())
   @saved = current
 }

@@ -101,7 +101,7 @@ test "a power cut during a save leaves the old plan or the new one"
 
   // Once a save has been reported, only the new plan will do.
   found = load_plan("bay")
-  expect found == state.app.plan_to_save() or (found == first and state.saved == first)
+  expect found == state.app.plan_to_save() or (found == first and state.saved is none)
 }
 
 test "a second copy can't open the same plan" with scenarios {
