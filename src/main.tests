@@ -185,6 +185,18 @@ test "no other key accepts a refit or prints it, even one that's typed ahead" wi
   })
 }
 
+test "a y that was typed before the refit appeared doesn't accept it" with scenarios {
+  with_tool(() => {
+    save_beans()
+    write_file("products.csv", products_file.replace("B,Beans", "C,Curry"))
+    process = start_command(arguments, has_terminal: true)
+    process.type_text("acurry\r")
+    _ = tasks.sleep(2s)
+    quit(process)
+    expect saved_blocks() == "B2"
+  })
+}
+
 test "the change list knows how high last week's stacks were" with scenarios {
   with_tool(() => {
     // Four facings of these, stacked two high, are all that the shelf can carry.
