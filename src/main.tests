@@ -161,13 +161,15 @@ test "a plan that no longer fits is changed only if that's accepted" with scenar
   })
 }
 
-test "no other key accepts a refit or prints it, even one that's typed ahead" with scenarios {
+test "no other key accepts a refit or prints it, and nor does any that's typed ahead"
+    with scenarios {
   with_tool(() => {
     save_beans()
     saved = read_file("bay/plan.json")
     write_file("products.csv", products_file.replace("Beans,100", "Beans,700"))
     process = start_command(arguments, has_terminal: true)
-    process.type_text(each("c", "p", "x", "\x1b"))
+    all_but_quit = List.filled_by(95, index => "{Char(u8(32 + index))}").join("").replace("q", "")
+    process.type_text(each("c", "p", "x", "\x1b", all_but_quit[..]))
     press(process, "", "The products have changed")
 
     for key in ' '..='~' {
