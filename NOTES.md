@@ -48,7 +48,8 @@
 - A plan that was saved without last week's packages takes them to be today's, until its next new week.
 - If the product file has changed so that the plan no longer fits, blocks are narrowed or taken off,
   and nothing is saved or printed until that's accepted. Each product gets one facing, from the left,
-  before any gets the rest of its own.
+  before any gets the rest of its own. A `y` in the first second is taken to be typed ahead, and
+  ignored. Accepting can't be undone.
 - Undo goes back to when the program started. Only one copy of it can have a plan open.
 - So that no sum overflows, lengths go up to 10 m, a package to 1 t, a shelf's limit to 10 t, daily
   sales to a million, the lift to 10,000% and a refill to 365 days.

@@ -186,11 +186,18 @@ fn new_week(edit app: App) {
   })
 }
 
+// This dialog opens by itself at the start, so a key that comes sooner was meant for something
+// else.
+const time_to_notice = 1s
+
 fn refitted(edit app: App, changes: [Text]) {
   ui.dialog("refitted", "The products have changed", width: :fixed(76), () => {
     ui.text("The saved plan no longer fits the product file. It would with these changes:")
     step_list(changes)
-    if ui.is_pressed(:char('y'), help: "accept them") { app.dialog = none }
+    if ui.is_pressed(:char('y'), help: "accept them") and ui.elapsed() >= time_to_notice {
+      app.dialog = none
+    }
+
     if ui.is_pressed(:char('q'), help: "quit, and leave the plan as it was") { ui.quit() }
     ui.key_help()
   })
