@@ -43,6 +43,11 @@ test "elsewhere a comma may group thousands, so it isn't guessed at" {
   expect problem_with(text).starts_with("daily_sales: must be a number")
 }
 
+test "between semicolons a point may group thousands, so it isn't guessed at" {
+  text = "{header.replace(",", ";")}\nB;Beans;75;110;75;460;1.500;3"
+  expect problem_with(text).starts_with("daily_sales: ")
+}
+
 test "a mistake is reported with its line and column" {
   expect problem_with("{header}\nB,Beans,0,110,75,460,12,3")
     == "width_mm: must be 1 to 10000, on line 2"
