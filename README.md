@@ -41,7 +41,8 @@ Each bay has a folder, where its plan is saved as you work.
 | `z` `?` `q` | undo, help, quit |
 
 ## The product file
-It's CSV in UTF-8, with commas, or with semicolons and decimal commas. Other columns are ignored.
+It's CSV in UTF-8, with commas, or with semicolons and decimal commas. Don't group thousands.
+Other columns are ignored.
 
 | Column | |
 |-|-|

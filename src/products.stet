@@ -63,7 +63,8 @@ pub fn read_catalog(text: Str) -> Catalog {
     product = reader.decode<Product>(csv.RecordOptions {
       allow_missing: ["max_stack", "member_lift_percent"],
       trim_cells: true,
-      decimal_mark: if has_decimal_comma { :comma } else { :point },
+      // With none, 12.5 is read, but 1.500 between semicolons is refused, since it may be 1500.
+      decimal_mark: if has_decimal_comma { :comma } else { none },
     })
 
     if catalog.has(product.code) { fail CatalogError.repeated_code(reader.line, product.code) }
