@@ -32,6 +32,12 @@ test "the stack limit and the lift may be left out, and empty rows are skipped" 
   expect beans.max_stack is none and not beans.is_member_deal()
 }
 
+test "a space that can't be seen doesn't hide the lift's column" {
+  space = each(" ", "\u{a0}", "\u{202f}")
+  text = "{header},member_lift_percent{space}\nB,Beans,75,110,75,460,12,3,40"
+  expect read_catalog(text)["B"].member_lift == 40
+}
+
 test "a South African spreadsheet's semicolons and decimal commas are read" {
   sales = each("12,5", "12.5")
   text = "\u{feff}{header.replace(",", ";")}\r\nB;Beans;75;110;75;460;{sales};3\r\n"
