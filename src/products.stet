@@ -1,5 +1,6 @@
 // The products that can go on the shelves, as the merchandiser loads them from a spreadsheet.
 import csv
+import unicode
 import ./measures { Millimeters, PackageGrams }
 
 pub type Label = Text where not it.is_empty(), "can't be blank"
@@ -55,7 +56,7 @@ pub CatalogError is Shown {
 pub fn read_catalog(text: Str) -> Catalog {
   separator = csv.guess_separator(text)
   var reader = csv.named_reader(text, separator), catalog = Map<Text, Product>()
-  reader.rename_columns(name => name.trim().lower_ascii())
+  reader.rename_columns(name => unicode.trim(name).lower_ascii())
   while reader.next() {
     if reader.row.all(cell => cell.is_blank()) { continue }
 
