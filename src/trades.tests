@@ -18,6 +18,20 @@ test "two donors can share, and each keeps a facing" {
   expect traded([shelf(600, "M2 B4 O2")], "M") == "M3 B3 O1"
 }
 
+test "a facing that turns out not to be needed goes back to the donor with less to spare" {
+  // Maize lacks 200 mm. Oil would last longest and then beans, but tea has to give as well.
+  catalog = samples.catalog_of("""
+    code,name,width_mm,height_mm,depth_mm,weight_g,daily_sales,refill_days
+    M,Maize,200,100,400,100,9,1
+    O,Oil,50,100,400,100,0.1,1
+    B,Beans,50,100,400,100,1,1
+    T,Tea,150,100,400,100,3,1
+    """)
+
+  layout = Layout(catalog, samples.bay, [shelf(900, "M1 O2 B2 T4")])
+  expect suggest(layout, catalog.value["M"])?.after.shelves == [shelf(900, "M2 O1 B2 T3")]
+}
+
 test "a donor is left enough, and never less" {
   // With 160 mm of headroom a facing of tea is 10 packages, and tea needs 28.
   expect traded([shelf(840, "B4 T4")], "B") == "B5 T3"
