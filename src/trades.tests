@@ -100,3 +100,23 @@ test "a trade is found whenever there is one, and its gifts are all that anyone 
     }
   }
 }
+
+test "who gives doesn't depend on where the donors stand" (wanted: u8, donors: [(u8, u8); 4]) {
+  var file = "{samples.products_file.lines()[0]}\nM,Maize,{1 + Int(wanted) * 2},100,400,1,,9,,1"
+  var blocks: List<Text> = ["M1"], width = 1 + Int(wanted) * 2
+
+  // At these sales, no two donors ever tie.
+  for index, sales in ["0.07", "0.11", "0.13", "0.17"] {
+    (package_width, facings) = (1 + Int(donors[index].0), 2 + Int(donors[index].1) % 3)
+    file.add("\n{index},Donor,{package_width},100,400,1,,{sales},,1")
+    blocks.push("{index}{facings}")
+    width += package_width * facings
+  }
+
+  catalog = samples.catalog_of(file)
+  bay = Bay { width, height: 1000 }
+  forward = Layout(catalog, bay, [shelf(900, blocks.join(" "))])
+  backward = Layout(catalog, bay, [shelf(900, blocks.reversed().join(" "))])
+  expect suggest(forward, catalog.value["M"])?.after.stocks
+    == suggest(backward, catalog.value["M"])?.after.stocks
+}
