@@ -70,7 +70,7 @@ fn Room.plus(self, facing: Room, count: Int) -> Room {
 fn Room.is_lacking(self) -> Bool { @width > 0 or @grams > 0 }
 
 // What a block could give up, and how much of that has been taken.
-data Offer { place: Size, donor: Product, stock: Int, packages: Int, spare: Int, taken: Int = 0 }
+data Offer { place: Size, donor: Product, stock: Int, packages: Int, spare: Int, taken: Size = 0 }
 
 fn Offer.facing(self) -> Room {
   Room { width: @donor.width, grams: @packages * @donor.grams }
@@ -125,7 +125,7 @@ fn collect(edit offers: List<Offer>, wanted: Room) -> Bool {
   prove at_best.grams == wanted.grams - grams_offered(offers)
   if at_best.is_lacking() { return false }
 
-  var lacking = wanted
+  var lacking = wanted, givers = List<Size>()
   while lacking.is_lacking() {
     invariant only_taken_differs(old offers, offers)
     invariant lacking.width == wanted.width - width_given(offers)
@@ -136,12 +136,15 @@ fn collect(edit offers: List<Offer>, wanted: Room) -> Bool {
     best = offers.find_max_by(offer => offer.comfort()) else panic("the offers have enough")
     prove offers[best].taken < offers[best].spare
     offers[best].taken += 1
+    givers.push(best)
     lacking = lacking.plus(offers[best].facing(), -1)
   }
 
   // A large facing that was taken late can make a small one that was taken earlier unnecessary.
-  for edit offer in offers {
-    while offer.taken > 0 and not lacking.plus(offer.facing(), 1).is_lacking() {
+  // The last to give had the least to spare, so it's the first to get one back.
+  for _, giver in reverse givers {
+    edit offer = offers[giver]
+    if not lacking.plus(offer.facing(), 1).is_lacking() {
       offer.taken -= 1
       lacking = lacking.plus(offer.facing(), 1)
     }
