@@ -66,6 +66,15 @@ test "the trades open at the selected product, and say when there's none" {
   expect screen.shows("another facing of Maize") and screen.blocks() == "M2 B2 O1 T2"
 }
 
+test "where there's no trade, it allows that a whole block could go" {
+  // Tea has plenty on the lower shelf, so its one facing on the upper could go to the beans.
+  var screen = Screen([shelf(100, "T6", 3), shelf(205), shelf(240, "T1 B1", 4), shelf(365, "", 1)])
+  screen.press("t")
+  expect dialog_words(screen).contains(
+    "another facing of Beans without leaving something else short or taking a whole block off."
+  )
+}
+
 test "the change list has what differs from last week, and not each key that was pressed" {
   var screen = Screen([shelf(100, "B2")])
   screen.press("+++-udc")
