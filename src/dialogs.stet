@@ -140,7 +140,7 @@ fn trade_list(edit app: App, selected: Size) {
 
 fn suggestion(edit app: App, product: Product) {
   trade = trades.suggest(app.layout, product) else return ui.text(
-    "No shelf can make room for another facing of {product.name} without leaving something else short. Try moving a shelf, or taking a product off."
+    "No shelf can make room for another facing of {product.name} without leaving something else short or taking a whole block off. Try moving a shelf, or choose a block to take off."
   )
 
   ui.text(
