@@ -1,4 +1,5 @@
-import ./arrangement { Bay, Shelf }
+import ./arrangement { Bay, Block, Shelf }
+import ./products { Catalog, Label, Product }
 import ./samples { Sketch, layout_of, shelf }
 
 fn printed(layout: Layout, last_week: [Shelf]) -> Text {
@@ -76,11 +77,26 @@ test "the sheet lists just the products that run out, deals first and then the s
   expect rows.map(row => (not row.starts_with("*"), row.words().list()[3])).is_sorted()
 }
 
+fn fits_the_page(sheet: Str) -> Bool { sheet.lines().all(line => tui.display_width(line) <= 80) }
+
 test "a wide bay is printed in strips that fit the page" {
   layout = Layout(samples.catalog(), Bay { width: 2400, height: 600 }, [shelf(100, "T12 O5", 60)])
   sheet = printed(layout, layout.shelves)
   expect sheet.contains("│Tea") and sheet.contains("│Oil") and sheet.contains("Nothing has changed")
-  expect sheet.lines().all(line => tui.display_width(line) <= page_columns)
+  expect fits_the_page(sheet)
+}
+
+// The sheet for a new block of a member deal that runs out.
+fn printed_maize(code: Label, name: Label) -> Text {
+  maize = Product { ..samples.catalog().value["M"], code, name }
+  catalog: Catalog = Map.of_pairs([(copy code[..], maize)])
+  stocked = Shelf { ..shelf(100), blocks: [Block { code, facings: 2 }] }
+  printed(Layout(Frozen.of(catalog), Bay { width: 1000, height: 500 }, [stocked]), [shelf(100)])
+}
+
+test "a barcode and a long name don't push the days of supply off the page" {
+  sheet = printed_maize("6001234567890", "Super fine white maize meal, fortified, 5 kg")
+  expect fits_the_page(sheet) and sheet.contains("1.3d!      2d  due to the lift")
 }
 
 test "a name can't send commands to the terminal or the printer" {
