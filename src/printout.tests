@@ -99,6 +99,14 @@ test "a barcode and a long name don't push the days of supply off the page" {
   expect fits_the_page(sheet) and sheet.contains("1.3d!      2d  due to the lift")
 }
 
+test "the sheet fits the page whatever a product is called" (
+  code: Label,
+  name: Label,
+  repeats: u8,
+) {
+  expect fits_the_page(printed_maize(code, name.repeat(1 + Int(repeats) % 20)))
+}
+
 test "a name can't send commands to the terminal or the printer" {
   catalog = samples.catalog_of(samples.products_file.replace("Beans", "\"Be\x1b[2J\x0cans\""))
   sheet = printed(Layout(catalog, samples.bay, [shelf(100, "B1")]), [shelf(100)])
