@@ -1,7 +1,8 @@
 // The sheet that goes to the aisle: the picture, what's on each shelf, and the change list.
 import printf
 import time
-import unicode
+import unicode { Align }
+import extra/prompt/tables
 import extra/tui { Frame, Run }
 import ./layout { Layout }
 import ./picture { Corner, Scale, starred_name }
@@ -61,7 +62,7 @@ fn contents(layout: Layout) -> Text {
       ])
     }
 
-    text.add(unicode.format_table(rows, [:right, :left, :left, :right, :right, :right, :right]))
+    text.add(page_table(rows, [:right, :left, :left, :right, :right, :right, :right]))
   }
 
   text
@@ -84,7 +85,7 @@ fn shortages(layout: Layout) -> Text {
     ])
   }
 
-  "RUNNING OUT BEFORE THE NEXT REFILL\n\n{unicode.format_table(rows, [:left, :right, :right, :right, :right])}"
+  "RUNNING OUT BEFORE THE NEXT REFILL\n\n{page_table(rows, [:left, :right, :right, :right, :right])}"
 }
 
 fn changes(layout: Layout, last_week: Week) -> Text {
@@ -95,6 +96,16 @@ fn changes(layout: Layout, last_week: Week) -> Text {
   var text = "CHANGES FROM LAST WEEK\n\n{wrapped("", advice)}\n"
   for index, step in steps { text.add(wrapped("[ ] {index + 1}. ", step)) }
   text
+}
+
+// Wraps the widest cells, where a row wouldn't fit the page.
+fn page_table(rows: [List<Text>], align: [Align]) -> Text {
+  tables.render(rows, tables.Options {
+    border: :borderless,
+    has_header: false,
+    align,
+    width: page_columns,
+  })
 }
 
 // Fits a paragraph to the page, with its later lines indented as far as the prefix. Names come from
