@@ -1,6 +1,7 @@
 // The state of the screen, and what the merchandiser can do to it. There are no ports here.
 import ./arrangement { Block, Fitting, Spot }
 import ./edits
+import ./fit
 import ./layout { Layout, Misfit }
 import ./measures { LimitKilograms, Millimeters }
 import ./plan { Plan }
@@ -70,6 +71,11 @@ pub fn App.new(catalog: Frozen<Catalog>, plan: Plan) -> App {
     result.plan_to_save() is none or result.plan_to_save() == plan
   }
 
+  // One that still fits never waits.
+  claim if succeeds and fit.fits(catalog.value, plan.bay, plan.this_week) {
+    result.plan_to_save() == plan
+  }
+
   claim if succeeds {
     result.layout.bay == plan.bay
       and result.last_week == Week { shelves: plan.last_week, packages: plan.last_packages }
@@ -80,7 +86,7 @@ pub fn App.new(catalog: Frozen<Catalog>, plan: Plan) -> App {
   App {
     layout,
     last_week: Week { shelves: plan.last_week, packages: plan.last_packages },
-    dialog: if changes.is_empty() { none } else { :refitted(changes) },
+    dialog: if layout.shelves == plan.this_week { none } else { :refitted(changes) },
   }
 }
 
@@ -270,6 +276,8 @@ pub fn App.open_trades(edit self) {
 // The list is in order of days, so the product may move in it. It stays highlighted while it's
 // short.
 pub fn App.accept(edit self, trade: Trade) {
+  claim identical(@layout, trade.after) and undoes_to(history(self), history(old self))
+
   _ = @change(trade.spot, _ => trade.after)
   @open_trades()
 }

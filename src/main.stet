@@ -114,8 +114,11 @@ fn State.unsaved_plan(self) -> Plan? {
 
 fn State.save(edit self, folder: Path) {
   // Only the plan on the screen is written, and never one whose refit hasn't been accepted.
-  claim before io.save(_, bytes, is_durable) {
-    is_durable and (old @app).plan_to_save() is some(shown) and bytes == shown.to_json().bytes
+  claim before io.save(path, bytes, is_durable) {
+    path == plan_path(folder)
+      and is_durable
+      and (old @app).plan_to_save() is some(shown)
+      and bytes == shown.to_json().bytes
   }
 
   // A plan counts as saved only once the disk has it, and only until another write is tried.

@@ -99,6 +99,10 @@ fn tenths_text(tenths: Int) -> Text { "{tenths / 10}.{tenths % 10}" }
 
 // Whether the stock would have lasted without the members' discount, and doesn't with it.
 pub fn is_short_from_lift(product: Product, stock: Int) -> Bool {
+  claim result
+    == (not lasts(product, stock)
+      and stock * 100 >= product.daily_sales.units * product.refill_days)
+
   needed(Product { ..product, member_lift: none }) <= stock < needed(product)
 }
 
