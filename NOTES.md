@@ -3,7 +3,10 @@
 ## Open questions about the spec
 - **Do the loaded daily sales already include the members' lift?** We take it that they don't. The
   product file has ordinary sales and a lift in percent, and the program adds the two. If the sales
-  already include it, leave the lift column out, or it's counted twice.
+  already include it, leave the lift column out, or it's counted twice. No deals are marked then.
+- **Should a file with no `member_lift_percent` or `max_stack` column be refused?** We take it to have
+  no deals, or no stack limits. So a heading such as `Member Lift` is ignored like any other column,
+  and a deal that runs out can show as lasting. Requiring both columns would stop that.
 - **Which products do loyalty members come in for?** We take those whose lift is above 0.
 - **When is the next refill?** Each product gives its own days between refills, and we take it that
   a refill fills every block to its capacity.
@@ -15,6 +18,8 @@
 - **May old packages be sold through when a product's size or weight changes?** We have them taken
   off and the new ones put on, since the shelf's room and weight are worked out for the new ones. The
   program can't tell a new package from a corrected figure, so a correction gets those two steps too.
+- **May a trade take a whole block off, if its product has enough on other shelves?** We never suggest
+  that, so there may be no trade where she could make one by hand.
 - **When does a week end?** When the merchandiser says so, and not by the calendar.
 
 ## Rules that must always hold
@@ -33,6 +38,9 @@
 - A product may be on several shelves, with one block on each. Its days of supply count them all.
 - Shelves are 25 mm thick, and no finger room is left above a stack. A new bay gets shelves 350 mm
   apart, each 450 mm deep and rated for 80 kg. A bay's own size can't be changed later.
+- A block that's under two columns wide in the picture (20 mm each at most) shows no mark, and one under
+  a column may not be drawn. The lists and tables still have it.
+- `v` puts down the block that was last taken off, as often as it's pressed, and even after an undo.
 - A change that wouldn't fit is refused with the reason. That includes raising a shelf so far that
   another layer would overload the one below.
 - Selling the last package just as the refill comes isn't running out. Days are rounded down, and a

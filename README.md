@@ -42,7 +42,7 @@ Each bay has a folder, where its plan is saved as you work.
 
 ## The product file
 It's CSV in UTF-8, with commas, or with semicolons and decimal commas. Don't group thousands.
-Other columns are ignored.
+Other columns are ignored, so take care to spell the optional ones as they are here.
 
 | Column | |
 |-|-|
@@ -78,9 +78,10 @@ Other columns are ignored.
 - A refit moves no shelf, and adds, widens or reorders no block. It leaves alone a shelf that still
   fits, and takes facings from a block only if there's no room for another. That it finds an answer
   whenever the shelves themselves are possible is only tested.
-- A plan opens just as it was saved, or else isn't saved again while its refit is waiting. That only
-  `y` ends the wait is tested. A save writes the plan on the screen, and counts only once the write
-  has succeeded. `--print` writes no file.
+- A plan that still fits opens just as it was saved. Any other isn't saved again while its refit is
+  waiting. That it opens at all, and that only `y` ends the wait, are tested. A save writes the plan
+  on the screen to the plan's file, and counts only if the latest write succeeded. `--print` writes
+  no file.
 
 **Tested by a simulated packer,** who reads only the printed sheet and starts from full shelves. On
 generated pairs of weeks, with shelves of several depths and limits and packages that change between
@@ -89,8 +90,8 @@ a package without room. That supposes that the bay matched the picture when the 
 that nobody refills halfway through, which the sheet forbids.
 
 **Also only tested:** reading products; the keys, the picture and the printout; that every step can
-be read on the screen; that a saved plan reads back the same; and when it's saved, through signals, a
-full disk, a power cut and a second copy of the program.
+be read on the screen; that a new week keeps its packages; that a saved plan reads back the same; and
+when it's saved, through signals, a full disk, a power cut and a second copy of the program.
 
 **Checked as it runs:** indexes and arithmetic that the compiler couldn't prove safe. The proofs are
 about calls that return, so they don't rule out a panic from one of those checks.
