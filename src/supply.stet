@@ -151,6 +151,11 @@ pub fn shortages(layout: Layout) -> List<Product> {
     if stock < needed(product) { short.push(product) }
   }
 
-  short.sort_by(product => (not product.is_member_deal(), supply_in(layout, product).tenths else 0))
+  short.sort_by(
+    product => (
+      not product.is_member_deal(),
+      supply_in(layout, product).tenths else panic("what runs out has sales"),
+    )
+  )
   short
 }
