@@ -41,13 +41,17 @@ pub fn Product.is_member_deal(self) -> Bool { @lift_percent() > 0 }
 // The products by their codes, in the order of the file.
 pub type Catalog = Map<Text, Product> where every code, product in it { product.code == code }
 
-pub type CatalogError = no_products | repeated_code(line: Int, code: Text)
+pub type CatalogError =
+  | no_products
+  | repeated_code(line: Int, code: Text)
+  | grouped_sales(line: Int)
 
 pub CatalogError is Shown {
   fn text(self) -> LogLine {
     match self {
       :no_products => "it lists no products"
       :repeated_code(line, code) => "line {line}: the code {code} is used twice"
+      :grouped_sales(line) => "daily_sales: write 1500 or 1,5 and not 1.500, on line {line}"
     }
   }
 }
@@ -66,7 +70,14 @@ pub fn read_catalog(text: Str) -> Catalog {
       trim_cells: true,
       // With none, 12.5 is read, but 1.500 between semicolons is refused, since it may be 1500.
       decimal_mark: if has_decimal_comma { :comma } else { none },
-    })
+    }) catch csv.RecordError(e) {
+      // The reader's own advice for that is meant for a programmer.
+      if e.column == "daily_sales" and "{e}".contains("mark thousands") {
+        fail CatalogError.grouped_sales(e.line)
+      }
+
+      fail e
+    }
 
     if catalog.has(product.code) { fail CatalogError.repeated_code(reader.line, product.code) }
     catalog[product.code] = product

@@ -51,7 +51,7 @@ test "elsewhere a comma may group thousands, so it isn't guessed at" {
 
 test "between semicolons a point may group thousands, so it isn't guessed at" {
   text = "{header.replace(",", ";")}\nB;Beans;75;110;75;460;1.500;3"
-  expect problem_with(text).starts_with("daily_sales: ")
+  expect problem_with(text) == "daily_sales: write 1500 or 1,5 and not 1.500, on line 2"
 }
 
 test "a mistake is reported with its line and column" {
