@@ -1,26 +1,9 @@
 # Notes
 
 ## Open questions about the spec
-- **Do the loaded daily sales already include the members' lift?** We take it that they don't. The
-  product file has ordinary sales and a lift in percent, and the program adds the two. If the sales
-  already include it, leave the lift column out, or it's counted twice. No deals are marked then.
 - **Should a file with no `member_lift_percent` or `max_stack` column be refused?** We take it to have
   no deals, or no stack limits. So a heading such as `Member Lift` is ignored like any other column,
   and a deal that runs out can show as lasting. Requiring both columns would stop that.
-- **Which products do loyalty members come in for?** We take those whose lift is above 0.
-- **When is the next refill?** Each product gives its own days between refills, and we take it that
-  a refill fills every block to its capacity.
-- **Should a full shelf that's too heavy be refused, or be filled only in part?** We refuse the
-  change, since whoever packs a shelf will fill it.
-- **What's on the shelves while the change list is followed?** We take it that they start full, of
-  packages as the product file gave them when the week was started. The sheet says to refill nothing
-  before the last step.
-- **May old packages be sold through when a product's size or weight changes?** We have them taken
-  off and the new ones put on, since the shelf's room and weight are worked out for the new ones. The
-  program can't tell a new package from a corrected figure, so a correction gets those two steps too.
-- **May a trade take a whole block off, if its product has enough on other shelves?** We never suggest
-  that, so there may be no trade where she could make one by hand.
-- **When does a week end?** When the merchandiser says so, and not by the calendar.
 
 ## Rules that must always hold
 1. A capacity counts only whole packages that fit: across the bay, into the shelf's depth and under
@@ -34,6 +17,11 @@
 6. My plan is never lost or changed without my being told.
 
 ## Other rules that a user would notice
+- Daily sales are without the members' lift, which the program adds. A member deal is a product whose
+  lift is above 0.
+- Each product has its own days between refills, and a refill fills every block to its capacity. So a
+  change that would overload a full shelf is refused.
+- A week ends when the merchandiser says so, and not by the calendar.
 - Packages stand one way round, and blocks stand side by side from the left with no gaps.
 - A product may be on several shelves, with one block on each. Its days of supply count them all.
 - Shelves are 25 mm thick, and no finger room is left above a stack. A new bay gets shelves 350 mm
@@ -48,8 +36,11 @@
 - A product that's on no shelf is counted as not placed, and not as running out.
 - Shortages are listed with member deals first, and then the soonest to run out.
 - A trade gives one facing, on the product's own shelf or else the nearest that can take it. Its
-  donors are on that shelf, and each keeps at least one facing. The one that would last longest past
-  its refill gives first.
+  donors are on that shelf, and the one that would last longest past its refill gives first. It never
+  takes a whole block off, even if that product has enough on other shelves.
+- The change list starts from full shelves of last week's packages, as the product file gave them when
+  the week was started. Any change of a package's size or weight, even a correction, has its block
+  taken off and put on.
 - In the change list, a block that moves is taken off and put on again. One that stays, but will hold
   fewer rows or layers, has those taken off before any shelf moves. A new bay's last week is its empty
   shelves.
