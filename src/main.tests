@@ -237,7 +237,7 @@ test "a damaged plan is left alone" with scenarios {
 test "it says so if there's no terminal, or a mistake in the product file" with scenarios {
   with_tool(() => {
     expect complaint().starts_with("can't use the terminal")
-    write_file("products.csv", "code,name\n")
+    write_file("products.csv", products_file.lines()[0])
     expect complaint() == "can't load the products: it lists no products"
   })
 }

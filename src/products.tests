@@ -1,4 +1,4 @@
-const header = "code,name,width_mm,height_mm,depth_mm,weight_g,daily_sales,refill_days"
+const header = "code,name,width_mm,height_mm,depth_mm,weight_g,max_stack,daily_sales,member_lift_percent,refill_days"
 
 fn problem_with(text: Str) -> Text {
   _ = read_catalog(text) catch e { return "{e}" }
@@ -27,52 +27,52 @@ test "a product is read by its columns' names, in any order and case" {
   ]
 }
 
-test "the stack limit and the lift may be left out, and empty rows are skipped" {
-  beans = read_catalog("{header}\n,,,,,,,\nB,Beans,75,110,75,460,12,3\n")["B"]
+test "the stack limit and the lift may be left blank, and empty rows are skipped" {
+  beans = read_catalog("{header}\n,,,,,,,,,\nB,Beans,75,110,75,460,,12,,3\n")["B"]
   expect beans.max_stack is none and not beans.is_member_deal()
 }
 
 test "a space that can't be seen doesn't hide the lift's column" {
   space = each(" ", "\u{a0}", "\u{202f}")
-  text = "{header},member_lift_percent{space}\nB,Beans,75,110,75,460,12,3,40"
+  text = "{header.replace("percent", "percent{space}")}\nB,Beans,75,110,75,460,,12,40,3"
   expect read_catalog(text)["B"].member_lift == 40
 }
 
 test "a South African spreadsheet's semicolons and decimal commas are read" {
   sales = each("12,5", "12.5")
-  text = "\u{feff}{header.replace(",", ";")}\r\nB;Beans;75;110;75;460;{sales};3\r\n"
+  text = "\u{feff}{header.replace(",", ";")}\r\nB;Beans;75;110;75;460;;{sales};;3\r\n"
   expect read_catalog(text)["B"].daily_sales == 12.5
 }
 
 test "elsewhere a comma may group thousands, so it isn't guessed at" {
-  text = "{header.replace(",", "\t")}\nB\tBeans\t75\t110\t75\t460\t1,500\t3"
+  text = "{header.replace(",", "\t")}\nB\tBeans\t75\t110\t75\t460\t\t1,500\t\t3"
   expect problem_with(text).starts_with("daily_sales: must be a number")
 }
 
 test "between semicolons a point may group thousands, so it isn't guessed at" {
-  text = "{header.replace(",", ";")}\nB;Beans;75;110;75;460;1.500;3"
+  text = "{header.replace(",", ";")}\nB;Beans;75;110;75;460;;1.500;;3"
   expect problem_with(text) == "daily_sales: write 1500 or 1,5 and not 1.500, on line 2"
 }
 
 test "a mistake is reported with its line and column" {
-  expect problem_with("{header}\nB,Beans,0,110,75,460,12,3")
+  expect problem_with("{header}\nB,Beans,0,110,75,460,,12,,3")
     == "width_mm: must be 1 to 10000, on line 2"
-  expect problem_with("{header}\nB,Beans,75,110,75,460,-1,3")
+  expect problem_with("{header}\nB,Beans,75,110,75,460,,-1,,3")
     == "daily_sales: must be 0 to 1000000, on line 2"
-  expect problem_with("{header}\nB,Beans,75,110,75,460,1.234,3")
+  expect problem_with("{header}\nB,Beans,75,110,75,460,,1.234,,3")
     == "daily_sales: must be a number with at most 2 decimal places, on line 2"
-  expect problem_with("{header}\n ,Beans,75,110,75,460,12,3") == "code: can't be blank, on line 2"
+  expect problem_with("{header}\n ,Beans,75,110,75,460,,12,,3") == "code: can't be blank, on line 2"
   expect problem_with("code,name\nB,Beans").starts_with("width_mm: there's no column")
 }
 
 test "a code can't be used twice, and there has to be a product" {
-  beans = "B,Beans,75,110,75,460,12,3"
+  beans = "B,Beans,75,110,75,460,,12,,3"
   expect problem_with("{header}\n{beans}\n{beans}") == "line 3: the code B is used twice"
   expect problem_with(header) == "it lists no products"
 }
 
 test "a damaged file is read or refused, without a panic" (position: u8, byte: u8) {
-  var bytes = copy "{header}\nB,\"Beans\",75,110,75,460,12.5,3\n".bytes
+  var bytes = copy "{header}\nB,\"Beans\",75,110,75,460,,12.5,,3\n".bytes
   bytes[position % bytes.size] = byte
   _ = problem_with(bytes.utf8_lossy())
 }

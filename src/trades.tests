@@ -21,11 +21,11 @@ test "two donors can share, and each keeps a facing" {
 test "a facing that turns out not to be needed goes back to the donor with less to spare" {
   // Maize lacks 200 mm. Oil would last longest and then beans, but tea has to give as well.
   catalog = samples.catalog_of("""
-    code,name,width_mm,height_mm,depth_mm,weight_g,daily_sales,refill_days
-    M,Maize,200,100,400,100,9,1
-    O,Oil,50,100,400,100,0.1,1
-    B,Beans,50,100,400,100,1,1
-    T,Tea,150,100,400,100,3,1
+    code,name,width_mm,height_mm,depth_mm,weight_g,max_stack,daily_sales,member_lift_percent,refill_days
+    M,Maize,200,100,400,100,,9,,1
+    O,Oil,50,100,400,100,,0.1,,1
+    B,Beans,50,100,400,100,,1,,1
+    T,Tea,150,100,400,100,,3,,1
     """)
 
   layout = Layout(catalog, samples.bay, [shelf(900, "M1 O2 B2 T4")])

@@ -9,9 +9,10 @@ PRODUCTS, SHELVES, BLOCKS = 50_000, 40, 100
 random.seed(1)
 
 with open("products.csv", "w") as file:
-    file.write("code,name,width_mm,height_mm,depth_mm,weight_g,daily_sales,refill_days\n")
+    file.write("code,name,width_mm,height_mm,depth_mm,weight_g,")
+    file.write("max_stack,daily_sales,member_lift_percent,refill_days\n")
     for code in range(PRODUCTS):
-        file.write(f"{code},Product {code},30,70,60,100,{code % 20},3\n")
+        file.write(f"{code},Product {code},30,70,60,100,,{code % 20},,3\n")
 
 
 def arrangement(first_level):

@@ -9,8 +9,8 @@ import tasks
 import extra/tui
 
 const products_file = """
-  code,name,width_mm,height_mm,depth_mm,weight_g,daily_sales,refill_days
-  B,Beans,100,100,100,500,10,3
+  code,name,width_mm,height_mm,depth_mm,weight_g,max_stack,daily_sales,member_lift_percent,refill_days
+  B,Beans,100,100,100,500,,10,,3
   """
 
 // Plays the program's output on `screen`, which is a terminal emulator, until that shows `text`.
