@@ -5,6 +5,7 @@ import extra/tui
 import server/scenarios {
   HostProcess, becomes_true, main_host, read_file, run_command, start_command, write_file,
 }
+import ./arrangement { Shelf }
 import ./samples { products_file }
 
 const arguments = "products.csv bay"
@@ -264,11 +265,55 @@ test "--print doesn't make up a plan, or print one that no longer fits" with sce
 const demo_products: [u8] = embed "../demo/products.csv"
 const demo_plan: [u8] = embed "../demo/bay/plan.json"
 
-test "the demo's plan fits its products, and has shortages and changes to show" with scenarios {
+fn with_demo(scene: fn()) {
   with_tool(() => {
     write_file("products.csv", demo_products)
     write_file("bay/plan.json", demo_plan)
+    scene()
+  })
+}
+
+test "the demo's plan fits its products, and has shortages and changes to show" with scenarios {
+  with_demo(() => {
     sheet = run_command("{arguments} --print").stdout
     expect sheet.contains("due to the lift") and sheet.contains("CHANGES FROM LAST WEEK")
+  })
+}
+
+test "no sheet is printed if the lift's heading is misspelled" with scenarios {
+  with_demo(() => {
+    write_file("products.csv", demo_products.replace("member_lift_percent", "Member Lift"))
+    expect complaint("--print")
+      == "can't load the products: it has no column headed member_lift_percent. The cells under member_lift_percent may be left blank"
+  })
+}
+
+test "every missing column is named, and no folder is made" with scenarios {
+  with_tool(() => {
+    write_file(
+      "products.csv",
+      demo_products.replace("weight_g", "weight").replace("refill_days", "refill"),
+    )
+    expect complaint() == "can't load the products: it has no column headed weight_g or refill_days"
+    expect not main_host().run_function(() => io.exists("bay"))
+  })
+}
+
+test "bottles are stacked only if their cell under max_stack is blank" with scenarios {
+  with_tool(() => {
+    header = products_file.lines()[0].replace("max_stack", "MAX_STACK")
+    vinegar = "{header}\nV,Vinegar,100,150,100,500,1,3,,2"
+    shelves = [Shelf { ..samples.shelf(100, "V1"), fitting: arrangement.standard_fitting(100) }]
+    plan = Plan { bay: Bay { width: 600, height: 500 }, last_week: shelves, this_week: shelves }
+    write_file("bay/plan.json", plan.to_json())
+
+    for (stack, row) in [("1", "Vinegar 1 4 1 4 1.3d! "), ("", "Vinegar 1 4 2 8 2.6d ")] {
+      write_file("products.csv", vinegar.replace("500,1", "500,{stack}"))
+      expect run_command("{arguments} --print").stdout.words().list().join(" ").contains(row)
+    }
+
+    write_file("products.csv", vinegar.replace("MAX_STACK", "Max Stack"))
+    expect complaint(each("", "--print"))
+      == "can't load the products: it has no column headed max_stack. The cells under max_stack may be left blank"
   })
 }
