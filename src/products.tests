@@ -1,4 +1,5 @@
 const header = "code,name,width_mm,height_mm,depth_mm,weight_g,max_stack,daily_sales,member_lift_percent,refill_days"
+const beans_row = "B,Beans,75,110,76,460,2,12,40,3"
 
 fn problem_with(text: Str) -> Text {
   _ = read_catalog(text) catch e { return "{e}" }
@@ -30,6 +31,42 @@ test "a product is read by its columns' names, in any order and case" {
 test "the stack limit and the lift may be left blank, and empty rows are skipped" {
   beans = read_catalog("{header}\n,,,,,,,,,\nB,Beans,75,110,75,460,,12,,3\n")["B"]
   expect beans.max_stack is none and not beans.is_member_deal()
+}
+
+// What has become of a column in a file.
+type Fate = kept | dropped | misspelled
+
+test "a file is read only if it has every column, and each that it lacks is named" (
+  lost: List<(u8, Bool)>,
+  order: [u8; 10],
+  has_semicolons: Bool,
+) {
+  (columns, cells) = (header.split(',').list(), beans_row.split(',').list())
+  var fates = List.filled(10, Fate.kept)
+  for (index, is_dropped) in lost {
+    fates[index % 10] = if is_dropped { :dropped } else { :misspelled }
+  }
+
+  places = List.filled_by(10, index => index)
+  written = places.filter(index => fates[index] != :dropped).sorted_by(index => order[index])
+  headings = written.map(index => "{columns[index]}{if fates[index] == :kept { "" } else { "s" }}")
+  separator = if has_semicolons { ";" } else { "," }
+  text = "{headings.join(separator)}\n{written.map(index => cells[index]).join(separator)}"
+
+  missing = places.filter(index => fates[index] != :kept).map(index => columns[index])
+  if missing.is_empty() {
+    expect read_catalog(text) == read_catalog("{header}\n{beans_row}")
+    return
+  }
+
+  (complaint, advice) = problem_with(text).cut('.')
+  may_be_blank = missing.filter(column => column == "max_stack" or column == "member_lift_percent")
+  expect columns_named(complaint) == missing and columns_named(advice else "") == may_be_blank
+  expect (advice else "").contains("may be left blank") == not may_be_blank.is_empty()
+}
+
+fn columns_named(sentence: Str) -> List<Str> {
+  sentence.words().map(word => word.trim_suffix(",")).filter(word => header.split(',').has(word))
 }
 
 test "a space that can't be seen doesn't hide the lift's column" {
