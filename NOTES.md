@@ -1,9 +1,7 @@
 # Notes
 
 ## Open questions about the spec
-- **Should a file with no `member_lift_percent` or `max_stack` column be refused?** We take it to have
-  no deals, or no stack limits. So a heading such as `Member Lift` is ignored like any other column,
-  and a deal that runs out can show as lasting. Requiring both columns would stop that.
+None.
 
 ## Rules that must always hold
 1. A capacity counts only whole packages that fit: across the bay, into the shelf's depth and under
@@ -15,6 +13,7 @@
 4. A suggested trade never leaves a donor short before its next refill.
 5. Following the change list turns last week's arrangement into exactly this week's.
 6. My plan is never lost or changed without my being told.
+7. No figure is ever shown from a product file that lacks one of the ten columns.
 
 ## Other rules that a user would notice
 - Daily sales are without the members' lift, which the program adds. A member deal is a product whose

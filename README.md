@@ -42,15 +42,16 @@ Each bay has a folder, where its plan is saved as you work.
 
 ## The product file
 It's CSV in UTF-8, with commas, or with semicolons and decimal commas. Don't group thousands.
-Other columns are ignored, so take care to spell the optional ones as they are here.
+It needs all ten of these columns, in any order, in capitals or not. Other columns are ignored. A file
+that lacks any is refused, with a message that names each one.
 
 | Column | |
 |-|-|
 | `code`, `name` | each code appears once |
 | `width_mm`, `height_mm`, `depth_mm`, `weight_g` | one package as it faces the aisle, in whole numbers |
-| `max_stack` | optional: how many may stand on top of each other, such as 1 for bottles |
+| `max_stack` | how many may stand on top of each other, such as 1 for bottles, or blank for no limit |
 | `daily_sales` | packages a day without the members' discount, to two decimal places |
-| `member_lift_percent` | optional: how much more sells with the discount, such as 40 |
+| `member_lift_percent` | how much more sells with the discount, such as 40, or blank for no deal |
 | `refill_days` | whole days between refills |
 
 ## How far to trust it

@@ -1,5 +1,6 @@
 // The products that can go on the shelves, as the merchandiser loads them from a spreadsheet.
 import csv
+import system
 import unicode
 import ./measures { Millimeters, PackageGrams }
 
@@ -34,6 +35,9 @@ Product is csv.Csv {
   member_lift as "member_lift_percent"
 }
 
+// Even these columns have to be there, or a misspelled heading would pass for blank cells.
+const may_be_blank: List<Text> = ["max_stack", "member_lift_percent"]
+
 pub fn Product.lift_percent(self) -> LiftPercent { @member_lift else 0 }
 
 pub fn Product.is_member_deal(self) -> Bool { @lift_percent() > 0 }
@@ -42,6 +46,7 @@ pub fn Product.is_member_deal(self) -> Bool { @lift_percent() > 0 }
 pub type Catalog = Map<Text, Product> where every code, product in it { product.code == code }
 
 pub type CatalogError =
+  | missing_columns(List<Text>)
   | no_products
   | repeated_code(line: Int, code: Text)
   | grouped_sales(line: Int)
@@ -49,6 +54,7 @@ pub type CatalogError =
 pub CatalogError is Shown {
   fn text(self) -> LogLine {
     match self {
+      :missing_columns(columns) => system.unquoted_line(missing_columns_text(columns))
       :no_products => "it lists no products"
       :repeated_code(line, code) => "line {line}: the code {code} is used twice"
       :grouped_sales(line) => "daily_sales: write 1500 or 1,5 and not 1.500, on line {line}"
@@ -56,17 +62,42 @@ pub CatalogError is Shown {
   }
 }
 
+fn missing_columns_text(columns: [Text]) -> Text {
+  problem = "it has no column headed {listed(columns, "or")}"
+  blank = columns.filter(column => may_be_blank.has(column))
+  if blank.is_empty() { return problem }
+  "{problem}. The cells under {listed(blank, "and")} may be left blank"
+}
+
+// As in "a, b or c".
+fn listed(words: [Text], conjunction: Str) -> Text {
+  last = words.size - 1
+  if last == 0 { words[0] } else { "{words[..last].join(", ")} {conjunction} {words[last]}" }
+}
+
+fn column_name(heading: Str) -> Text { unicode.trim(heading).lower_ascii() }
+
+// This reads the first row by itself, since a named reader would stop at a repeated heading.
+fn missing_columns(text: Str, separator: csv.Separator) -> List<Text> {
+  var reader = csv.reader(text, separator)
+  _ = reader.next()
+  found = reader.row.map(heading => column_name(heading))
+  csv.column_names<Product>().filter(column => not found.has(column))
+}
+
 // A spreadsheet that's set up for South Africa writes semicolons between cells, and 12,5 for 12.5.
 pub fn read_catalog(text: Str) -> Catalog {
   separator = csv.guess_separator(text)
+  missing = missing_columns(text, separator)
+  if not missing.is_empty() { fail CatalogError.missing_columns(missing) }
+
   var reader = csv.named_reader(text, separator), catalog = Map<Text, Product>()
-  reader.rename_columns(name => unicode.trim(name).lower_ascii())
+  reader.rename_columns(column_name)
   while reader.next() {
     if reader.row.all(cell => cell.is_blank()) { continue }
 
     has_decimal_comma = separator == ';' and reader.get("daily_sales")?.has(',') == true
     product = reader.decode<Product>(csv.RecordOptions {
-      allow_missing: ["max_stack", "member_lift_percent"],
       trim_cells: true,
       // With none, 12.5 is read, but 1.500 between semicolons is refused, since it may be 1500.
       decimal_mark: if has_decimal_comma { :comma } else { none },

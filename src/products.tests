@@ -99,7 +99,12 @@ test "a mistake is reported with its line and column" {
   expect problem_with("{header}\nB,Beans,75,110,75,460,,1.234,,3")
     == "daily_sales: must be a number with at most 2 decimal places, on line 2"
   expect problem_with("{header}\n ,Beans,75,110,75,460,,12,,3") == "code: can't be blank, on line 2"
-  expect problem_with("code,name\nB,Beans").starts_with("width_mm: there's no column")
+}
+
+test "one message names all the missing columns, and blames no line" {
+  expect problem_with(each("code,name\nB,Beans", "code,name\n", "code,name,name\nB,Beans"))
+    == "it has no column headed width_mm, height_mm, depth_mm, weight_g, max_stack, daily_sales, member_lift_percent or refill_days. The cells under max_stack and member_lift_percent may be left blank"
+  expect problem_with("").starts_with("it has no column headed code, name, width_mm,")
 }
 
 test "a code can't be used twice, and there has to be a product" {
