@@ -14,14 +14,16 @@ fn with_tool(scene: fn()) {
   scenarios.run(main, autostart: false, files: [("products.csv", products_file)], scene)
 }
 
+fn screen_of(process: HostProcess) -> Text {
+  var pane = tui.Pane.new(80, 24, 0)
+  _ = pane.push(process.terminal_output().bytes)
+  pane.frame(0).text()
+}
+
 // Types the keys, and waits for the screen to show the text.
 fn press(process: HostProcess, keys: Str, expected: Str) {
   process.type_text(keys)
-  expect becomes_true(2s, () => {
-    var pane = tui.Pane.new(80, 24, 0)
-    _ = pane.push(process.terminal_output().bytes)
-    pane.frame(0).text().contains(expected)
-  })
+  expect becomes_true(2s, () => screen_of(process).contains(expected))
 }
 
 fn open(options: Str = "") -> HostProcess {
@@ -315,5 +317,112 @@ test "bottles are stacked only if their cell under max_stack is blank" with scen
     write_file("products.csv", vinegar.replace("MAX_STACK", "Max Stack"))
     expect complaint(each("", "--print"))
       == "can't load the products: it has no column headed max_stack. The cells under max_stack may be left blank"
+  })
+}
+
+const question = "The products have changed"
+
+fn saved_block_count() -> Int { saved_plan().this_week.sum(shelf => shelf.blocks.size) }
+
+// Opens the demo with only products 1001 to 2004, and waits until a `y` would count.
+fn open_with_wrong_products() -> HostProcess {
+  write_file("products.csv", demo_products.utf8_lossy().lines()[..10].join("\n"))
+  process = start_command(arguments, has_terminal: true)
+  press(process, "", question)
+  _ = tasks.sleep(1s)
+  process
+}
+
+fn accept_and_save(process: HostProcess) {
+  press(process, "y", "? help")
+  expect becomes_true(1s, () => saved_block_count() == 9)
+}
+
+test "z takes back a refit that's been saved, and asks again" with scenarios {
+  with_demo(() => {
+    sheet = run_command("{arguments} --print").stdout
+    process = open_with_wrong_products()
+    asked = screen_of(process)
+    accept_and_save(process)
+
+    press(process, "z", question)
+    expect screen_of(process) == asked
+    press(process, "\x1b[F", "14. Shelf")
+    expect not screen_of(process).contains("15. Shelf")
+    expect becomes_true(1s, () => saved_block_count() == 23)
+    quit(process)
+    expect saved_plan() == Plan.from_json(demo_plan)
+
+    write_file("products.csv", demo_products)
+    press(open(), "", "? help")
+    expect run_command("{arguments} --print").stdout == sheet
+  })
+}
+
+test "a refit is undone after the changes that followed it, and then z does nothing"
+    with scenarios {
+  with_demo(() => {
+    process = open_with_wrong_products()
+    asked = screen_of(process)
+    press(process, "y-wy", "A new week has started")
+    expect becomes_true(1s, () => saved_plan().last_packages.size == 9)
+
+    process.type_text("z")
+    expect becomes_true(1s, () => saved_plan().last_packages.size == 22)
+    press(process, "", "Maize meal 5 kg  1 wide")
+    press(process, "z", "Maize meal 5 kg  2 wide")
+    expect not screen_of(process).contains(question)
+    press(process, "z", question)
+
+    process.type_text("z")
+    _ = tasks.sleep(1s)
+    expect screen_of(process) == asked
+    quit(process)
+    expect saved_plan() == Plan.from_json(demo_plan)
+  })
+}
+
+test "a refit that was undone can be accepted again" with scenarios {
+  with_demo(() => {
+    process = open_with_wrong_products()
+    press(process, "y", "? help")
+    press(process, "z", question)
+    process.type_text("y")
+    quit(process)
+    expect saved_block_count() == 9
+    expect saved_plan() == Plan { ..Plan.from_json(demo_plan), this_week: saved_plan().this_week }
+  })
+}
+
+test "an old plan that can't be written back is reported, and tried again or printed"
+    with scenarios {
+  with_demo(() => {
+    process = open_with_wrong_products()
+    accept_and_save(process)
+    main_host().edit_disk(disk => disk.free_bytes = 0)
+    press(process, "z", "Not saved")
+    expect screen_of(process).contains(question) and saved_block_count() == 9
+
+    if each(true, false) {
+      main_host().edit_disk(disk => disk.free_bytes = 1 << 20)
+      expect becomes_true(1s, () => not screen_of(process).contains("Not saved"))
+      expect saved_plan() == Plan.from_json(demo_plan)
+    } else {
+      process.type_text("q")
+      expect process.wait_for_exit(5s) == 1 and process.terminal_output().contains(`"code": "5005"`)
+    }
+  })
+}
+
+test "nothing is printed once a refit has been undone" with scenarios {
+  with_demo(() => {
+    process = open_with_wrong_products()
+    accept_and_save(process)
+    press(process, "zp", question)
+    _ = tasks.sleep(1s)
+    expect complaint("--print") == "the plan no longer fits the products. Open it to see why"
+    process.type_text("p")
+    quit(process)
+    expect read_file("bay/printout.txt") is none
   })
 }
