@@ -13,6 +13,8 @@ import ./week { Week }
 import ./wording
 
 pub type App {
+  // The plan as it was when the program started.
+  pub readonly opened: Frozen<Plan>,
   pub readonly layout: Layout,
   pub readonly last_week: Week,
   pub readonly past: List<Frozen<Version>> = [],
@@ -84,6 +86,7 @@ pub fn App.new(catalog: Frozen<Catalog>, plan: Plan) -> App {
   layout = refit(catalog, plan.bay, plan.this_week)
   changes = wording.change_list(Week { shelves: plan.this_week, packages: Map() }, layout)
   App {
+    opened: Frozen.of(plan),
     layout,
     last_week: Week { shelves: plan.last_week, packages: plan.last_packages },
     dialog: if layout.shelves == plan.this_week { none } else { :refitted(changes) },
@@ -93,6 +96,9 @@ pub fn App.new(catalog: Frozen<Catalog>, plan: Plan) -> App {
 // This is none until the merchandiser has accepted a refit, so that opening a plan with the wrong
 // product file can't empty it.
 pub fn App.plan_to_save(self) -> Plan? {
+  // With nothing left to undo, it's the plan that was opened.
+  claim if @past.is_empty() { result == @opened.value }
+
   if @dialog is some(:refitted(_)) { return none }
   Plan {
     bay: @layout.bay,

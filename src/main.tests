@@ -7,6 +7,7 @@ import server/scenarios {
 }
 import ./arrangement { Shelf }
 import ./samples { products_file }
+import ./week { Week }
 
 const arguments = "products.csv bay"
 
@@ -199,6 +200,66 @@ test "a y that was typed before the refit appeared doesn't accept it" with scena
     _ = tasks.sleep(2s)
     quit(process)
     expect saved_blocks() == "B2"
+  })
+}
+
+// Each of these leaves no dialog open, apart from a refit's question.
+table Action   | keys: Str {
+  accept       | "y"
+  undo         | "z"
+  widen        | "+"
+  narrow       | "-"
+  take_off     | "x"
+  put_down     | "v"
+  move_up      | "K"
+  raise_shelf  | "u"
+  add_shelf    | "n"
+  remove_shelf | "X"
+  start_week   | "wy"
+  print_sheet  | "p"
+}
+
+table Beans | row_start: Str {
+  unchanged | "B,Beans,100"
+  thinner   | "B,Beans,90"
+  too_wide  | "B,Beans,700"
+  unlisted  | "C,Curry,100"
+}
+
+test "undoing everything and quitting leaves the saved plan as it was found" (
+  actions: List<(Action, Bool)>,
+  is_interrupted: Bool,
+) with scenarios {
+  with_tool(() => {
+    last_week = Week(samples.layout_of([samples.shelf(100, "B1 M1")]))
+    found = Plan {
+      bay: samples.bay,
+      last_week: last_week.shelves,
+      last_packages: last_week.packages,
+      this_week: [samples.shelf(100, "B2 T1"), samples.shelf(500)],
+    }
+
+    write_file("bay/plan.json", found.to_json())
+    write_file(
+      "products.csv",
+      products_file.replace(Beans.unchanged.row_start, each(Beans.all).row_start),
+    )
+    process = start_command(arguments, has_terminal: true)
+    _ = tasks.sleep(2s)
+
+    // Most keys do nothing until a refit is accepted.
+    var done: List<(Action, Bool)> = [(:accept, true)]
+    done.extend(actions.first_items(12))
+    for (action, is_saved) in done {
+      process.type_text(action.keys)
+      if is_saved { _ = tasks.sleep(1s) }
+    }
+
+    // A `wy` that's typed at the question only accepts it, so no action needs two undos.
+    process.type_text("z".repeat(done.size))
+    process.type_text(if is_interrupted { "\x03" } else { "q" })
+    expect process.wait_for_exit(5s) == if is_interrupted { 130 } else { 0 }
+    expect saved_plan() == found
   })
 }
 
