@@ -14,6 +14,8 @@ None.
 5. Following the change list turns last week's arrangement into exactly this week's.
 6. My plan is never lost or changed without my being told.
 7. No figure is ever shown from a product file that lacks one of the ten columns.
+8. Whatever I've done since opening a plan, undoing all of it and quitting leaves the saved plan as I
+   found it, or tells me that it couldn't be saved.
 
 ## Other rules that a user would notice
 - Daily sales are without the members' lift, which the program adds. A member deal is a product whose
@@ -45,9 +47,11 @@ None.
   shelves.
 - A plan that was saved without last week's packages takes them to be today's, until its next new week.
 - If the product file has changed so that the plan no longer fits, blocks are narrowed or taken off,
-  and nothing is saved or printed until that's accepted. Each product gets one facing, from the left,
-  before any gets the rest of its own. A `y` in the first second is taken to be typed ahead, and
-  ignored. Accepting can't be undone.
-- Undo goes back to when the program started. Only one copy of it can have a plan open.
+  and none of that is saved or printed until it's accepted. Each product gets one facing, from the
+  left, before any gets the rest of its own. A `y` in the program's first second is taken to be typed
+  ahead, and ignored. When an undo brings the question back, `y` works at once, and `z` does nothing.
+- Undo restores the plan and nothing else. A printout.txt stays until the next `p`, a new bay keeps its
+  empty shelves, and a plan.json that's written back is laid out as the program writes it today.
+- Only one copy of the program can have a plan open.
 - So that no sum overflows, lengths go up to 10 m, a package to 1 t, a shelf's limit to 10 t, daily
   sales to a million, the lift to 10,000% and a refill to 365 days.

@@ -40,6 +40,11 @@ Each bay has a folder, where its plan is saved as you work.
 | `w` | start a new week from this arrangement |
 | `z` `?` `q` | undo, help, quit |
 
+If the plan no longer fits the product file, the program lists what would have to come off, and asks.
+`y` accepts that refit, and `q` leaves the plan as it was. Once any later changes are undone, `z` undoes
+the refit too: the question comes back, and the saved plan goes back to the one that you opened.
+Undo ends when you quit, so the next run can't take back anything from this one.
+
 ## The product file
 It's CSV in UTF-8, with commas, or with semicolons and decimal commas. Don't group thousands.
 It needs all ten of these columns, in any order, in capitals or not. Other columns are ignored. A file
@@ -75,14 +80,15 @@ that lacks any is refused, with a message that names each one.
 - An edit changes just the block or shelf that it's given, and is refused only if the result wouldn't
   fit, or if a shelf to be removed isn't empty. Where a new shelf goes and when it's refused, and
   which edit each key makes, are only tested.
-- A refused edit leaves the plan alone, and one undo takes back any edit, trade or new week.
+- A refused edit leaves the plan alone, and one undo takes back any edit, trade, new week or accepted
+  refit. With nothing left to undo, the plan to be saved is the one that was opened.
 - A refit moves no shelf, and adds, widens or reorders no block. It leaves alone a shelf that still
   fits, and takes facings from a block only if there's no room for another. That it finds an answer
   whenever the shelves themselves are possible is only tested.
-- A plan that still fits opens just as it was saved. Any other isn't saved again while its refit is
-  waiting. That it opens at all, and that only `y` ends the wait, are tested. A save writes the plan
-  on the screen to the plan's file, and counts only if the latest write succeeded. `--print` writes
-  no file.
+- Opening a plan doesn't change it, and it waits for a refit exactly when it no longer fits. That it
+  opens at all, and that only `y` ends the wait, are tested.
+- A save writes the plan on the screen to the plan's file, or the plan that was opened while a refit
+  is waiting. It counts only if the latest write succeeded. `--print` writes no file.
 
 **Tested by a simulated packer,** who reads only the printed sheet and starts from full shelves. On
 generated pairs of weeks, with shelves of several depths and limits and packages that change between
@@ -90,9 +96,10 @@ the weeks, the words lead to exactly the new arrangement, and after no step is a
 a package without room. That supposes that the bay matched the picture when the week was started, and
 that nobody refills halfway through, which the sheet forbids.
 
-**Also only tested:** reading products; the keys, the picture and the printout; that every step can
-be read on the screen; that a new week keeps its packages; that a saved plan reads back the same; and
-when it's saved, through signals, a full disk, a power cut and a second copy of the program.
+**Also only tested:** reading products, and refusing a file that lacks a column; the keys, the picture
+and the printout; that every step can be read on the screen; that a new week keeps its packages; that
+a saved plan reads back the same; and when it's saved, through undos, signals, a full disk, a power
+cut and a second copy of the program.
 
 **Checked as it runs:** indexes and arithmetic that the compiler couldn't prove safe. The proofs are
 about calls that return, so they don't rule out a panic from one of those checks.

@@ -17,6 +17,8 @@ pub type App {
   pub readonly opened: Frozen<Plan>,
   pub readonly layout: Layout,
   pub readonly last_week: Week,
+  // The changes that made `layout` from a plan that no longer fits, until they're accepted.
+  pub readonly waiting_refit: List<Text>?,
   pub readonly past: List<Frozen<Version>> = [],
   // A block, or place 0 of an empty shelf.
   pub readonly selected: Spot = Spot { shelf: 0, place: 0 },
@@ -29,16 +31,46 @@ pub type App {
 }
   // Only these methods can change the plan, and each change but an undo can itself be undone.
   claim every method {
-    before = History { layout: old @layout, last_week: old @last_week, past: old @past }
-    after = History { layout: @layout, last_week: @last_week, past: @past }
+    before = History {
+      layout: old @layout,
+      last_week: old @last_week,
+      waiting_refit: old @waiting_refit,
+      past: old @past,
+    }
+
+    after = History {
+      layout: @layout,
+      last_week: @last_week,
+      waiting_refit: @waiting_refit,
+      past: @past,
+    }
+
     identical(after, before) or undoes_to(after, before) or undoes_to(before, after)
   }
 
+  // Undoing everything leads back to the plan that was opened.
+  claim every method { identical(@opened, old @opened) }
+  claim if @past.first() is some(first) {
+    first.waiting_refit is not none or plan_of(first.layout, first.last_week) == @opened.value
+  } else {
+    @waiting_refit is not none or plan_of(@layout, @last_week) == @opened.value
+  }
+
 // The plan, and all that an undo could bring back.
-spec data History { layout: Layout, last_week: Week, past: List<Frozen<Version>> }
+spec data History {
+  layout: Layout,
+  last_week: Week,
+  waiting_refit: List<Text>?,
+  past: List<Frozen<Version>>,
+}
 
 spec fn history(app: App) -> History {
-  History { layout: app.layout, last_week: app.last_week, past: app.past }
+  History {
+    layout: app.layout,
+    last_week: app.last_week,
+    waiting_refit: app.waiting_refit,
+    past: app.past,
+  }
 }
 
 // Whether one undo would turn `later` into `earlier`.
@@ -46,6 +78,7 @@ spec fn undoes_to(later: History, earlier: History) -> Bool {
   later.past.last() is some(version)
     and identical(version.layout, earlier.layout)
     and version.last_week == earlier.last_week
+    and version.waiting_refit == earlier.waiting_refit
     and identical(later.past[..later.past.size - 1], earlier.past)
 }
 
@@ -55,7 +88,6 @@ pub type Dialog =
   | trades(selected: Size)
   | changes
   | new_week
-  | refitted(changes: List<Text>)
   | help
 
 pub data Search { words: Text = "", selected: Size = 0 }
@@ -64,18 +96,17 @@ pub data ShelfForm { depth: Text, max_kilograms: Text }
 pub type Notice = done(Text) | refused(Text)
 
 // What an undo brings back.
-pub data Version { layout: Layout, last_week: Week, selected: Spot }
+pub data Version { layout: Layout, last_week: Week, waiting_refit: List<Text>?, selected: Spot }
 
 // Fails with a Misfit if the plan's shelves are impossible.
 pub fn App.new(catalog: Frozen<Catalog>, plan: Plan) -> App {
-  // A plan opens just as it was saved, or else it can't be saved until that's accepted.
+  // Opening a plan never changes it, and it waits for a refit just when it no longer fits.
   claim if succeeds {
-    result.plan_to_save() is none or result.plan_to_save() == plan
+    result.opened.value == plan and result.past.is_empty() and result.plan_to_save() == plan
   }
 
-  // One that still fits never waits.
-  claim if succeeds and fit.fits(catalog.value, plan.bay, plan.this_week) {
-    result.plan_to_save() == plan
+  claim if succeeds {
+    (result.waiting_refit is none) == fit.fits(catalog.value, plan.bay, plan.this_week)
   }
 
   claim if succeeds {
@@ -89,23 +120,26 @@ pub fn App.new(catalog: Frozen<Catalog>, plan: Plan) -> App {
     opened: Frozen.of(plan),
     layout,
     last_week: Week { shelves: plan.last_week, packages: plan.last_packages },
-    dialog: if layout.shelves == plan.this_week { none } else { :refitted(changes) },
+    waiting_refit: if layout.shelves == plan.this_week { none } else { changes },
   }
 }
 
-// This is none until the merchandiser has accepted a refit, so that opening a plan with the wrong
-// product file can't empty it.
-pub fn App.plan_to_save(self) -> Plan? {
+fn plan_of(layout: Layout, last_week: Week) -> Plan {
+  Plan {
+    bay: layout.bay,
+    last_week: last_week.shelves,
+    last_packages: last_week.packages,
+    this_week: layout.shelves,
+  }
+}
+
+// A refit counts only while it's accepted, so that opening a plan with the wrong product file can't
+// empty it.
+pub fn App.plan_to_save(self) -> Plan {
   // With nothing left to undo, it's the plan that was opened.
   claim if @past.is_empty() { result == @opened.value }
 
-  if @dialog is some(:refitted(_)) { return none }
-  Plan {
-    bay: @layout.bay,
-    last_week: @last_week.shelves,
-    last_packages: @last_week.packages,
-    this_week: @layout.shelves,
-  }
+  if @waiting_refit is none { plan_of(@layout, @last_week) } else { @opened.value }
 }
 
 pub fn App.selected_block(self) -> Block? {
@@ -174,7 +208,12 @@ fn App.change(edit self, spot: Spot, make: fn(Layout) -> Layout fails Misfit) ->
 }
 
 fn App.remember(edit self) {
-  @past.push(Frozen.of(Version { layout: @layout, last_week: @last_week, selected: @selected }))
+  @past.push(Frozen.of(Version {
+    layout: @layout,
+    last_week: @last_week,
+    waiting_refit: @waiting_refit,
+    selected: @selected,
+  }))
 }
 
 pub fn App.undo(edit self) {
@@ -186,6 +225,15 @@ pub fn App.undo(edit self) {
 
   version = @past.pop() else return @refuse("There's nothing to undo.")
   (@layout, @last_week, @selected) = (version.layout, version.last_week, version.selected)
+  @waiting_refit = version.waiting_refit
+}
+
+pub fn App.accept_refit(edit self) {
+  claim @plan_to_save() == plan_of(old @layout, old @last_week)
+    and undoes_to(history(self), history(old self))
+
+  @remember()
+  @waiting_refit = none
 }
 
 // Puts a block to the right of the selected one.

@@ -14,6 +14,8 @@ import ./wording
 const dim = Style { dim: true }
 
 pub fn show(edit app: App) {
+  if app.waiting_refit is some(changes) { return refitted(edit app, changes) }
+
   dialog = app.dialog else return
   match dialog {
     :add_product(search) => add_product(edit app, search)
@@ -21,7 +23,6 @@ pub fn show(edit app: App) {
     :trades(selected) => trade_list(edit app, selected)
     :changes => change_list(edit app)
     :new_week => new_week(edit app)
-    :refitted(changes) => refitted(edit app, changes)
     :help => help(edit app)
   }
 }
@@ -195,7 +196,7 @@ fn refitted(edit app: App, changes: [Text]) {
     ui.text("The saved plan no longer fits the product file. It would with these changes:")
     step_list(changes)
     if ui.is_pressed(:char('y'), help: "accept them") and ui.elapsed() >= time_to_notice {
-      app.dialog = none
+      app.accept_refit()
     }
 
     if ui.is_pressed(:char('q'), help: "quit, and leave the plan as it was") { ui.quit() }

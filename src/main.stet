@@ -113,13 +113,17 @@ fn State.unsaved_plan(self) -> Plan? {
 }
 
 fn State.save(edit self, folder: Path) {
-  // Only the plan on the screen is written, and never one whose refit hasn't been accepted.
+  // Only the plan on the screen is written, or the one that was opened while a refit is waiting.
   claim before io.save(path, bytes, is_durable) {
+    wanted = (old @app).plan_to_save()
     path == plan_path(folder)
       and is_durable
-      and (old @app).plan_to_save() is some(shown)
-      and bytes == shown.to_json().bytes
+      and bytes == wanted.to_json().bytes
+      and ((old @app).waiting_refit is none or wanted == (old @app).opened.value)
   }
+
+  // A file that already holds that plan is left alone.
+  claim if old @saved == (old @app).plan_to_save() { io.save never called }
 
   // A plan counts as saved only once the disk has it, and only until another write is tried.
   claim if io.save never called { @saved == old @saved }
@@ -127,7 +131,7 @@ fn State.save(edit self, folder: Path) {
     last io.save(_, bytes, _) returned _ and bytes == known.to_json().bytes
   }
 
-  claim if succeeds { @app.plan_to_save() is none or @saved == @app.plan_to_save() }
+  claim if succeeds { @saved == @app.plan_to_save() }
 
   current = @unsaved_plan() else return
 
@@ -192,7 +196,7 @@ fn print(options: Options) -> u8 {
 
   state = load(options, load_catalog(options.products.path()))
   if state.saved is none { fail Failure { message: "that folder has no plan" } }
-  if state.app.plan_to_save() is none {
+  if state.app.waiting_refit is not none {
     fail Failure { message: "the plan no longer fits the products. Open it to see why" }
   }
 

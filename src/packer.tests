@@ -196,7 +196,7 @@ fn Packer.handle_shelf(edit self, index: Size, action: Str) {
 fn printed_sheet(before: Layout, after: Layout) -> Text {
   var app = App(before.catalog, Plan { ..Plan(before.bay), this_week: before.shelves })
   app.start_week()
-  saved = Plan.from_json((app.plan_to_save() else panic("it fits")).to_json().bytes)
+  saved = Plan.from_json(app.plan_to_save().to_json().bytes)
 
   app = App(after.catalog, Plan { ..saved, this_week: after.shelves })
   printout(app.layout, app.last_week, time.Date.of(2027, 1, 8) else panic("that's a date"))

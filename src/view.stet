@@ -48,7 +48,7 @@ pub fn show(edit app: App) {
 }
 
 fn status_line(app: App) {
-  if app.dialog is not none { return ui.label("") }
+  if app.dialog is not none or app.waiting_refit is not none { return ui.label("") }
   if app.notice is some(notice) { return dialogs.notice_text(notice) }
 
   ui.styled_text(
