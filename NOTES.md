@@ -16,6 +16,7 @@ None.
 7. No figure is ever shown from a product file that lacks one of the ten columns.
 8. Whatever I've done since opening a plan, undoing all of it and quitting leaves the saved plan as I
    found it, or tells me that it couldn't be saved.
+9. No picture is ever printed of a plan that doesn't fit.
 
 ## Other rules that a user would notice
 - Daily sales are without the members' lift, which the program adds. A member deal is a product whose

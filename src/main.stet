@@ -11,6 +11,7 @@ import extra/term_ui as ui
 import extra/tui { Style }
 import ./app { App }
 import ./arrangement { Bay }
+import ./fit
 import ./measures { Millimeters }
 import ./plan { Plan }
 import ./printout { printout }
@@ -48,6 +49,9 @@ claim never uses files except [
   State.save,
   save_printout,
 ]
+
+// Nothing else makes a sheet to print.
+claim never uses printout except [todays_printout]
 
 type Failure { message: LogLine }
 
@@ -159,11 +163,22 @@ fn autosave(folder: Path, edit state: State) {
 }
 
 fn todays_printout(app: App) -> Text {
+  proved require app.waiting_refit is none
+
+  // A picture is only ever of the plan that's being kept, and only if that fits.
+  claim before printout(pictured, _, _) {
+    kept = app.plan_to_save()
+    pictured.shelves == kept.this_week
+      and fit.fits(app.layout.catalog.value, kept.bay, kept.this_week)
+  }
+
   today = zone.local(system.time_zone()).to_local(Clock.now()).date
   printout(app.layout, app.last_week, today)
 }
 
 fn save_printout(folder: Path, edit app: App) {
+  if app.waiting_refit is not none { return }
+
   path: Path = "{folder}/printout.txt"
   io.save(path, todays_printout(app)) catch e {
     app.notice = :refused("Can't save the printout: {e}")
