@@ -135,6 +135,24 @@ test "a full disk is reported, and the save is tried again or printed at the end
   })
 }
 
+test "a refit's question doesn't cover the warning of a failed save, however short the screen"
+    with Fs, Disk, FileInfo, FileControl = FakeDisk.new() {
+  too_wide = Plan { ..Plan(samples.bay), this_week: [samples.shelf(100, "B11")] }
+  var state = State {
+    app: App(samples.catalog(), too_wide),
+    saved: none,
+    save_problem: "Not saved",
+  }
+
+  var session = ui.Session.new((80, each(1..=24)))
+  frame = session.render((edit provider) => with ui.View = edit provider {
+    view.show(edit state.app)
+    autosave("bay", edit state)
+  })
+
+  expect frame.text().lines().last() == "Not saved"
+}
+
 test "an edit that's undone after its save failed doesn't come back" with scenarios {
   with_tool(() => {
     save_beans()
