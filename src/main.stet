@@ -158,7 +158,11 @@ fn autosave(folder: Path, edit state: State) {
   }
 
   if state.save_problem is some(problem) {
-    ui.label(problem, style: Style { color: :red, reverse: true })
+    // The warning has the last row to itself, and floats there so that no dialog can cover it.
+    ui.label("")
+    ui.overlay(:bottom_left, width: :fill, () => {
+      ui.label(problem, style: Style { color: :red, reverse: true })
+    })
   }
 }
 
