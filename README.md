@@ -89,7 +89,7 @@ that lacks any is refused, with a message that names each one.
   opens at all, and that only `y` ends the wait, are tested.
 - A save writes the plan on the screen to the plan's file, or the plan that was opened while a refit
   is waiting. It counts only if the latest write succeeded. `--print` writes no file.
-- A sheet, whether from `p` or `--print`, is made only from the plan to be saved, and only if that fits.
+- `p` and `--print` picture only this week's shelves of the plan to be saved, and only if they fit.
 
 **Tested by a simulated packer,** who reads only the printed sheet and starts from full shelves. On
 generated pairs of weeks, with shelves of several depths and limits and packages that change between
