@@ -1,7 +1,9 @@
 # Notes
 
 ## Open questions about the spec
-None.
+- In a balance, "only its lowest block gains or gives". Is that packages, or facings too? It's taken to
+  be packages. So a product's higher block is widened if it loses a layer, and may be narrowed if it
+  gains one, so long as it holds what it did. Fixing its facings instead would rule out some cures.
 
 ## Rules that must always hold
 1. A capacity counts only whole packages that fit: across the bay, into the shelf's depth and under
@@ -17,6 +19,9 @@ None.
 8. Whatever I've done since opening a plan, undoing all of it and quitting leaves the saved plan as I
    found it, or tells me that it couldn't be saved.
 9. No picture is ever printed of a plan that doesn't fit.
+10. A balance never makes a product run out, and never takes packages from one that already does.
+11. After a balance, every shelf has the same products in the same order.
+12. Enter makes exactly the balance that the preview showed.
 
 ## Other rules that a user would notice
 - Daily sales are without the members' lift, which the program adds. A member deal is a product whose
@@ -40,6 +45,14 @@ None.
 - A trade gives one facing, on the product's own shelf or else the nearest that can take it. Its
   donors are on that shelf, and the one that would last longest past its refill gives first. It never
   takes a whole block off, even if that product has enough on other shelves.
+- Of two balances that move as many shelves as far, the one with the lower shelves is taken, comparing
+  from the bottom. Only the finished arrangement has to fit.
+- A balance widens a block only as far as it has to. Blocks then give up facings as a trade's donors do,
+  each ranked as if its product's other blocks held what they hold now, and no facing goes that could
+  have stayed. A product that still runs out gives last, and only what a new layer has made spare.
+- A balance doesn't count on a higher block's new layer, but its preview does, even if that cures one
+  more product. The preview adds up a product's facings, and lists it if any of its blocks is resized.
+- If a balance cures nothing, Enter just closes its preview. `b` does nothing while a refit waits.
 - The change list starts from full shelves of last week's packages, as the product file gave them when
   the week was started. Any change of a package's size or weight, even a correction, has its block
   taken off and put on.
