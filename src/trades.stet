@@ -9,6 +9,7 @@ import ./supply { lasts }
 import ./terms {
   blocks_on, depth_of, facing_on, grams_on, height_of, is_same_bay, stock_on, width_on,
 }
+import ./donors { Offer, Room, grams_given, width_given }
 
 pub data Gift { donor: Product, facings: Int }
 
@@ -60,34 +61,6 @@ fn shelves_by_distance(layout: Layout, product: Product) -> List<Int> {
   all.sorted_by(shelf => own.map(home => (home - shelf).abs()).min() else 0)
 }
 
-// The width and the weight of a full facing, or how much of each is still lacking.
-data Room { width: Int, grams: Int }
-
-fn Room.plus(self, facing: Room, count: Int) -> Room {
-  Room { width: @width + count * facing.width, grams: @grams + count * facing.grams }
-}
-
-fn Room.is_lacking(self) -> Bool { @width > 0 or @grams > 0 }
-
-// What a block could give up, and how much of that has been taken.
-data Offer { place: Size, donor: Product, stock: Int, packages: Int, spare: Int, taken: Size = 0 }
-
-fn Offer.facing(self) -> Room {
-  Room { width: @donor.width, grams: @packages * @donor.grams }
-}
-
-// Orders the offers by how long the donor would last past its refill if it gave one more facing. At
-// a tie, a member deal is the last to give. An offer that's used up comes below all the others.
-fn Offer.comfort(self) -> (Int, Bool) {
-  proved require is_affordable(self)
-  claim (result.0 >= 0) == (@taken < @spare)
-
-  if @taken == @spare { return (-1, false) }
-
-  tenths = supply.supply(@donor, @stock - (@taken + 1) * @packages).tenths else Int.max_value()
-  (tenths - @donor.refill_days * 10, not @donor.is_member_deal())
-}
-
 // A donor keeps at least one facing, since dropping a product isn't the program's decision.
 fn offers_on(layout: Layout, shelf: Size, taker: Product) -> List<Offer> {
   require shelf < layout.shelves.size
@@ -109,48 +82,6 @@ fn offers_on(layout: Layout, shelf: Size, taker: Product) -> List<Offer> {
   }
 
   offers
-}
-
-// Takes facings from the offers until nothing is lacking. Returns false if they don't have enough.
-fn collect(edit offers: List<Offer>, wanted: Room) -> Bool {
-  proved require every offer in offers { offer.taken == 0 and is_affordable(offer) }
-  claim only_taken_differs(old offers, offers)
-  claim if result {
-    width_given(offers) >= wanted.width and grams_given(offers) >= wanted.grams
-  }
-
-  var at_best = wanted
-  for offer in offers { at_best = at_best.plus(offer.facing(), -offer.spare) }
-  prove at_best.width == wanted.width - width_offered(offers)
-  prove at_best.grams == wanted.grams - grams_offered(offers)
-  if at_best.is_lacking() { return false }
-
-  var lacking = wanted, givers = List<Size>()
-  while lacking.is_lacking() {
-    invariant only_taken_differs(old offers, offers)
-    invariant lacking.width == wanted.width - width_given(offers)
-    invariant lacking.grams == wanted.grams - grams_given(offers)
-
-    proof some_are_left(old offers, offers)
-    prove any offer in offers { offer.taken < offer.spare }
-    best = offers.find_max_by(offer => offer.comfort()) else panic("the offers have enough")
-    prove offers[best].taken < offers[best].spare
-    offers[best].taken += 1
-    givers.push(best)
-    lacking = lacking.plus(offers[best].facing(), -1)
-  }
-
-  // A large facing that was taken late can make a small one that was taken earlier unnecessary.
-  // The last to give had the least to spare, so it's the first to get one back.
-  for _, giver in reverse givers {
-    edit offer = offers[giver]
-    if not lacking.plus(offer.facing(), 1).is_lacking() {
-      offer.taken -= 1
-      lacking = lacking.plus(offer.facing(), 1)
-    }
-  }
-
-  true
 }
 
 // The shelf's blocks once the donors have given what was taken.
@@ -223,7 +154,7 @@ fn propose(layout: Layout, taker: Product, shelf: Size) -> Trade? {
 
   wanted = try lacking_for(layout, taker, shelf)
   var offers = offers_on(layout, shelf, taker)
-  if not collect(edit offers, wanted) { return none }
+  if not donors.collect(edit offers, wanted) { return none }
 
   var blocks = narrowed(layout, shelf, offers), shelves = layout.shelves
   spec given = blocks

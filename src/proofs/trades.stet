@@ -1,6 +1,8 @@
 // Why a trade fits its shelf, and leaves its donors enough.
 part of trades
 
+import ../donors
+
 // The donor would last even if all of its offer were taken.
 spec fn is_affordable(offer: Offer) -> Bool {
   offer.packages > 0
@@ -25,37 +27,6 @@ spec fn are_sound(layout: Layout, shelf: Int, offers: [Offer]) -> Bool {
       offers[j].place < offers[i].place and offers[j].donor.code != offers[i].donor.code
     }
   }
-}
-
-spec fn only_taken_differs(before: [Offer], after: [Offer]) -> Bool {
-  after.size == before.size and every i in 0..after.size {
-    after[i] == Offer { ..before[i], taken: after[i].taken }
-      and 0 <= after[i].taken <= after[i].spare
-  }
-}
-
-spec fn width_given(offers: [Offer]) -> Int { offers.sum(offer => offer.taken * offer.donor.width) }
-
-spec fn grams_given(offers: [Offer]) -> Int {
-  offers.sum(offer => offer.taken * (offer.packages * offer.donor.grams))
-}
-
-spec fn width_offered(offers: [Offer]) -> Int {
-  offers.sum(offer => offer.spare * offer.donor.width)
-}
-
-spec fn grams_offered(offers: [Offer]) -> Int {
-  offers.sum(offer => offer.spare * (offer.packages * offer.donor.grams))
-}
-
-// Until all that was offered has been given, some offer has more.
-proof fn some_are_left(first: [Offer], now: [Offer]) {
-  require only_taken_differs(first, now)
-  claim if every offer in now { offer.taken == offer.spare } {
-    width_given(now) == width_offered(first) and grams_given(now) == grams_offered(first)
-  }
-
-  if now.size > 0 { some_are_left(first[..first.size - 1], now[..now.size - 1]) }
 }
 
 // The shelf's blocks have lost just what these offers gave.

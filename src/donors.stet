@@ -1,0 +1,112 @@
+// Which blocks give up facings, when a shelf lacks width or is too heavy.
+import ./products { Product }
+import ./supply
+
+// The width and the weight of a full facing, or how much of each is still lacking.
+pub data Room { width: Int, grams: Int }
+
+fn Room.plus(self, facing: Room, count: Int) -> Room {
+  Room { width: @width + count * facing.width, grams: @grams + count * facing.grams }
+}
+
+fn Room.is_lacking(self) -> Bool { @width > 0 or @grams > 0 }
+
+// What a block could give up, and how much of that has been taken.
+pub data Offer {
+  place: Size,
+  donor: Product,
+  stock: Int,
+  packages: Int,
+  spare: Int,
+  taken: Size = 0,
+}
+
+fn Offer.facing(self) -> Room {
+  Room { width: @donor.width, grams: @packages * @donor.grams }
+}
+
+// Orders the offers by how long the donor would last past its refill if it gave one more facing. At
+// a tie, a member deal is the last to give. An offer that's used up comes below all the others.
+fn Offer.comfort(self) -> (Bool, Int, Bool) {
+  claim result.0 == (@taken < @spare)
+
+  if @taken >= @spare { return (false, 0, false) }
+
+  tenths = supply.supply(@donor, @stock - (@taken + 1) * @packages).tenths else Int.max_value()
+  (true, tenths - @donor.refill_days * 10, not @donor.is_member_deal())
+}
+
+// Takes facings from the offers until nothing is lacking. Returns false if they don't have enough.
+pub fn collect(edit offers: List<Offer>, wanted: Room) -> Bool {
+  proved require every offer in offers { offer.taken == 0 and offer.spare >= 0 }
+  claim only_taken_differs(old offers, offers)
+  claim if result {
+    width_given(offers) >= wanted.width and grams_given(offers) >= wanted.grams
+  }
+
+  var at_best = wanted
+  for offer in offers { at_best = at_best.plus(offer.facing(), -offer.spare) }
+  prove at_best.width == wanted.width - width_offered(offers)
+  prove at_best.grams == wanted.grams - grams_offered(offers)
+  if at_best.is_lacking() { return false }
+
+  var lacking = wanted, givers = List<Size>()
+  while lacking.is_lacking() {
+    invariant only_taken_differs(old offers, offers)
+    invariant lacking.width == wanted.width - width_given(offers)
+    invariant lacking.grams == wanted.grams - grams_given(offers)
+
+    proof some_are_left(old offers, offers)
+    prove any offer in offers { offer.taken < offer.spare }
+    best = offers.find_max_by(offer => offer.comfort()) else panic("the offers have enough")
+    prove offers[best].taken < offers[best].spare
+    offers[best].taken += 1
+    givers.push(best)
+    lacking = lacking.plus(offers[best].facing(), -1)
+  }
+
+  // A large facing that was taken late can make a small one that was taken earlier unnecessary.
+  // The last to give had the least to spare, so it's the first to get one back.
+  for _, giver in reverse givers {
+    edit offer = offers[giver]
+    if not lacking.plus(offer.facing(), 1).is_lacking() {
+      offer.taken -= 1
+      lacking = lacking.plus(offer.facing(), 1)
+    }
+  }
+
+  true
+}
+
+spec fn only_taken_differs(before: [Offer], after: [Offer]) -> Bool {
+  after.size == before.size and every i in 0..after.size {
+    after[i] == Offer { ..before[i], taken: after[i].taken }
+      and 0 <= after[i].taken <= after[i].spare
+  }
+}
+
+pub spec fn width_given(offers: [Offer]) -> Int {
+  offers.sum(offer => offer.taken * offer.donor.width)
+}
+
+pub spec fn grams_given(offers: [Offer]) -> Int {
+  offers.sum(offer => offer.taken * (offer.packages * offer.donor.grams))
+}
+
+spec fn width_offered(offers: [Offer]) -> Int {
+  offers.sum(offer => offer.spare * offer.donor.width)
+}
+
+spec fn grams_offered(offers: [Offer]) -> Int {
+  offers.sum(offer => offer.spare * (offer.packages * offer.donor.grams))
+}
+
+// Until all that was offered has been given, some offer has more.
+proof fn some_are_left(first: [Offer], now: [Offer]) {
+  require only_taken_differs(first, now)
+  claim if every offer in now { offer.taken == offer.spare } {
+    width_given(now) == width_offered(first) and grams_given(now) == grams_offered(first)
+  }
+
+  if now.size > 0 { some_are_left(first[..first.size - 1], now[..now.size - 1]) }
+}
