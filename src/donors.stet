@@ -5,11 +5,15 @@ import ./supply
 // The width and the weight of a full facing, or how much of each is still lacking.
 pub data Room { width: Int, grams: Int }
 
-fn Room.plus(self, facing: Room, count: Int) -> Room {
+pub fn Room.of_facing(product: Product, packages: Int) -> Room {
+  Room { width: product.width, grams: packages * product.grams }
+}
+
+pub fn Room.plus(self, facing: Room, count: Int) -> Room {
   Room { width: @width + count * facing.width, grams: @grams + count * facing.grams }
 }
 
-fn Room.is_lacking(self) -> Bool { @width > 0 or @grams > 0 }
+pub fn Room.is_lacking(self) -> Bool { @width > 0 or @grams > 0 }
 
 // What a block could give up, and how much of that has been taken.
 pub data Offer {
@@ -21,9 +25,7 @@ pub data Offer {
   taken: Size = 0,
 }
 
-fn Offer.facing(self) -> Room {
-  Room { width: @donor.width, grams: @packages * @donor.grams }
-}
+fn Offer.facing(self) -> Room { Room.of_facing(@donor, @packages) }
 
 // Orders the offers by how long the donor would last past its refill if it gave one more facing. At
 // a tie, a member deal is the last to give. An offer that's used up comes below all the others.

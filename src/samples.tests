@@ -36,6 +36,25 @@ pub fn layout_of(take shelves: List<Shelf>) -> Layout {
   Layout.new(catalog(), bay, shelves) catch e { panic("the sample shelves: {e}") }
 }
 
+// A product file's row for a 100 mm cube of 500 g that's refilled daily, and named by its code.
+pub fn cube(code: Str, sales: Int, lift: Str = "", max_stack: Str = "") -> Text {
+  "{code},{code},100,100,100,500,{max_stack},{sales},{lift},1"
+}
+
+pub fn catalog_of_rows(rows: [Text]) -> Frozen<Catalog> {
+  catalog_of("{products_file.lines()[0]}\n{rows.join("\n")}")
+}
+
+// A bay with products of its own, given as rows of a product file.
+pub fn bay_of(
+  rows: [Text],
+  height: Millimeters,
+  take shelves: List<Shelf>,
+  width: Millimeters = 400,
+) -> Layout {
+  Layout.new(catalog_of_rows(rows), Bay { width, height }, shelves) catch e { panic("{e}") }
+}
+
 // A week whose packages weren't saved, and so are taken to be today's.
 pub fn week_of(shelves: [Shelf]) -> Week { Week { shelves: copy shelves, packages: Map() } }
 
