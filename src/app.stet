@@ -5,6 +5,7 @@ import ./fit
 import ./layout { Layout, Misfit }
 import ./measures { LimitKilograms, Millimeters }
 import ./plan { Plan }
+import ./preview { Preview }
 import ./products { Catalog }
 import ./refit { refit }
 import ./supply
@@ -86,6 +87,7 @@ pub type Dialog =
   | add_product(Search)
   | edit_shelf(ShelfForm)
   | trades(selected: Size)
+  | balance(Frozen<Preview>)
   | changes
   | new_week
   | help
@@ -334,6 +336,19 @@ pub fn App.accept(edit self, trade: Trade) {
 
   _ = @change(trade.spot, _ => trade.after)
   @open_trades()
+}
+
+// The balance is worked out just here, and kept for as long as its preview is open.
+pub fn App.open_balance(edit self) {
+  if @waiting_refit is none { @dialog = :balance(Frozen.of(Preview(@layout))) }
+}
+
+pub fn App.accept_balance(edit self, preview: Preview) {
+  @dialog = none
+  if preview.after.shelves == @layout.shelves { return }
+
+  _ = @change(@selected, _ => preview.after)
+  @notice = :done("The bay is balanced. Press z to take it back.")
 }
 
 pub fn App.start_week(edit self) {

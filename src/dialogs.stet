@@ -6,6 +6,8 @@ import ./app { App, Notice, Search, ShelfForm }
 import ./arrangement { Block }
 import ./layout { Layout }
 import ./picture { band_style, starred_name }
+import ./preview { Preview }
+import ./preview_view
 import ./products { Product }
 import ./supply
 import ./trades { Trade }
@@ -21,6 +23,7 @@ pub fn show(edit app: App) {
     :add_product(search) => add_product(edit app, search)
     :edit_shelf(form) => edit_shelf(edit app, form)
     :trades(selected) => trade_list(edit app, selected)
+    :balance(preview) => balance(edit app, copy preview)
     :changes => change_list(edit app)
     :new_week => new_week(edit app)
     :help => help(edit app)
@@ -163,6 +166,16 @@ fn effect(layout: Layout, trade: Trade, product: Product) -> Text {
   "{before} → {after}, refill in {product.refill_days}d"
 }
 
+fn balance(edit app: App, preview: Frozen<Preview>) {
+  height: ui.Length = if preview.shortage_count == 0 { :fit } else { :percent(85) }
+  ui.dialog("balance", "Balance the bay", width: :fixed(76), height: height, () => {
+    preview_view.show(preview.value)
+    meaning = if preview.value.cured_count() > 0 { "make this balance" } else { "" }
+    if ui.is_pressed(:enter, help: meaning) { app.accept_balance(preview) }
+    footer(edit app)
+  })
+}
+
 fn change_list(edit app: App) {
   steps = wording.change_list(app.last_week, app.layout)
   ui.dialog("changes", "Changes from last week", width: :fixed(76), () => {
@@ -213,7 +226,7 @@ fn step_list(steps: [Text]) {
   )
 }
 
-const key_meanings: [(Str, Str); 12] = [
+const key_meanings: [(Str, Str); 13] = [
   ("arrows, h j k l", "select a block or a shelf"),
   ("a", "add a product to the right of the selection"),
   ("+ -", "widen or narrow the block by one facing"),
@@ -222,6 +235,7 @@ const key_meanings: [(Str, Str); 12] = [
   ("u d", "move the shelf up or down by {arrangement.notch} mm"),
   ("n X e", "add a shelf, remove it, or edit its depth and limit"),
   ("t", "see what runs out, and who could give up space"),
+  ("b", "balance the whole bay, after a preview"),
   ("c", "see the changes from last week"),
   ("p", "save the picture and the changes for printing"),
   ("w", "start a new week from this arrangement"),

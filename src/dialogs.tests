@@ -70,7 +70,7 @@ test "where there's no trade, it allows that a whole block could go" {
   // Tea has plenty on the lower shelf, so its one facing on the upper could go to the beans.
   var screen = Screen([shelf(100, "T6", 3), shelf(205), shelf(240, "T1 B1", 4), shelf(365, "", 1)])
   screen.press("t")
-  expect dialog_words(screen).contains(
+  expect screen.dialog_words().contains(
     "another facing of Beans without leaving something else short or taking a whole block off."
   )
 }
@@ -96,23 +96,12 @@ test "every step of the change list can be read in full on the screen" (
   screen.app = App(samples.catalog(), plan)
   screen.press("c")
   for index, step in wording.change_list(screen.app.last_week, screen.app.layout) {
-    while not dialog_words(screen).contains(" {index + 1}. {step}") {
+    while not screen.dialog_words().contains(" {index + 1}. {step}") {
       shown = screen.text
       screen.press(down)
       expect screen.text != shown
     }
   }
-}
-
-// The words inside a dialog that's 76 columns wide, unwrapped and without the scroll bar.
-fn dialog_words(screen: Screen) -> Text {
-  var text = ""
-  for line in screen.text.lines() {
-    for character in line.pad_end(80).char_list()[3..76] { text.push_char(character) }
-    text.push(' ')
-  }
-
-  text.replace("┃", " ").words().list().join(" ")
 }
 
 test "a new week starts only after y, and can be undone" {

@@ -233,6 +233,7 @@ table Action   | keys: Str {
   raise_shelf  | "u"
   add_shelf    | "n"
   remove_shelf | "X"
+  balance      | "b\r"
   start_week   | "wy"
   print_sheet  | "p"
 }
@@ -358,6 +359,20 @@ test "the demo's plan fits its products, and has shortages and changes to show" 
   with_demo(() => {
     sheet = run_command("{arguments} --print").stdout
     expect sheet.contains("due to the lift") and sheet.contains("CHANGES FROM LAST WEEK")
+  })
+}
+
+test "a balance is saved and printed once it's made, and not before" with scenarios {
+  with_demo(() => {
+    process = open()
+    press(process, "b", "Cures 5 of 7")
+    _ = tasks.sleep(1s)
+    expect saved_plan() == Plan.from_json(demo_plan)
+
+    press(process, "\r", "2 running out")
+    quit(process)
+    expect run_command("{arguments} --print").stdout
+      .contains("narrow Coffee creamer 750 g [4004] from 3 to 1.")
   })
 }
 

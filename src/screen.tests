@@ -2,7 +2,9 @@
 import extra/term_ui as ui
 import ./app { App }
 import ./arrangement { Shelf }
+import ./layout { Layout }
 import ./plan { Plan }
+import ./products { Catalog }
 import ./samples
 import ./view
 
@@ -15,8 +17,20 @@ pub const left = "\x1b[D"
 pub data Screen { app: App, session: ui.Session, text: Text = "" }
 
 pub fn Screen.new(take shelves: List<Shelf>, size: (Int, Int) = (80, 24)) -> Screen {
-  plan = Plan { bay: samples.bay, last_week: shelves, this_week: shelves }
-  app = App(samples.catalog(), plan) catch e { panic("the sample shelves: {e}") }
+  Screen.of_plan(
+    samples.catalog(),
+    Plan { bay: samples.bay, last_week: shelves, this_week: shelves },
+    size,
+  )
+}
+
+pub fn Screen.of(layout: Layout, size: (Int, Int) = (80, 24)) -> Screen {
+  plan = Plan { bay: layout.bay, last_week: layout.shelves, this_week: layout.shelves }
+  Screen.of_plan(layout.catalog, plan, size)
+}
+
+pub fn Screen.of_plan(catalog: Frozen<Catalog>, plan: Plan, size: (Int, Int) = (80, 24)) -> Screen {
+  app = App(catalog, plan) catch e { panic("the sample shelves: {e}") }
   var screen = Screen { app, session: ui.Session.new(size) }
   screen.press("")
   screen
@@ -29,6 +43,17 @@ pub fn Screen.press(edit self, keys: Str) {
 }
 
 pub fn Screen.shows(self, text: Str) -> Bool { @text.contains(text) }
+
+// The words inside a dialog that's 76 columns wide, unwrapped and without the scroll bar.
+pub fn Screen.dialog_words(self) -> Text {
+  var text = ""
+  for line in @text.lines() {
+    for character in line.pad_end(80).char_list()[3..76] { text.push_char(character) }
+    text.push(' ')
+  }
+
+  text.replace("┃", " ").words().list().join(" ")
+}
 
 pub fn Screen.blocks(self) -> Text { samples.blocks_text(@app.layout.shelves) }
 

@@ -16,11 +16,12 @@ const min_columns_for_list = 110
 const list_columns = 34
 
 // These fit on one row of 80 columns. The help lists the rest.
-const main_keys: [(Str, Str); 8] = [
+const main_keys: [(Str, Str); 9] = [
   ("a", "add"),
   ("+/-", "facings"),
   ("u/d", "shelf"),
   ("t", "trades"),
+  ("b", "balance"),
   ("c", "changes"),
   ("p", "print"),
   ("?", "help"),
@@ -53,7 +54,7 @@ fn status_line(app: App) {
 
   ui.styled_text(
     runs: main_keys.flat_map(((key, meaning)) => {
-      runs: List<Run> = [Run { text: key, style: bold }, Run { text: " {meaning}  ", style: dim }]
+      runs: List<Run> = [Run { text: key, style: bold }, Run { text: " {meaning} ", style: dim }]
       runs
     }),
     wraps: false,
@@ -170,6 +171,7 @@ fn keys(edit app: App) {
   if ui.is_pressed(:char('e')) { app.open_shelf_form() }
 
   if ui.is_pressed(:char('t')) { app.open_trades() }
+  if ui.is_pressed(:char('b')) { app.open_balance() }
   if ui.is_pressed(:char('c')) { app.dialog = :changes }
   if ui.is_pressed(:char('p')) { app.is_printout_wanted = true }
   if ui.is_pressed(:char('w')) { app.dialog = :new_week }

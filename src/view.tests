@@ -47,7 +47,7 @@ test "the heading counts what runs out, and what isn't placed" (sketch: Sketch) 
 
 test "the main keys fit on the last row" {
   expect sample().text.lines()[23]
-    == "a add  +/- facings  u/d shelf  t trades  c changes  p print  ? help  q quit"
+    == "a add +/- facings u/d shelf t trades b balance c changes p print ? help q quit"
 }
 
 test "a wide screen lists the shortages" {
