@@ -16,7 +16,13 @@ pub type Preview {
 
 // Each pair is a figure before the balance and after it.
 pub data ShelfChange { shelf: Size, levels: (Int, Int) }
-pub data ProductChange { product: Product, facings: (Int, Int), supplies: (Supply, Supply) }
+
+pub data ProductChange {
+  product: Product,
+  // The facings of each of its blocks, from the bottom up.
+  facings: (List<Int>, List<Int>),
+  supplies: (Supply, Supply),
+}
 
 pub fn Preview.new(before: Layout) -> Preview {
   after = balanced(before)
@@ -53,7 +59,7 @@ fn product_changes(before: Layout, after: Layout) -> List<ProductChange> {
     product = before.catalog.value[code]
     changes.push(ProductChange {
       product,
-      facings: (facings.sum(), new_facings[code].sum()),
+      facings: (facings, new_facings[code]),
       supplies: (supply.supply_in(before, product), supply.supply_in(after, product)),
     })
   }

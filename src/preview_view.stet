@@ -63,13 +63,21 @@ fn named_row(name: Str, figures: fn()) {
 }
 
 fn product_row(change: ProductChange) {
+  (before, after) = change.facings
   named_row(starred_name(change.product), () => {
-    ui.label("{change.facings.0} → {change.facings.1} facings ")
+    ui.label("{before.sum()} → {after.sum()} facings ")
     days_label(change.supplies.0)
     ui.label("→")
     days_label(change.supplies.1)
   })
+
+  // A total doesn't say which block changes, and hides one that widens as another narrows.
+  if before.size > 1 and before != after {
+    ui.text("    its blocks, from the bottom up: {sum_text(before)} → {sum_text(after)}")
+  }
 }
+
+fn sum_text(numbers: [Int]) -> Text { numbers.map(number => "{number}").join(" + ") }
 
 fn days_label(cover: Supply) {
   ui.label(cover.days_text().pad_start(6), style: band_style(cover.band))

@@ -86,6 +86,15 @@ test "where there's nothing to cure it says why, and Enter leaves nothing to und
   expect screen.shows("There's nothing to undo.")
 }
 
+test "a product on several shelves shows each block, since its totals may not change" {
+  // Curing A moves a layer from C's higher block to its lower one.
+  rows = [cube("A", 24), cube("C", 16)]
+  var screen = Screen.of(bay_of(rows, 500, [shelf(100, "A2 C2"), shelf(300, "C1")]))
+  screen.press("b")
+  expect screen.dialog_words()
+    .contains("C 3 → 3 facings 1.0d~ → 1.0d~ its blocks, from the bottom up: 2 + 1 → 1 + 2")
+}
+
 test "b does nothing while a refit waits" {
   var screen = Screen([shelf(100, "O11"), shelf(500, "B1")])
   asked = screen.text
@@ -161,7 +170,8 @@ test "Enter makes all that the preview showed, and nothing else" (seed: u32) {
   var screen = Screen.of(before, (80, 40))
   screen.press("b")
   words = screen.dialog_words()
-  (shown, _) = words.cut_text("escape close")
+  from_title = words.cut_text("Balance the bay").1 else panic("the preview is open")
+  (shown, _) = from_title.cut_text("escape close")
   screen.press("\r")
 
   after = screen.app.layout
