@@ -1,0 +1,77 @@
+#!/usr/bin/env python3
+"""Times the preview of a balance on a real terminal, in a crowded bay and in the largest one."""
+import fcntl
+import json
+import os
+import pty
+import random
+import select
+import struct
+import subprocess
+import termios
+import time
+
+
+def write_bay(folder, shelf_count, block_count):
+    """Every other product runs out, and the shelves are full, so cures need donors or new layers."""
+    random.seed(1)
+    os.mkdir(folder)
+    with open(f"{folder}/products.csv", "w") as file:
+        file.write("code,name,width_mm,height_mm,depth_mm,weight_g,")
+        file.write("max_stack,daily_sales,member_lift_percent,refill_days\n")
+        for code in range(50_000):
+            height = random.randint(40, 120)
+            held = 3 * 7 * (200 // height)
+            sales = held * (random.uniform(1.1, 2) if code % 2 else random.uniform(0.1, 0.9))
+            file.write(f"{code},Product {code},30,{height},60,100,,{sales:.2f},,1\n")
+
+    shelves = [
+        {
+            "fitting": {"level": 100 + 225 * shelf, "depth": 450, "max_kilograms": 1000},
+            "blocks": [
+                {"code": str(shelf * block_count + place), "facings": 3}
+                for place in range(block_count)
+            ],
+        }
+        for shelf in range(shelf_count)
+    ]
+    bay = {"width": 90 * block_count, "height": 75 + 225 * shelf_count}
+    with open(f"{folder}/plan.json", "w") as file:
+        json.dump({"bay": bay, "last_week": shelves, "this_week": shelves}, file)
+
+
+def seconds_until(terminal, keys, text):
+    start, output = time.monotonic(), b""
+    os.write(terminal, keys)
+    while text not in output:
+        assert select.select([terminal], [], [], 30)[0], f"it didn't show {text}, but {output}"
+        output += os.read(terminal, 65536)
+    return time.monotonic() - start
+
+
+def balance(shelf_count, block_count):
+    """Returns the seconds until the preview, and those to scroll it 50 times and make it."""
+    folder = f"bay{shelf_count}"
+    write_bay(folder, shelf_count, block_count)
+    terminal, device = pty.openpty()
+    fcntl.ioctl(device, termios.TIOCSWINSZ, struct.pack("4H", 24, 80, 0, 0))
+    command = [os.environ["PROGRAM"], f"{folder}/products.csv", folder]
+    environment = {**os.environ, "TERM": "xterm"}
+    program = subprocess.Popen(command, stdin=device, stdout=device, env=environment)
+    try:
+        seconds_until(terminal, b"", b"quit")
+        preview = seconds_until(terminal, b"b", b"Cures")
+        scrolling = seconds_until(terminal, b"\x1b[B" * 50 + b"\r", b"balanced.")
+    finally:
+        program.kill()
+        program.wait()
+    print(f"{shelf_count * block_count} blocks: {preview:.3f} s, then {scrolling:.3f} s to scroll")
+    return preview, scrolling
+
+
+preview, _ = balance(8, 25)
+assert preview < 1
+
+# If each key worked the balance out again, scrolling would take over 50 times as long as the preview.
+preview, scrolling = balance(40, 100)
+assert scrolling < 25 * preview
