@@ -340,10 +340,26 @@ pub fn App.accept(edit self, trade: Trade) {
 
 // The balance is worked out just here, and kept for as long as its preview is open.
 pub fn App.open_balance(edit self) {
+  // It changes nothing by itself, and does nothing at all while a refit waits.
+  claim identical(history(self), history(old self))
+  claim if @waiting_refit is none {
+    @dialog is some(:balance(shown)) and identical(shown.value, Preview(@layout))
+  } else {
+    identical(self, old self)
+  }
+
   if @waiting_refit is none { @dialog = :balance(Frozen.of(Preview(@layout))) }
 }
 
 pub fn App.accept_balance(edit self, preview: Preview) {
+  // It makes just what was previewed, as one change. If that's no change, there's nothing to undo.
+  claim @layout.shelves == preview.after.shelves and @last_week == old @last_week
+  claim if preview.after.shelves == (old @layout).shelves {
+    identical(history(self), history(old self))
+  } else {
+    identical(@layout, preview.after) and undoes_to(history(self), history(old self))
+  }
+
   @dialog = none
   if preview.after.shelves == @layout.shelves { return }
 

@@ -2,34 +2,105 @@
 //
 // Each block has a quota of packages to hold. So whether a shelf can meet its quotas depends on
 // nothing but its headroom, and curing a product raises just one quota.
-import ./arrangement { Block, Shelf, Spot, notch }
+part proofs/balance
+
+import ./arrangement { Block, Fitting, Shelf, Spot, notch }
 import ./capacity
 import ./donors { Offer, Room }
+import ./fit
 import ./layout { Layout }
 import ./measures { Millimeters }
 import ./moves { Move, least_moves, max_stretch }
 import ./products { Product }
-import ./supply
+import ./supply { lasts }
+import ./terms { blocks_on, depth_of, height_of, is_same_bay, stock_on }
 
 // The fewest packages that a block may hold. It's 0 or less if the product has enough elsewhere.
 data Quota { product: Product, packages: Int }
 
-fn Quota.fewest_facings(self, per_facing: Int) -> Int { max(@packages.ceil_div(per_facing), 1) }
+fn Quota.fewest_facings(self, per_facing: Int) -> Int {
+  claim result * per_facing >= @packages
+
+  max(@packages.ceil_div(per_facing), 1)
+}
+
+// A product that lasts until its refill still does, and one that runs out loses no package.
+pub spec fn harms_nobody(before: Layout, after: Layout) -> Bool {
+  every code, product in before.catalog.value {
+    had = before.stocks.get(code) else 0
+    has = after.stocks.get(code) else 0
+    if lasts(product, had) { lasts(product, has) } else { has >= had }
+  }
+}
+
+spec fn has_same_products(before: [Block], after: [Block]) -> Bool {
+  after.size == before.size
+    and every place in 0..before.size { after[place].code == before[place].code }
+}
+
+// A shelf is the same but for its level, which is within 100 mm in steps of 25.
+spec fn is_nearby(before: Fitting, after: Fitting) -> Bool {
+  rise = after.level - before.level
+  after == Fitting { ..before, level: after.level } and -100 <= rise <= 100 and rise % 25 == 0
+}
+
+// Every shelf has the same products in the same order, and is nearby. The bottom one hasn't moved.
+pub spec fn keeps_places(before: Layout, after: Layout) -> Bool {
+  is_same_bay(before, after)
+    and after.shelves.size == before.shelves.size
+    and every index, was in before.shelves {
+      now = after.shelves[index]
+      has_same_products(was.blocks, now.blocks)
+        and is_nearby(was.fitting, now.fitting)
+        and (index > 0 or now.fitting == was.fitting)
+    }
+}
 
 // The layout is unchanged if nothing can be cured.
 pub fn balanced(layout: Layout) -> Layout {
+  claim harms_nobody(layout, result)
+  claim keeps_places(layout, result)
+
   lowest = lowest_blocks(layout)
   var quotas = List.filled_by(layout.shelves.size, shelf => harmless_quotas(layout, lowest, shelf))
   shelf_moves = choose_cures(layout, lowest, edit quotas)
 
-  var shelves = layout.shelves
-  for index, move in shelf_moves { shelves[index].fitting.level += move * notch }
-  for index in 0..shelves.size {
-    headroom = arrangement.headroom(layout.bay, shelves, index)
+  moved = with_moves(layout.shelves, shelf_moves)
+  var shelves = moved
+  for index in 0..moved.size {
+    invariant shelves.size == moved.size
+      and every each in 0..moved.size { shelves[each].fitting == moved[each].fitting }
+    invariant every done in 0..index {
+      keeps_enough(
+        layout,
+        lowest,
+        done,
+        shelves[done].blocks,
+        fit.clear_height(layout.bay, moved, done),
+      )
+    }
+
+    headroom = arrangement.headroom(layout.bay, moved, index)
     shelves[index].blocks = resized(layout, index, quotas[index], headroom)
   }
 
-  layout.rearranged(shelves) catch misfit { panic("the shelves can meet their quotas: {misfit}") }
+  after = layout.rearranged(shelves) catch misfit { panic("the quotas can be met: {misfit}") }
+  proof nobody_pays(layout, lowest, after)
+  after
+}
+
+fn with_moves(shelves: [Shelf], shelf_moves: [Move]) -> List<Shelf> {
+  require shelf_moves.size == shelves.size
+  claim result.size == shelves.size and every index, was in shelves {
+    is_nearby(was.fitting, result[index].fitting)
+      and (shelf_moves[index] != 0 or result[index].fitting == was.fitting)
+  }
+
+  List.filled_by(shelves.size, index => {
+    var shelf = shelves[index]
+    shelf.fitting.level += shelf_moves[index] * notch
+    shelf
+  })
 }
 
 fn lowest_blocks(layout: Layout) -> Map<Text, Spot> {
@@ -42,12 +113,17 @@ fn lowest_blocks(layout: Layout) -> Map<Text, Spot> {
 }
 
 fn packages_held(layout: Layout, shelf: Size, block: Block) -> Int {
+  claim result == held_at(layout, shelf, block, height_of(layout, shelf))
+
   block.facings * layout.fill(shelf, layout.product(block)).packages()
 }
 
 // The quotas that cure nothing, and make nobody pay with a shortage. Each block keeps what it
 // holds, except that a product's lowest block may give up what the product doesn't need.
 fn harmless_quotas(layout: Layout, lowest: Map<Text, Spot>, shelf: Size) -> List<Quota> {
+  require shelf < layout.shelves.size
+  claim are_harmless(layout, lowest, shelf, result)
+
   var quotas = List<Quota>()
   for block in layout.shelves[shelf].blocks {
     product = layout.product(block)
@@ -66,6 +142,10 @@ fn choose_cures(
   lowest: Map<Text, Spot>,
   edit quotas: List<List<Quota>>,
 ) -> List<Move> {
+  claim result.size == layout.shelves.size and result[0] == 0
+  claim quotas.size == (old quotas).size
+    and every shelf in 0..quotas.size { are_raised((old quotas)[shelf], quotas[shelf]) }
+
   count = layout.shelves.size
   var stretches = List.filled_by(count, shelf => possible_stretches(layout, shelf, quotas[shelf]))
   var shelf_moves = List.filled<Move>(count, 0)
@@ -117,9 +197,20 @@ fn can_meet(layout: Layout, shelf: Size, quotas: [Quota], headroom: Millimeters)
 
 // A shelf's blocks at its new headroom: widened to meet their quotas, and then narrowed to fit.
 fn resized(layout: Layout, shelf: Size, quotas: [Quota], headroom: Millimeters) -> List<Block> {
+  proved require shelf < layout.shelves.size and are_for(layout, blocks_on(layout, shelf), quotas)
+  claim has_same_products(blocks_on(layout, shelf), result)
+  claim every place, block in result {
+    held_at(layout, shelf, block, headroom) >= quotas[place].packages
+  }
+
   Shelf { fitting, blocks } = layout.shelves[shelf]
   var offers = List<Offer>(), lacking = lacking_when_empty(layout, shelf), widened = List<Block>()
   for place, block in blocks {
+    invariant offers.size == place and has_same_products(blocks[..place], widened)
+    invariant every done in 0..place {
+      can_spare(widened[done], offers[done], quotas[done], fitting.depth, headroom)
+    }
+
     donor = quotas[place].product
     packages = capacity.fill(donor, fitting.depth, headroom).packages()
     fewest = quotas[place].fewest_facings(packages)
@@ -132,6 +223,7 @@ fn resized(layout: Layout, shelf: Size, quotas: [Quota], headroom: Millimeters) 
   }
 
   if not donors.collect(edit offers, lacking) { panic("the shelf can meet its quotas") }
-  for place, offer in offers { widened[place].facings -= offer.taken }
-  widened
+  List.filled_by(blocks.size, place => {
+    Block { ..widened[place], facings: widened[place].facings - offers[place].taken }
+  })
 }

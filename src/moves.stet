@@ -18,6 +18,8 @@ Choice is Ordered
 // Returns a move for each shelf, or none if there's no way. The bottom shelf stays where it is.
 // `can_stretch(shelf, notches)` says whether a shelf can do with that much more headroom.
 pub fn least_moves(shelf_count: Size, can_stretch: fn(Int, Int) -> Bool) -> List<Move>? {
+  claim if result is some(found) { found.size == shelf_count and (found.first() else 0) == 0 }
+
   // There's a row for each shelf and a column for each move. The last row is the top of the bay,
   // which can't move.
   no_choices = List.filled<Choice?>(2 * max_notches + 1, none)

@@ -1,5 +1,6 @@
 // A balance that's been worked out but not made, and what it would change.
-import ./balance { balanced }
+import ./arrangement { Shelf }
+import ./balance { balanced, harms_nobody, keeps_places }
 import ./layout { Layout }
 import ./products { Product }
 import ./supply { Supply }
@@ -24,7 +25,26 @@ pub data ProductChange {
   supplies: (Supply, Supply),
 }
 
+// The changes have every shelf that moves and no other, each with its two levels.
+spec fn lists_moves(changes: [ShelfChange], before: [Shelf], after: [Shelf]) -> Bool {
+  (every change in changes {
+    before.get(change.shelf) is some(was)
+      and after.get(change.shelf) is some(now)
+      and change.levels.0 == was.fitting.level
+      and change.levels.1 == now.fitting.level
+      and change.levels.0 != change.levels.1
+  })
+    and every shelf, was in before {
+      after.get(shelf)?.fitting.level == was.fitting.level
+        or any change in changes { change.shelf == shelf }
+    }
+}
+
 pub fn Preview.new(before: Layout) -> Preview {
+  claim harms_nobody(before, result.after) and keeps_places(before, result.after)
+  claim lists_moves(result.shelf_changes, before.shelves, result.after.shelves)
+  claim result.still_short == supply.shortages(result.after)
+
   after = balanced(before)
   Preview {
     shortage_count: supply.shortages(before).size,
@@ -39,6 +59,8 @@ pub fn Preview.new(before: Layout) -> Preview {
 pub fn Preview.cured_count(self) -> Int { @shortage_count - @still_short.size }
 
 fn shelf_changes(before: Layout, after: Layout) -> List<ShelfChange> {
+  claim lists_moves(result, before.shelves, after.shelves)
+
   var changes = List<ShelfChange>()
   for shelf, was in before.shelves {
     level = after.shelves[shelf].fitting.level
