@@ -68,8 +68,6 @@ pub fn balanced(layout: Layout) -> Layout {
   moved = with_moves(layout.shelves, shelf_moves)
   var shelves = moved
   for index in 0..moved.size {
-    invariant shelves.size == moved.size
-      and every each in 0..moved.size { shelves[each].fitting == moved[each].fitting }
     invariant every done in 0..index {
       keeps_enough(
         layout,
