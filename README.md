@@ -36,6 +36,7 @@ Each bay has a folder, where its plan is saved as you work.
 | `u` `d` | move the shelf up or down by 25 mm |
 | `n` `X` `e` | add a shelf, remove it, or edit its depth and weight limit |
 | `t` | see what runs out and who could give up space. Enter makes the trade |
+| `b` | preview a balance of the whole bay. Enter makes it, and Escape closes it |
 | `c` `p` | see the changes from last week, or save them with the picture as printout.txt |
 | `w` | start a new week from this arrangement |
 | `z` `?` `q` | undo, help, quit |
@@ -44,6 +45,20 @@ If the plan no longer fits the product file, the program lists what would have t
 `y` accepts that refit, and `q` leaves the plan as it was. Once any later changes are undone, `z` undoes
 the refit too: the question comes back, and the saved plan goes back to the one that you opened.
 Undo ends when you quit, so the next run can't take back anything from this one.
+
+## Balancing the bay
+`b` works out one fix for the whole bay, and shows it first: how many shortages it cures, each shelf
+and product that changes, and what would still run out. The arrows and Page Up and Down scroll it.
+Enter makes it as one change, which one `z` takes back.
+
+- It only widens and narrows blocks, never below one facing, and moves shelves. A shelf moves in steps
+  of 25 mm, by at most 100 mm from where it stands now, and the bottom one stays.
+- A product that lasts until its refill still does, and one that runs out loses no package.
+- It goes down the shortages as `t` lists them, and cures each that it can along with those already
+  chosen. To do that it moves the fewest shelves, and then the fewest millimeters.
+- For a product on several shelves, only its lowest block gains or gives. Each of its other blocks must
+  hold at least what it holds now, and is counted as holding just that, though its facings may change
+  to make up for a layer. So `b` can miss a cure that needs more in a higher block, which `t` may find.
 
 ## The product file
 It's CSV in UTF-8, with commas, or with semicolons and decimal commas. Don't group thousands.
@@ -74,14 +89,22 @@ that lacks any is refused, with a message that names each one.
 - A suggested trade fits, adds to the short product's stock and changes just one shelf. Any product
   that loses packages is named as a donor, and still lasts until its refill. That a trade is found
   whenever one shelf can spare a facing, and the numbers shown with it, are only tested.
+- A balance never makes a product run out, and takes no package from one that already does. Every
+  shelf keeps the same products in the same order, and moves only as far as this page says. That it
+  fits is checked each time, before the preview.
+- Opening the preview changes no plan, and does nothing while a refit waits. Its lists of the shelves
+  that move and of what still runs out are true of the arrangement that it holds. Accepting it makes
+  just that arrangement, as one change, or leaves nothing to undo if it's today's. Its list of products
+  that change, its count of cures, how it's drawn, and that Enter accepts the one on the screen are
+  only tested.
 - The steps of the change list find the shelves and blocks that they name, and give exactly the new
   arrangement. The list is never empty if something has changed. The proof stops before the words,
   and doesn't cover room or weight between steps: see the packer below.
 - An edit changes just the block or shelf that it's given, and is refused only if the result wouldn't
   fit, or if a shelf to be removed isn't empty. Where a new shelf goes and when it's refused, and
   which edit each key makes, are only tested.
-- A refused edit leaves the plan alone, and one undo takes back any edit, trade, new week or accepted
-  refit. With nothing left to undo, the plan to be saved is the one that was opened.
+- A refused edit leaves the plan alone, and one undo takes back any edit, trade, balance, new week or
+  accepted refit. With nothing left to undo, the plan to be saved is the one that was opened.
 - A refit moves no shelf, and adds, widens or reorders no block. It leaves alone a shelf that still
   fits, and takes facings from a block only if there's no room for another. That it finds an answer
   whenever the shelves themselves are possible is only tested.
@@ -96,6 +119,9 @@ generated pairs of weeks, with shelves of several depths and limits and packages
 the weeks, the words lead to exactly the new arrangement, and after no step is a shelf overloaded or
 a package without room. That supposes that the bay matched the picture when the week was started, and
 that nobody refills halfway through, which the sheet forbids.
+
+**Tested against a slow balance,** which tries every set of heights on generated bays of up to four
+shelves: who is cured, where the shelves go and which blocks give. None of those choices is proved.
 
 **Also only tested:** reading products, and refusing a file that lacks a column; the keys, the picture
 and the printout; that every step can be read on the screen; that a new week keeps its packages; that
