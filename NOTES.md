@@ -1,9 +1,7 @@
 # Notes
 
 ## Open questions about the spec
-- In a balance, "only its lowest block gains or gives". Is that packages, or facings too? It's taken to
-  be packages. So a product's higher block is widened if it loses a layer, and may be narrowed if it
-  gains one, so long as it holds what it did. Fixing its facings instead would rule out some cures.
+None.
 
 ## Rules that must always hold
 1. A capacity counts only whole packages that fit: across the bay, into the shelf's depth and under
@@ -22,6 +20,9 @@
 10. A balance never makes a product run out, and never takes packages from one that already does.
 11. After a balance, every shelf has the same products in the same order.
 12. Enter makes exactly the balance that the preview showed.
+13. A block is never counted as holding more rows than its backstop allows.
+14. A plan with no backstops gives the same figures, trades, balances and printout as it did before
+    there were any.
 
 ## Other rules that a user would notice
 - Daily sales are without the members' lift, which the program adds. A member deal is a product whose
@@ -37,14 +38,19 @@
   a column may not be drawn. The lists and tables still have it.
 - `v` puts down the block that was last taken off, as often as it's pressed, and even after an undo.
 - A change that wouldn't fit is refused with the reason. That includes raising a shelf so far that
-  another layer would overload the one below.
+  another layer would overload the one below, and a `]` whose row would overload its shelf.
+- A backstop keeps its number of rows even where the shelf is too shallow for it to hold anything back,
+  as after a move. The block then holds what fits, `[` counts down from that, and `]` takes it out.
 - Selling the last package just as the refill comes isn't running out. Days are rounded down, and a
   product with no sales never runs out.
 - A product that's on no shelf is counted as not placed, and not as running out.
 - Shortages are listed with member deals first, and then the soonest to run out.
 - A trade gives one facing, on the product's own shelf or else the nearest that can take it. Its
   donors are on that shelf, and the one that would last longest past its refill gives first. It never
-  takes a whole block off, even if that product has enough on other shelves.
+  takes a whole block off, even if that product has enough on other shelves. A block that it starts has
+  no backstop, whatever the product's other blocks have.
+- In a balance, "only its lowest block gains or gives" means packages. So a product's higher block is
+  widened if it loses a layer, and may be narrowed if it gains one, so long as it holds what it did.
 - Of two balances that move as many shelves as far, the one with the lower shelves is taken, comparing
   from the bottom. Only the finished arrangement has to fit.
 - A balance widens a block only as far as it has to. Blocks then give up facings as a trade's donors do,
@@ -59,6 +65,8 @@
 - In the change list, a block that moves is taken off and put on again. One that stays, but will hold
   fewer rows or layers, has those taken off before any shelf moves. A new bay's last week is its empty
   shelves.
+- In the change list, a backstop comes off and goes on with its block. For a block that stays, putting
+  one in, moving it or taking it out is a step of its own, after the shelves move and before it's widened.
 - A plan that was saved without last week's packages takes them to be today's, until its next new week.
 - If the product file has changed so that the plan no longer fits, blocks are narrowed or taken off,
   and none of that is saved or printed until it's accepted. Each product gets one facing, from the
