@@ -69,6 +69,12 @@ test "a higher block keeps what it holds, however much its product has to spare"
   expect outcome(bay_of(rows, 700, [shelf(100, "A2 C2"), shelf(300, "C4")])) == "no change"
 }
 
+test "a higher block is widened to make up for a lost layer" {
+  rows = [cube("A", 14), cube("B", 56)]
+  expect outcome(bay_of(rows, 700, [shelf(100, "A2 B2", 80), shelf(300, "B3", 80)]))
+    == "A2 B2 | B4 at [100, 325]"
+}
+
 test "the block that would last longest gives first" {
   rows = [cube("A", 12), cube("B", 4), cube("C", 1)]
   expect outcome(bay_of(rows, 200, [shelf(100, "A1 B3 C3", 80)], width: 700)) == "A3 B3 C1 at [100]"
