@@ -16,7 +16,11 @@ pub data Fitting { level: Millimeters, depth: Millimeters, max_kilograms: LimitK
 // How many packages stand side by side in a block's front row.
 pub type Facings = Int where 1 <= it <= measures.max_millimeters
 
-pub data Block { code: Text, facings: Facings }
+// How many packages stand one behind another in a facing.
+pub type Rows = Int where 1 <= it <= measures.max_millimeters
+
+// A block is filled to the back of its shelf, but with no more rows than its backstop allows.
+pub data Block { code: Text, facings: Facings, backstop: Rows? = none }
 
 // The blocks stand side by side, starting at the left end of the shelf.
 pub data Shelf { fitting: Fitting, blocks: List<Block> = [] }

@@ -4,7 +4,7 @@
 // nothing but its headroom, and curing a product raises just one quota.
 part proofs/balance
 
-import ./arrangement { Block, Fitting, Shelf, Spot, notch }
+import ./arrangement { Block, Fitting, Rows, Shelf, Spot, notch }
 import ./capacity
 import ./donors { Offer, Room }
 import ./fit
@@ -16,7 +16,7 @@ import ./supply { lasts }
 import ./terms { blocks_on, depth_of, height_of, is_same_bay, stock_on }
 
 // The fewest packages that a block may hold. It's 0 or less if the product has enough elsewhere.
-data Quota { product: Product, packages: Int }
+data Quota { product: Product, backstop: Rows?, packages: Int }
 
 fn Quota.fewest_facings(self, per_facing: Int) -> Int {
   claim result * per_facing >= @packages
@@ -113,7 +113,7 @@ fn lowest_blocks(layout: Layout) -> Map<Text, Spot> {
 fn packages_held(layout: Layout, shelf: Size, block: Block) -> Int {
   claim result == held_at(layout, shelf, block, height_of(layout, shelf))
 
-  block.facings * layout.fill(shelf, layout.product(block)).packages()
+  block.facings * layout.fill(shelf, block).packages()
 }
 
 // The quotas that cure nothing, and make nobody pay with a shortage. Each block keeps what it
@@ -127,7 +127,8 @@ fn harmless_quotas(layout: Layout, lowest: Map<Text, Spot>, shelf: Size) -> List
     product = layout.product(block)
     surplus = max(layout.stock(block.code) - supply.needed(product), 0)
     spare = if lowest[block.code].shelf == shelf { surplus } else { 0 }
-    quotas.push(Quota { product, packages: packages_held(layout, shelf, block) - spare })
+    packages = packages_held(layout, shelf, block) - spare
+    quotas.push(Quota { product, backstop: block.backstop, packages })
   }
 
   quotas
@@ -182,7 +183,7 @@ fn can_meet(layout: Layout, shelf: Size, quotas: [Quota], headroom: Millimeters)
   depth = layout.shelves[shelf].fitting.depth
   var lacking = lacking_when_empty(layout, shelf)
   for quota in quotas {
-    packages = capacity.fill(quota.product, depth, headroom).packages()
+    packages = capacity.fill(quota.product, quota.backstop, depth, headroom).packages()
     if packages == 0 { return false }
 
     // Stopping at the first excess keeps the sums within an Int, however large the quotas are.
@@ -210,7 +211,7 @@ fn resized(layout: Layout, shelf: Size, quotas: [Quota], headroom: Millimeters) 
     }
 
     donor = quotas[place].product
-    packages = capacity.fill(donor, fitting.depth, headroom).packages()
+    packages = capacity.fill(donor, block.backstop, fitting.depth, headroom).packages()
     fewest = quotas[place].fewest_facings(packages)
     facings = max(block.facings, fewest)
     widened.push(Block { ..block, facings })

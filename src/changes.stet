@@ -1,7 +1,7 @@
 // The steps that turn one arrangement into another, in an order in which they can be done in the
 // aisle: make room, then see to the shelves, then fill them.
 import diff
-import ./arrangement { Bay, Block, Shelf, Spot, only_blocks_differ }
+import ./arrangement { Bay, Block, Rows, Shelf, Spot, only_blocks_differ }
 import ./capacity { Fill }
 import ./measures { Millimeters }
 import ./products { Catalog, Product }
@@ -90,8 +90,9 @@ fn make_room(
           }
 
           if catalog.get(blocks[place].code) is some(product) and successor is some(index) {
-            had = fill_on(before.as_it_was(product), bay, before.shelves, shelf)
-            most = fill_on(product, bay, after, index)
+            was = before.as_it_was(product)
+            had = fill_on(was, blocks[place].backstop, bay, before.shelves, shelf)
+            most = fill_on(product, wanted[new_place].backstop, bay, after, index)
             if had.deep > most.deep or had.high > most.high { sheet.thin(spot, most) }
           }
         }
@@ -102,10 +103,10 @@ fn make_room(
 }
 
 // Last week's shelves come from the file unchecked, so one may have no room above it.
-fn fill_on(product: Product, bay: Bay, shelves: [Shelf], shelf: Size) -> Fill {
+fn fill_on(product: Product, backstop: Rows?, bay: Bay, shelves: [Shelf], shelf: Size) -> Fill {
   headroom = Millimeters.of(arrangement.headroom(bay, shelves, shelf))
     else return Fill { deep: 0, high: 0 }
-  capacity.fill(product, shelves[shelf].fitting.depth, headroom)
+  capacity.fill(product, backstop, shelves[shelf].fitting.depth, headroom)
 }
 
 // Takes out the shelves that go, and moves those that stay. Lowering them from the bottom and then
@@ -148,7 +149,8 @@ spec fn begins_with(blocks: [Block], first: [Block]) -> Bool {
   first.size <= blocks.size and every place in 0..first.size { blocks[place] == first[place] }
 }
 
-// Puts on or resizes each block of one shelf, and takes off any that are then left over.
+// Puts on or adjusts each block of one shelf, and takes off any that are then left over. A backstop
+// is set before its block is widened, so that it's never in the way of the new facings' rows.
 fn fill(edit sheet: Worksheet, shelf: Size, wanted: [Block]) {
   require shelf < sheet.shelves.size
   claim sheet.start == old sheet.start
@@ -161,11 +163,13 @@ fn fill(edit sheet: Worksheet, shelf: Size, wanted: [Block]) {
     // The places to the left of this one are finished.
     invariant begins_with(sheet.shelves[shelf].blocks, wanted[..place])
 
-    found = sheet.shelves[shelf].blocks.get(place)
-    if found?.code != block.code {
-      sheet.put_on(Spot { shelf, place }, block)
-    } else if found != block {
-      sheet.resize(Spot { shelf, place }, block.facings)
+    spot = Spot { shelf, place }
+    standing = copy sheet.shelves[shelf].blocks.get(place)
+    if standing is some(found) and found.code == block.code {
+      if found.backstop != block.backstop { sheet.set_backstop(spot, block.backstop) }
+      if found.facings != block.facings { sheet.resize(spot, block.facings) }
+    } else {
+      sheet.put_on(spot, block)
     }
   }
 

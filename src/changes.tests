@@ -10,6 +10,7 @@ fn perform(edit shelves: List<Shelf>, step: Step) {
     :take_off(spot, _) => _ = shelves[spot.shelf].blocks.remove(spot.place)
     :put_on(spot, block) => shelves[spot.shelf].blocks.insert(spot.place, block)
     :resize(spot, _, facings) => shelves[spot.shelf].blocks[spot.place].facings = facings
+    :set_backstop(spot, _, backstop) => shelves[spot.shelf].blocks[spot.place].backstop = backstop
     :thin(_, _, _) => {}
     :remove_shelf(index, _) => _ = shelves.remove(index)
     :add_shelf(index, fitting) => shelves.insert(index, Shelf { fitting })

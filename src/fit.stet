@@ -1,5 +1,5 @@
 // What it means for an arrangement to fit its bay. These terms are only for claims.
-import ./arrangement { Bay, Block, Shelf, shelf_thickness }
+import ./arrangement { Bay, Block, Rows, Shelf, shelf_thickness }
 import ./products { Catalog, Product }
 
 pub spec fn clear_height(bay: Bay, shelves: [Shelf], index: Int) -> Int {
@@ -9,15 +9,16 @@ pub spec fn clear_height(bay: Bay, shelves: [Shelf], index: Int) -> Int {
 }
 
 // The whole packages behind and above one facing, including itself.
-pub spec fn per_facing(product: Product, depth: Int, height: Int) -> Int {
+pub spec fn per_facing(product: Product, backstop: Rows?, depth: Int, height: Int) -> Int {
+  rows = depth / product.depth
   layers = height / product.height
-  (depth / product.depth) * min(layers, product.max_stack else layers)
+  min(rows, backstop else rows) * min(layers, product.max_stack else layers)
 }
 
 // The whole packages in a full block, on a shelf of this depth and clear height.
 pub spec fn packages_in(catalog: Catalog, block: Block, depth: Int, height: Int) -> Int {
   product = catalog.get(block.code) else return 0
-  block.facings * per_facing(product, depth, height)
+  block.facings * per_facing(product, block.backstop, depth, height)
 }
 
 pub spec fn grams_in(catalog: Catalog, block: Block, depth: Int, height: Int) -> Int {

@@ -113,7 +113,7 @@ fn full_grams(catalog: Catalog, shelf: Shelf, headroom: Millimeters) -> Int {
   var grams = 0
   for block in shelf.blocks {
     product = catalog[block.code]
-    fill = capacity.fill(product, shelf.fitting.depth, headroom)
+    fill = capacity.fill(product, block.backstop, shelf.fitting.depth, headroom)
     grams += block.facings * fill.packages() * product.grams
   }
 
@@ -153,7 +153,7 @@ fn add_stocks(edit stocks: Map<Text, Int>, catalog: Catalog, shelf: Shelf, headr
           + fit.stock_in(catalog, shelf.blocks[..place], shelf.fitting.depth, headroom, code)
     }
 
-    fill = capacity.fill(catalog[block.code], shelf.fitting.depth, headroom)
+    fill = capacity.fill(catalog[block.code], block.backstop, shelf.fitting.depth, headroom)
     stocks.get_or_insert(block.code, 0) += block.facings * fill.packages()
   }
 }
@@ -176,8 +176,9 @@ pub fn Layout.headroom(self, shelf: Size) -> Millimeters {
   arrangement.headroom(@bay, @shelves, shelf)
 }
 
-pub fn Layout.fill(self, shelf: Size, product: Product) -> Fill {
-  capacity.fill(product, @shelves[shelf].fitting.depth, @headroom(shelf))
+// What each facing of a block holds on this shelf, or would if it were put there.
+pub fn Layout.fill(self, shelf: Size, block: Block) -> Fill {
+  capacity.fill(@product(block), block.backstop, @shelves[shelf].fitting.depth, @headroom(shelf))
 }
 
 pub fn Layout.free_width(self, shelf: Size) -> Int {

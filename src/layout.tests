@@ -7,7 +7,7 @@ fn refusal(take shelves: List<Shelf>) -> Text {
 
 test "only whole packages count, behind and above" {
   layout = layout_of([shelf(100), shelf(364), shelf(629)])
-  tea = layout.catalog.value["T"]
+  tea = Block { code: "T", facings: 1 }
   expect layout.headroom(0) == 239 and layout.fill(0, tea) == Fill { deep: 5, high: 2 }
   expect layout.headroom(1) == 240 and layout.fill(1, tea) == Fill { deep: 5, high: 3 }
   expect layout.headroom(2) == 371 and layout.fill(2, tea) == Fill { deep: 5, high: 4 }
@@ -15,7 +15,7 @@ test "only whole packages count, behind and above" {
 
 test "a product isn't stacked past its own limit" {
   layout = layout_of([shelf(100)])
-  expect layout.fill(0, layout.catalog.value["B"]) == Fill { deep: 4, high: 2 }
+  expect layout.fill(0, Block { code: "B", facings: 1 }) == Fill { deep: 4, high: 2 }
 }
 
 test "a shelf may be filled exactly to its width and its weight limit" {
@@ -71,4 +71,15 @@ test "a product's stock is that of all its blocks" {
   expect layout.stock("B") == 3 * 4 * 2 + 1 * 4 * 1
   expect layout.stock("T") == 1 * 5 * 4 + 2 * 5 * 1
   expect layout.stock("O") == 0
+}
+
+test "a backstop limits the stock and the weight of its own block" {
+  layout = layout_of([shelf(100, "B3/1 O1"), shelf(500, "B1")])
+  expect layout.stock("B") == 3 * 1 * 2 + 1 * 4 * 2 and layout.stock("O") == 4
+  expect layout.full_grams(0) == 6 * 500 + 4 * 1000
+  expect refusal([shelf(100, "B10/3", max_kilograms: 30)]) == "fits"
+}
+
+test "a backstop past the back of the shelf adds no row" {
+  expect layout_of([shelf(100, "B1/{each(4, 5, 10_000)}")]).stock("B") == 4 * 2
 }

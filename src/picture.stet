@@ -107,7 +107,7 @@ pub fn draw(edit frame: Frame, layout: Layout, scale: Scale, corner: Corner, sel
       })
 
       edge += layout.width(block)
-      stacked = layout.fill(index, product).high * product.height
+      stacked = layout.fill(index, block).high * product.height
       rows = (stacked * scale.rows[index]).ceil_div(layout.headroom(index))
       outline = Outline { dividers, top: board - max(rows, min_rows), bottom: board - 1 }
       is_chosen = selected == Spot { shelf: index, place }

@@ -30,3 +30,11 @@ test "a plan that was saved without last week's packages can be read" {
   saved = `{"bay": {"width": 900, "height": 900}, "last_week": [], "this_week": []}`
   expect Plan.from_json(saved.bytes).last_packages.is_empty()
 }
+
+test "a block that was saved without a backstop has none, and is written as it was" {
+  fitting = `{"level":100,"depth":450,"max_kilograms":80}`
+  shelves = `[{"fitting":` + fitting + `,"blocks":[{"code":"B","facings":2}]}]`
+  saved = `{"bay":{"width":900,"height":900},"last_week":[],"this_week":` + shelves + `}`
+  plan = Plan.from_json(saved.bytes)
+  expect plan.this_week[0].blocks[0].backstop is none and json.encode(plan).contains(shelves)
+}

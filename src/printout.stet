@@ -49,7 +49,7 @@ fn contents(layout: Layout) -> Text {
     ]
     for place, block in shelf.blocks {
       product = layout.product(block)
-      fill = layout.fill(index, product)
+      fill = layout.fill(index, block)
       rows.push([
         "{place + 1}",
         block.code,

@@ -25,7 +25,7 @@ spec fn is_cut_from(blocks: [Block], saved: [Block]) -> Bool {
 spec fn has_room(layout: Layout, shelf: Int, block: Block, width: Int, grams: Int) -> Bool {
   layout.catalog.value.get(block.code) is some(product)
     and product.width <= width
-    and 0 < facing_on(layout, shelf, product) * product.grams <= grams
+    and 0 < facing_on(layout, shelf, product, block.backstop) * product.grams <= grams
 }
 
 // A saved block has lost facings only if there's no room left for one more.
@@ -113,8 +113,7 @@ fn blocks_that_fit(bare: Layout, shelf: Size, saved: [Block]) -> List<Block> {
 fn facing_grams(bare: Layout, shelf: Size, block: Block) -> Int {
   claim result == grams_across(bare, shelf, block)
 
-  product = bare.product(block)
-  bare.fill(shelf, product).packages() * product.grams
+  bare.fill(shelf, block).packages() * bare.product(block).grams
 }
 
 // Returns the blocks that get a facing, as they were saved.
@@ -156,7 +155,7 @@ fn give_other_facings(bare: Layout, shelf: Size, kept: [Block], edit room: Room)
     more = min(block.facings - 1, min(room.width / width, room.grams / grams))
     room.width -= more * width
     room.grams -= more * grams
-    blocks.push(Block { code: block.code, facings: 1 + more })
+    blocks.push(Block { ..block, facings: 1 + more })
   }
 
   blocks

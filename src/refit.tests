@@ -23,6 +23,17 @@ test "wider or heavier packages cost facings before they cost a product" {
   expect refitted("150,5000", "150,10000") == "M2 B1 O1"
 }
 
+test "a refit weighs only the rows before a backstop, and leaves that as it is" {
+  (beans, expected) = each(
+    ("Beans,100,100,100,500", "B10/2"),
+    ("Beans,100,100,100,1000", "B5/2"),
+    ("Beans,200,100,400,500", "B5/2"),
+  )
+
+  catalog = catalog_of(products_file.replace("Beans,100,100,100,500", beans))
+  expect blocks_text(refit(catalog, bay, [shelf(600, "B10/2", 20)]).shelves) == expected
+}
+
 test "whatever a product becomes, the plan can be refitted" (
   sketch: Sketch,
   changed: products.Product,

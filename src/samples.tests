@@ -1,5 +1,5 @@
 // Small products and shelves that the tests share.
-import ./arrangement { Bay, Block, Facings, Fitting, Shelf }
+import ./arrangement { Bay, Block, Facings, Fitting, Rows, Shelf }
 import ./layout { Layout }
 import ./measures { LimitKilograms, Millimeters }
 import ./products { Catalog, Product }
@@ -22,12 +22,16 @@ pub fn catalog_of(text: Str) -> Frozen<Catalog> {
 pub fn catalog() -> Frozen<Catalog> { catalog_of(products_file) }
 
 // A shelf that's 400 mm deep, with blocks such as "B3 T1", for three facings of B and one of T.
+// "B3/2" has a backstop at two rows.
 pub fn shelf(level: Millimeters, blocks: Str = "", max_kilograms: LimitKilograms = 50) -> Shelf {
   Shelf {
     fitting: Fitting { level, depth: 400, max_kilograms },
     blocks: blocks.words().map(word => {
-      facings: Facings = word[1..].to_int() else panic("a block ends in its facings")
-      Block { code: word[..1], facings }
+      (wide, deep) = word[1..].cut('/')
+      facings: Facings = wide.to_int() else panic("a block's facings follow its code")
+      rows = deep else return Block { code: word[..1], facings }
+      backstop: Rows = rows.to_int() else panic("a backstop is a number of rows")
+      Block { code: word[..1], facings, backstop }
     }),
   }
 }
@@ -58,9 +62,14 @@ pub fn bay_of(
 // A week whose packages weren't saved, and so are taken to be today's.
 pub fn week_of(shelves: [Shelf]) -> Week { Week { shelves: copy shelves, packages: Map() } }
 
+fn block_text(block: Block) -> Text {
+  backstop = if block.backstop is some(rows) { "/{rows}" } else { "" }
+  "{block.code}{block.facings}{backstop}"
+}
+
 // The blocks of each shelf from the bottom up, as in "B3 T1 | M2".
 pub fn blocks_text(shelves: [Shelf]) -> Text {
-  shelves.map(each => each.blocks.map(block => "{block.code}{block.facings}").join(" ")).join(" | ")
+  shelves.map(each => each.blocks.map(block_text).join(" ")).join(" | ")
 }
 
 // The codes of the placed sample products that run out, by needs that were worked out by hand.

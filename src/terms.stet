@@ -1,5 +1,5 @@
 // Terms for claims about a layout and its shelves.
-import ./arrangement { Block }
+import ./arrangement { Block, Rows }
 import ./fit
 import ./layout { Layout }
 import ./products { Product }
@@ -51,6 +51,6 @@ pub spec fn grams_on(layout: Layout, shelf: Int, blocks: [Block]) -> Int {
   )
 }
 
-pub spec fn facing_on(layout: Layout, shelf: Int, product: Product) -> Int {
-  fit.per_facing(product, depth_of(layout, shelf), height_of(layout, shelf))
+pub spec fn facing_on(layout: Layout, shelf: Int, product: Product, backstop: Rows?) -> Int {
+  fit.per_facing(product, backstop, depth_of(layout, shelf), height_of(layout, shelf))
 }

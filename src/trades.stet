@@ -1,7 +1,7 @@
 // Suggests who should give up space, so that a product can have one more facing.
 part proofs/trades
 
-import ./arrangement { Bay, Block, Shelf, Spot, only_blocks_differ }
+import ./arrangement { Bay, Block, Rows, Shelf, Spot, only_blocks_differ }
 import ./fit
 import ./layout { Layout }
 import ./products { Catalog, Product }
@@ -74,7 +74,7 @@ fn offers_on(layout: Layout, shelf: Size, taker: Product) -> List<Offer> {
 
     donor = layout.product(block)
     stock = layout.stock(block.code)
-    packages = layout.fill(shelf, donor).packages()
+    packages = layout.fill(shelf, block).packages()
     spare = min(block.facings - 1, (stock - supply.needed(donor)) / packages)
     if block.code != taker.code and spare > 0 {
       offers.push(Offer { place, donor, stock, packages, spare })
@@ -118,13 +118,18 @@ fn add_facing(edit blocks: List<Block>, code: Str) -> Size {
   place
 }
 
+// The product's block among these, or else the one that it would start.
+fn block_for(blocks: [Block], code: Str) -> Block {
+  blocks.first_where(block => block.code == code) else Block { code, facings: 1 }
+}
+
 // What the shelf lacks for one more facing, or none if the product can't stand there at all.
 fn lacking_for(layout: Layout, taker: Product, shelf: Size) -> Room? {
   require shelf < layout.shelves.size
-  claim (result is none) == (facing_on(layout, shelf, taker) == 0)
+  claim (result is none) == (next_facing(layout, shelf, taker) == 0)
   claim if result is some(room) { is_lacking_for(layout, taker, shelf, room) }
 
-  packages = layout.fill(shelf, taker).packages()
+  packages = layout.fill(shelf, block_for(layout.shelves[shelf].blocks, taker.code)).packages()
   if packages == 0 { return none }
 
   free_grams = layout.shelves[shelf].fitting.max_kilograms * 1000 - layout.full_grams(shelf)

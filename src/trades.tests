@@ -57,6 +57,23 @@ test "a product whose own shelf can't help gets a block on the nearest that can"
   expect traded([shelf(25), shelf(400, "O2"), shelf(840, "B5 T3")], "B") == " | O2 B1 | B5 T3"
 }
 
+test "a facing behind a backstop needs only the weight of its own rows" {
+  expect traded([shelf(600, "M1/1 O5", max_kilograms: 30)], "M") == "M2/1 O5"
+  expect traded([shelf(600, "M2/1 O5", max_kilograms: 30)], "M") == "M3/1 O3"
+}
+
+test "a donor with a backstop has less to spare, and frees less weight" {
+  // Beans need 15, and a facing that's two rows deep has 4, which weigh 2 kg.
+  expect traded([shelf(600, "M2 B6/2")], "M") == "M3 B4/2"
+  expect traded([shelf(600, "M2 B5/2 O1")], "M") == "no trade"
+  expect traded([shelf(600, "O1 B7/2", max_kilograms: 18)], "O") == "O2 B5/2"
+}
+
+test "a block that a trade starts has no backstop, and is weighed without one" {
+  (limit, expected) = each((4, "B1 | B5/1 T3"), (3, "no trade"))
+  expect traded([shelf(400, "", limit), shelf(840, "B5/1 T3")], "B") == expected
+}
+
 // Whether the product can gain a facing on a shelf, if its neighbors are narrowed one facing at a
 // time for as long as they don't run out.
 fn could_gain(layout: Layout, taker: Product, index: Size) -> Bool {
@@ -95,8 +112,10 @@ test "a trade is found whenever there is one, and its gifts are all that anyone 
     for code, other in layout.catalog.value {
       given = trade.gifts.first_where(gift => gift.donor == other)?.facings else 0
       gained = if code == taker.code { 1 } else { -given }
+      block = trade.after.shelves[trade.spot.shelf].blocks.first_where(each => each.code == code)
+        else Block { code, facings: 1 }
       expect trade.after.stock(code)
-        == layout.stock(code) + gained * layout.fill(trade.spot.shelf, other).packages()
+        == layout.stock(code) + gained * layout.fill(trade.spot.shelf, block).packages()
     }
   }
 }

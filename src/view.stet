@@ -109,7 +109,7 @@ fn details(app: App) {
   )
 
   product = layout.product(block)
-  fill = layout.fill(app.selected.shelf, product)
+  fill = layout.fill(app.selected.shelf, block)
   here = block.facings * fill.packages()
   stock = layout.stock(block.code)
   elsewhere = if stock > here { ", and {stock - here} elsewhere" } else { "" }

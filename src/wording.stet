@@ -28,12 +28,20 @@ fn sentence(step: Step, before: Week, catalog: Catalog) -> Text {
         ""
       }
 
-      "{at(spot)}: take off {name(block, catalog)}, {block.facings} wide{why}."
+      "{at(spot)}: take off {name(block, catalog)}, {extent(block)}{why}."
     }
-    :put_on(spot, block) => "{at(spot)}: put on {name(block, catalog)}, {block.facings} wide."
+    :put_on(spot, block) => "{at(spot)}: put on {name(block, catalog)}, {extent(block)}."
     :resize(spot, block, facings) => {
       verb = if facings > block.facings { "widen" } else { "narrow" }
       "{at(spot)}: {verb} {name(block, catalog)} from {block.facings} to {facings}."
+    }
+    :set_backstop(spot, block, backstop) => {
+      behind = "behind {name(block, catalog)}"
+      match (block.backstop, backstop) {
+        (none, some(to)) => "{at(spot)}: put in a backstop {behind}, at {to} deep."
+        (some(from), some(to)) => "{at(spot)}: move the backstop {behind} from {from} to {to} deep."
+        (_, none) => "{at(spot)}: take out the backstop {behind}."
+      }
     }
     :thin(spot, block, most) => "{at(spot)}: take packages off {name(block, catalog)}, leaving at most {most.deep} deep and {most.high} high."
     :remove_shelf(shelf, fitting) => "Shelf {shelf + 1}: take out the shelf at {fitting.level} mm."
@@ -48,6 +56,11 @@ fn at(spot: Spot) -> Text { "Shelf {spot.shelf + 1}, place {spot.place + 1}" }
 // Last week's shelves may hold a product that has since left the product file.
 fn name(block: Block, catalog: Catalog) -> Text {
   "{catalog.get(block.code)?.name else "an unlisted product"} [{block.code}]"
+}
+
+fn extent(block: Block) -> Text {
+  rows = block.backstop else return "{block.facings} wide"
+  "{block.facings} wide with a backstop at {rows} deep"
 }
 
 fn size(fitting: Fitting) -> Text { "{fitting.depth} mm deep for {fitting.max_kilograms} kg" }

@@ -42,6 +42,23 @@ test "a stronger shelf is swapped in, and a product that's no longer listed goes
   ]
 }
 
+test "the rows behind a new backstop come off first, and it's set before its block is widened" {
+  expect list_for([shelf(100, "B2 O1/1 T1/2")], [shelf(100, "B3/2 O1/3 T1")]) == [
+    "Shelf 1, place 1: take packages off Beans [B], leaving at most 2 deep and 2 high.",
+    "Shelf 1, place 1: put in a backstop behind Beans [B], at 2 deep.",
+    "Shelf 1, place 1: widen Beans [B] from 2 to 3.",
+    "Shelf 1, place 2: move the backstop behind Oil [O] from 1 to 3 deep.",
+    "Shelf 1, place 3: take out the backstop behind Tea [T].",
+  ]
+}
+
+test "a backstop comes off and goes on with its block" {
+  expect list_for([shelf(100, "B2/3"), shelf(500)], [shelf(100), shelf(500, "B2/3")]) == [
+    "Shelf 1, place 1: take off Beans [B], 2 wide with a backstop at 3 deep.",
+    "Shelf 2, place 1: put on Beans [B], 2 wide with a backstop at 3 deep.",
+  ]
+}
+
 // The list for a block of beans that stays where it is, after one edit to the product file.
 fn list_after_edit(from: Str, to: Str) -> List<Text> {
   before = layout_of([shelf(100, "B2")])

@@ -1,5 +1,5 @@
 // The steps of a change list, what each one means, and a sheet on which they're worked out.
-import ./arrangement { Block, Facings, Fitting, Shelf, Spot }
+import ./arrangement { Block, Facings, Fitting, Rows, Shelf, Spot }
 import ./capacity { Fill }
 
 // A step's positions are those at the time that it's done. Each also says what should be found
@@ -8,6 +8,7 @@ pub type Step =
   | take_off(spot: Spot, block: Block)
   | put_on(spot: Spot, block: Block)
   | resize(spot: Spot, block: Block, facings: Facings)
+  | set_backstop(spot: Spot, block: Block, backstop: Rows?)
   | thin(spot: Spot, block: Block, most: Fill)
   | remove_shelf(shelf: Size, fitting: Fitting)
   | add_shelf(shelf: Size, fitting: Fitting)
@@ -44,6 +45,13 @@ spec fn after_step(bay: [Board], step: Step) -> [Board]? {
     :resize(spot, block, facings) => {
       if has_block(bay, spot, block) {
         spliced(bay, spot, 1, [Block { ..block, facings }])
+      } else {
+        none
+      }
+    }
+    :set_backstop(spot, block, backstop) => {
+      if has_block(bay, spot, block) {
+        spliced(bay, spot, 1, [Block { ..block, backstop }])
       } else {
         none
       }
@@ -99,7 +107,12 @@ pub fn Worksheet.resize(edit self, spot: Spot, facings: Facings) {
   @shelves[spot.shelf].blocks[spot.place].facings = facings
 }
 
-// Takes rows and layers off a block. An arrangement has only its facings, so that doesn't change.
+pub fn Worksheet.set_backstop(edit self, spot: Spot, backstop: Rows?) {
+  @steps.push(:set_backstop(spot, @shelves[spot.shelf].blocks[spot.place], backstop))
+  @shelves[spot.shelf].blocks[spot.place].backstop = backstop
+}
+
+// Takes rows and layers off a block. An arrangement doesn't count packages, so it doesn't change.
 pub fn Worksheet.thin(edit self, spot: Spot, most: Fill) {
   @steps.push(:thin(spot, @shelves[spot.shelf].blocks[spot.place], most))
 }

@@ -46,7 +46,7 @@ spec fn are_raised(before: [Quota], after: [Quota]) -> Bool {
 
 // A block would meet its quota even if all of its offer were taken.
 spec fn can_spare(block: Block, offer: Offer, quota: Quota, depth: Int, headroom: Int) -> Bool {
-  offer.packages == fit.per_facing(quota.product, depth, headroom)
+  offer.packages == fit.per_facing(quota.product, block.backstop, depth, headroom)
     and offer.packages > 0
     and (block.facings - offer.spare) * offer.packages >= quota.packages
 }

@@ -10,7 +10,7 @@ spec fn width_across(bare: Layout, block: Block) -> Int {
 
 spec fn grams_across(bare: Layout, shelf: Int, block: Block) -> Int {
   product = bare.catalog.value.get(block.code) else return 0
-  facing_on(bare, shelf, product) * product.grams
+  facing_on(bare, shelf, product, block.backstop) * product.grams
 }
 
 spec fn first_width(bare: Layout, blocks: [Block]) -> Int {

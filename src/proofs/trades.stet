@@ -16,7 +16,7 @@ spec fn is_sound(layout: Layout, shelf: Int, offer: Offer) -> Bool {
     and block.code == offer.donor.code
     and layout.catalog.value.get(block.code) == offer.donor
     and offer.stock == (layout.stocks.get(block.code) else 0)
-    and offer.packages == facing_on(layout, shelf, offer.donor)
+    and offer.packages == facing_on(layout, shelf, offer.donor, block.backstop)
     and offer.spare < block.facings
     and is_affordable(offer)
 }
@@ -44,15 +44,25 @@ spec fn is_narrowed(layout: Layout, shelf: Int, offers: [Offer], blocks: [Block]
     }
 }
 
+spec fn backstop_of(blocks: [Block], code: Str) -> Rows? {
+  place = try blocks.find_where(block => block.code == code)
+  blocks[place].backstop
+}
+
+// The packages that one more facing would give a product on this shelf.
+spec fn next_facing(layout: Layout, shelf: Int, taker: Product) -> Int {
+  facing_on(layout, shelf, taker, backstop_of(blocks_on(layout, shelf), taker.code))
+}
+
 spec fn is_lacking_for(layout: Layout, taker: Product, shelf: Int, room: Room) -> Bool {
   layout.shelves.get(shelf) is some(own)
-    and facing_on(layout, shelf, taker) > 0
+    and next_facing(layout, shelf, taker) > 0
     and taker.depth <= depth_of(layout, shelf)
     and taker.height <= height_of(layout, shelf)
     and room.width == width_on(layout, own.blocks) + taker.width - layout.bay.width
     and room.grams
       == grams_on(layout, shelf, own.blocks)
-        + facing_on(layout, shelf, taker) * taker.grams
+        + next_facing(layout, shelf, taker) * taker.grams
         - own.fitting.max_kilograms * 1000
 }
 
@@ -84,11 +94,16 @@ proof fn resize_one(
   spec after = blocks.with_item_at(place, block)
   claim width_on(layout, after) == width_on(layout, blocks) + gain * product.width
   claim grams_on(layout, shelf, after)
-    == grams_on(layout, shelf, blocks) + gain * (facing_on(layout, shelf, product) * product.grams)
+    == grams_on(layout, shelf, blocks)
+      + gain * (facing_on(layout, shelf, product, block.backstop) * product.grams)
   claim every code: Text {
     stock_on(layout, shelf, after, code)
       == stock_on(layout, shelf, blocks, code)
-        + if code == block.code { gain * facing_on(layout, shelf, product) } else { 0 }
+        + if code == block.code {
+          gain * facing_on(layout, shelf, product, block.backstop)
+        } else {
+          0
+        }
   }
 }
 
@@ -119,11 +134,11 @@ proof fn gain_one(
     layout.catalog.value.get(taker.code) == taker
   claim width_on(layout, after) == width_on(layout, before) + taker.width
   claim grams_on(layout, shelf, after)
-    == grams_on(layout, shelf, before) + facing_on(layout, shelf, taker) * taker.grams
+    == grams_on(layout, shelf, before) + next_facing(layout, shelf, taker) * taker.grams
   claim every code: Text {
     stock_on(layout, shelf, after, code)
       == stock_on(layout, shelf, before, code)
-        + if code == taker.code { facing_on(layout, shelf, taker) } else { 0 }
+        + if code == taker.code { next_facing(layout, shelf, taker) } else { 0 }
   }
 
   if place < before.size {
