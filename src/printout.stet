@@ -50,7 +50,7 @@ fn contents(layout: Layout) -> Text {
     for place, block in shelf.blocks {
       product = layout.product(block)
       fill = layout.fill(index, block)
-      rows.push([
+      var row: List<Text> = [
         "{place + 1}",
         block.code,
         starred_name(product),
@@ -59,7 +59,9 @@ fn contents(layout: Layout) -> Text {
         "{fill.high}",
         "{block.facings * fill.packages()}",
         supply.supply_in(layout, product).days_text(),
-      ])
+      ]
+      if block.backstop is not none { row.push("backstop") }
+      rows.push(row)
     }
 
     text.add(page_table(rows, [:right, :left, :left, :right, :right, :right, :right]))

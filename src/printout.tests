@@ -1,4 +1,4 @@
-import ./arrangement { Bay, Block, Shelf }
+import ./arrangement { Bay, Block, Rows, Shelf }
 import ./products { Catalog, Label, Product }
 import ./samples { Sketch, layout_of, shelf }
 
@@ -77,6 +77,15 @@ test "the sheet lists just the products that run out, deals first and then the s
   expect rows.map(row => (not row.starts_with("*"), row.words().list()[3])).is_sorted()
 }
 
+test "a block's row says if it has a backstop" {
+  layout = layout_of([shelf(100, "O1 B3/2")])
+  expect printed(layout, layout.shelves).contains("""
+    #  Code  Product  Wide  Deep  High  Holds  Lasts
+    1  O     Oil         1     4     1      4  4.0d+
+    2  B     Beans       3     2     2     12  2.4d!  backstop
+    """)
+}
+
 fn fits_the_page(sheet: Str) -> Bool { sheet.lines().all(line => tui.display_width(line) <= 80) }
 
 test "a wide bay is printed in strips that fit the page" {
@@ -87,16 +96,21 @@ test "a wide bay is printed in strips that fit the page" {
 }
 
 // The sheet for a new block of a member deal that runs out.
-fn printed_maize(code: Label, name: Label) -> Text {
+fn printed_maize(code: Label, name: Label, backstop: Rows? = none) -> Text {
   maize = Product { ..samples.catalog().value["M"], code, name }
   catalog: Catalog = Map.of_pairs([(copy code[..], maize)])
-  stocked = Shelf { ..shelf(100), blocks: [Block { code, facings: 2 }] }
+  stocked = Shelf { ..shelf(100), blocks: [Block { code, facings: 2, backstop }] }
   printed(Layout(Frozen.of(catalog), Bay { width: 1000, height: 500 }, [stocked]), [shelf(100)])
 }
 
 test "a barcode and a long name don't push the days of supply off the page" {
   sheet = printed_maize("6001234567890", "Super fine white maize meal, fortified, 5 kg")
   expect fits_the_page(sheet) and sheet.contains("1.3d!      2d  due to the lift")
+}
+
+test "nor do they push a backstop off it" {
+  sheet = printed_maize("6001234567890", "Super fine white maize meal, fortified, 5 kg", 1)
+  expect fits_the_page(sheet) and sheet.contains("0.6d!  backstop")
 }
 
 test "the sheet fits the page whatever a product is called" (

@@ -2,6 +2,7 @@
 import extra/term_ui as ui
 import extra/tui { Key, Run, Style }
 import ./app { App, Direction, Search }
+import ./arrangement { Block }
 import ./dialogs
 import ./layout { Layout }
 import ./picture { Scale, band_style, starred_name }
@@ -42,7 +43,7 @@ pub fn show(edit app: App) {
     if columns >= min_columns_for_list { shortage_list(app.layout, shortages) }
   }))
 
-  ui.column(height: :fixed(2), () => details(app))
+  ui.with_size(height: :fixed(2), (columns, _) => details(app, columns))
   status_line(app)
   keys(edit app)
   dialogs.show(edit app)
@@ -102,7 +103,7 @@ fn shortage_list(layout: Layout, shortages: [Product]) {
   })
 }
 
-fn details(app: App) {
+fn details(app: App, columns: Size) {
   layout = app.layout
   block = app.selected_block() else return ui.label(
     "This shelf is empty, with {layout.headroom(app.selected.shelf)} mm of headroom. Press a to add a product."
@@ -113,12 +114,19 @@ fn details(app: App) {
   here = block.facings * fill.packages()
   stock = layout.stock(block.code)
   elsewhere = if stock > here { ", and {stock - here} elsewhere" } else { "" }
+  backstop = backstop_note(block, fill.deep)
+  figures = "  {block.facings} wide × {fill.deep} deep × {fill.high} high = {here}{backstop}"
+
+  // Nothing else on the screen shows a backstop, so a long name gives way to it.
+  var name = starred_name(product)
+  if block.backstop is not none {
+    name = tui.truncate(name, max(columns - tui.display_width("{figures}…"), 0))
+  }
+
   ui.styled_text(
     runs: [
-      Run { text: starred_name(product), style: bold },
-      Run {
-        text: "  {block.facings} wide × {fill.deep} deep × {fill.high} high = {here}{elsewhere}",
-      },
+      Run { text: name, style: bold },
+      Run { text: "{figures}{elsewhere}" },
       Run { text: "  {product.width}×{product.height}×{product.depth} mm", style: dim },
     ],
     wraps: false,
@@ -132,6 +140,12 @@ fn details(app: App) {
     ],
     wraps: false,
   )
+}
+
+// On a shallow shelf, a backstop may allow more rows than the block holds.
+fn backstop_note(block: Block, rows_held: Int) -> Text {
+  allowed = block.backstop else return ""
+  if allowed == rows_held { " (backstop)" } else { " (backstop at {allowed} deep)" }
 }
 
 fn sales_text(product: Product, stock: Int) -> Text {

@@ -12,6 +12,21 @@ test "the screen counts the shortages, and explains the selected block" {
   expect screen.shows("1.3d!  3.0 a day with members' +50%, so 6 in 2 days. The lift empties it.")
 }
 
+test "the selected block's line gives the rows that it holds, and says if it has a backstop" {
+  var screen = Screen([shelf(100, "B2/3 O1 M1/5"), shelf(500, "B1")])
+  expect screen.shows("Beans  2 wide × 3 deep × 2 high = 12 (backstop), and 8 elsewhere  100×")
+  screen.press(right)
+  expect screen.shows("Oil  1 wide × 4 deep") and not screen.shows("backstop")
+  screen.press(right)
+  expect screen.shows("Maize  1 wide × 2 deep × 1 high = 2 (backstop at 5 deep)")
+}
+
+test "a long name doesn't push the backstop off that line" {
+  catalog = samples.catalog_of(samples.products_file.replace("Beans", "B".repeat(each(35..45))))
+  screen = Screen.of(Layout(catalog, samples.bay, [shelf(100, "B2/3")]))
+  expect screen.shows("  2 wide × 3 deep × 2 high = 12 (backstop)")
+}
+
 test "the arrows go to the next block, or the one straight above or below" {
   var screen = sample()
   screen.press("{left}{down}{right}")
