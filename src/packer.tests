@@ -26,7 +26,7 @@ data Pile { product: Product, deep: Int, high: Int }
 fn Packer.new(before: Layout) -> Packer {
   var packer = Packer { catalog: before.catalog, bay: before.bay, shelves: before.shelves }
   for index, each in before.shelves {
-    packer.piles.push(each.blocks.map(block => packer.full_pile(index, block.code)))
+    packer.piles.push(each.blocks.map(block => packer.full_pile(index, block)))
   }
 
   packer
@@ -42,10 +42,11 @@ fn Packer.clearance(self, index: Size) -> Int {
   ceiling - @shelves[index].fitting.level
 }
 
-fn Packer.full_pile(self, index: Size, code: Str) -> Pile {
-  product = @catalog.value[code]
+fn Packer.full_pile(self, index: Size, block: Block) -> Pile {
+  product = @catalog.value[block.code]
   var pile = Pile { product, deep: 0, high: 0 }
-  while (pile.deep + 1) * product.depth <= @shelves[index].fitting.depth { pile.deep += 1 }
+  depth = @shelves[index].fitting.depth
+  while (pile.deep + 1) * product.depth <= depth and block.backstop != pile.deep { pile.deep += 1 }
   while (pile.high + 1) * product.height <= @clearance(index) and product.max_stack != pile.high {
     pile.high += 1
   }
@@ -57,8 +58,8 @@ fn Packer.is_told(self, words: Str) -> Bool { @sheet.words().list().join(" ").co
 
 // The packer doesn't have the product file's stack limits, so only the sheet can stop a new block
 // from being stacked up to the shelf above.
-fn Packer.new_pile(self, index: Size, code: Str) -> Pile {
-  full = @full_pile(index, code)
+fn Packer.new_pile(self, index: Size, block: Block) -> Pile {
+  (code, full) = (block.code, @full_pile(index, block))
   if not @is_told("Fill each block only as deep and high as its table above says.") {
     return Pile { ..full, high: @clearance(index) / full.product.height }
   }
@@ -66,14 +67,17 @@ fn Packer.new_pile(self, index: Size, code: Str) -> Pile {
   (_, some(rest)) = @sheet.cut_text("\nShelf {index + 1} at ") else panic("the shelf has no table")
   rows = rest.cut_text("\n\n").0.lines()[2..].map(line => line.words().list())
   row = rows.first_where(cells => cells.get(1) == code) else panic("{code} isn't in the table")
-  Pile { ..full, deep: number(row[row.size - 4]), high: number(row[row.size - 3]) }
+  has_backstop = row.last() == "backstop"
+  expect has_backstop == (block.backstop is not none)
+  end = if has_backstop { row.size - 1 } else { row.size }
+  Pile { ..full, deep: number(row[end - 4]), high: number(row[end - 3]) }
 }
 
 // A refill goes by today's stack limits, and takes nothing off.
 fn Packer.refill(edit self) {
   for index, each in copy @shelves {
     for place, block in each.blocks {
-      full = @full_pile(index, block.code)
+      full = @full_pile(index, block)
       edit pile = @piles[index][place]
       pile.product.max_stack = full.product.max_stack
       (pile.deep, pile.high) = (max(pile.deep, full.deep), max(pile.high, full.high))
@@ -81,7 +85,7 @@ fn Packer.refill(edit self) {
   }
 }
 
-// No shelf is overloaded, and no package is crushed or hangs over an edge.
+// No shelf is overloaded, and no package is crushed, hangs over an edge or is behind a backstop.
 fn Packer.expect_safe(self) {
   for index, each in @shelves {
     var width = 0, grams = 0
@@ -89,6 +93,7 @@ fn Packer.expect_safe(self) {
       pile = @piles[index][place]
       product = pile.product
       expect 0 < pile.deep * product.depth <= each.fitting.depth
+      expect pile.deep <= (block.backstop else pile.deep)
       expect 0 < pile.high * product.height <= @clearance(index)
       width += block.facings * product.width
       grams += block.facings * pile.deep * pile.high * product.grams
@@ -116,6 +121,17 @@ fn blanks(sentence: Str, form: Str) -> List<Text>? {
 
 fn number(text: Str) -> Int { text.to_int() else panic("{text} isn't a number") }
 
+// Reads "3 wide", or "3 wide with a backstop at 2 deep".
+fn described_block(code: Str, words: Str) -> Block {
+  if blanks(words, "_ wide") is some([wide]) {
+    Block { code, facings: number(wide) }
+  } else if blanks(words, "_ wide with a backstop at _ deep") is some([wide, deep]) {
+    Block { code, facings: number(wide), backstop: number(deep) }
+  } else {
+    panic("{words} isn't a block")
+  }
+}
+
 fn Packer.follow(edit self, sentence: Str) {
   if blanks(sentence, "Shelf _, place _: _ [_]_.") is some([index, place, action, code, rest]) {
     verb = action.strip_suffix(" {@catalog.value[code].name}") else panic("wrong name: {sentence}")
@@ -133,9 +149,10 @@ fn Packer.follow(edit self, sentence: Str) {
 
 fn Packer.handle_block(edit self, index: Size, place: Size, code: Str, action: Str) {
   today = @catalog.value[code]
-  if blanks(action, "put on it, _ wide") is some([wide]) {
-    @shelves[index].blocks.insert(place, Block { code, facings: number(wide) })
-    @piles[index].insert(place, @new_pile(index, code))
+  if blanks(action, "put on it, _") is some([words]) {
+    block = described_block(code, words)
+    @shelves[index].blocks.insert(place, block)
+    @piles[index].insert(place, @new_pile(index, block))
     return
   }
 
@@ -144,8 +161,8 @@ fn Packer.handle_block(edit self, index: Size, place: Size, code: Str, action: S
   expect blocks[place].code == code
   was = Product { ..piles[place].product, max_stack: today.max_stack }
   why = if was == today { "" } else { ", as its package has changed" }
-  if blanks(action, "take off it, _ wide{why}") is some([wide]) {
-    expect blocks.remove(place).facings == number(wide)
+  if blanks(action, "take off it, _{why}") is some([words]) {
+    expect blocks.remove(place) == described_block(code, words)
     _ = piles.remove(place)
   } else if blanks(action, "take packages off it, leaving at most _ deep and _ high")
       is some([deep, high]) {
@@ -157,13 +174,22 @@ fn Packer.handle_block(edit self, index: Size, place: Size, code: Str, action: S
 
     expect left != piles[place]
     piles[place] = left
+  } else if blanks(action, "put in a backstop behind it, at _ deep") is some([deep]) {
+    expect blocks[place].backstop is none
+    blocks[place].backstop = number(deep)
+  } else if blanks(action, "move the backstop behind it from _ to _ deep") is some([from, to]) {
+    expect blocks[place].backstop == number(from) and from != to
+    blocks[place].backstop = number(to)
+  } else if action == "take out the backstop behind it" {
+    expect blocks[place].backstop is not none
+    blocks[place].backstop = none
   } else if blanks(action, "_ it from _ to _") is some([verb, from, to]) {
     expect blocks[place].facings == number(from) and from != to
     expect verb == if number(to) > number(from) { "widen" } else { "narrow" }
     blocks[place].facings = number(to)
     if verb == "widen" {
       expect was == today
-      @piles[index][place] = @new_pile(index, code)
+      @piles[index][place] = @new_pile(index, @shelves[index].blocks[place])
     }
   } else {
     panic("can't {action}")
@@ -282,6 +308,13 @@ test "so it is when packages have changed since last week" (
 test "every kind of step can be followed, there and back" {
   one = layout_of([shelf(100, "M2 O3 B1"), shelf(500, "T1"), shelf(700)])
   other = layout_of([shelf(75, "M3 O1", 90), shelf(550, "B2 T1")])
+  reset_by_the_sheet(one, other)
+  reset_by_the_sheet(other, one)
+}
+
+test "so can every step for a backstop, on a shelf that's near its weight limit in both weeks" {
+  one = layout_of([shelf(100, "B4 O2/1 M1/1", 23), shelf(500, "T1/2")])
+  other = layout_of([shelf(100, "B5/1 O1/3 M1 T1/2", 19), shelf(500)])
   reset_by_the_sheet(one, other)
   reset_by_the_sheet(other, one)
 }

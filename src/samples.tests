@@ -102,7 +102,7 @@ pub data Sketch {
   first_level: u8,
   first_build: Build,
   levels: List<(u8, Build)>,
-  blocks: List<(u8, Code, u8)>,
+  blocks: List<(u8, Code, u8, u8?)>,
 }
 
 pub fn Sketch.layout(self, take products: Frozen<Catalog> = catalog()) -> Layout {
@@ -114,11 +114,12 @@ pub fn Sketch.layout(self, take products: Frozen<Catalog> = catalog()) -> Layout
     layout = layout.rearranged(shelves) catch _ { continue }
   }
 
-  for (index, code, facings) in @blocks {
+  for (index, code, facings, backstop) in @blocks {
     var shelves = layout.shelves
     shelves[index % layout.shelves.size].blocks.push(Block {
       code: code.text,
       facings: 1 + facings % 5,
+      backstop: if backstop is some(rows) { 1 + rows % 5 } else { none },
     })
 
     layout = layout.rearranged(shelves) catch _ { continue }
