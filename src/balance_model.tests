@@ -38,7 +38,8 @@ fn packages_in(layout: Layout, shelves: [Shelf], shelf: Size, place: Size) -> In
   }
 
   layers = max(top - fitting.level, 0) / product.height
-  blocks[place].facings * (fitting.depth / product.depth)
+  rows = fitting.depth / product.depth
+  blocks[place].facings * min(rows, blocks[place].backstop else rows)
     * min(layers, product.max_stack else layers)
 }
 
@@ -209,4 +210,34 @@ test "they agree on 2,000 bays, in many of which shelves move and blocks narrow"
   }
 
   expect with_several_moves >= 20 and with_narrowing >= 100
+}
+
+// Half of the blocks get a backstop, and some shelves are then too weak to do without them.
+fn with_backstops(layout: Layout, seed: u32) -> Layout {
+  var rng = random.new(seed), shelves = layout.shelves
+  for edit shelf in shelves {
+    for edit block in shelf.blocks {
+      if rng.below(2) == 0 { block.backstop = 1 + rng.below(3) }
+    }
+  }
+
+  lighter = layout.rearranged(shelves) catch e { panic("{e}") }
+  for index in 0..shelves.size {
+    shelves[index].fitting.max_kilograms = lighter.full_grams(index) / 1000 + 1 + rng.below(10)
+  }
+
+  layout.rearranged(shelves) catch e { panic("{e}") }
+}
+
+test "they agree on 1,000 bays with backstops, many of which the balance changes" {
+  set_time_limit(120s)
+  var changed = 0
+  for seed in 0..1000 {
+    layout = with_backstops(crowded_bay(u32(seed)), u32(1000 + seed))
+    shelves = slowly_balanced(layout)
+    expect balanced(layout).shelves == shelves
+    if shelves != layout.shelves { changed += 1 }
+  }
+
+  expect changed >= 200
 }
