@@ -31,6 +31,7 @@ Each bay has a folder, where its plan is saved as you work.
 | arrows, or `h` `j` `k` `l` | select a block or a shelf |
 | `a` | add a product to the right of the selection |
 | `+` `-` | widen or narrow the block by one facing |
+| `[` `]` | hold one row fewer with a backstop, or one more |
 | Shift-arrows, or `H` `J` `K` `L` | move the block |
 | `x`, then `v` | take the block off, then put it down elsewhere |
 | `u` `d` | move the shelf up or down by 25 mm |
@@ -45,6 +46,16 @@ If the plan no longer fits the product file, the program lists what would have t
 `y` accepts that refit, and `q` leaves the plan as it was. Once any later changes are undone, `z` undoes
 the refit too: the question comes back, and the saved plan goes back to the one that you opened.
 Undo ends when you quit, so the next run can't take back anything from this one.
+
+## Backstops
+A block is filled to the back of its shelf. To keep a slow seller's front with less stock and weight,
+`[` puts in a backstop, or moves it forward, so that every facing holds one row fewer. `]` allows one
+more if the shelf can carry it, and takes the backstop out once that's all the shelf is deep enough for.
+The selected block's line and its row in the printout say "backstop", and the change list says where
+to set it.
+
+A backstop stays with its block, even on another shelf or in a new week. Trades, balances and refits
+count only the rows that it allows, and never adjust it. A new block has none.
 
 ## Balancing the bay
 `b` works out one fix for the whole bay, and shows it first: how many shortages it cures, each shelf

@@ -1,5 +1,5 @@
 // The state of the screen, and what the merchandiser can do to it. There are no ports here.
-import ./arrangement { Block, Fitting, Spot }
+import ./arrangement { Block, Fitting, Rows, Spot }
 import ./edits
 import ./fit
 import ./layout { Layout, Misfit }
@@ -272,6 +272,30 @@ pub fn App.narrow(edit self) {
 
   spot = @selected
   _ = @change(spot, layout => edits.narrow(layout, spot))
+}
+
+pub fn App.remove_row(edit self) {
+  block = @selected_block() else return
+  rows = @layout.fill(@selected.shelf, block).deep
+  if rows == 1 {
+    return @refuse("That's its last row. Press x to take it off.")
+  }
+
+  @set_backstop(rows - 1)
+}
+
+// The backstop comes out once it would hold nothing back.
+pub fn App.allow_row(edit self) {
+  block = @selected_block() else return
+  rows =
+    block.backstop else return @refuse("It has no backstop, so it's as deep as the shelf allows.")
+  most = @layout.fill(@selected.shelf, Block { ..block, backstop: none }).deep
+  @set_backstop(if rows + 1 < most { rows + 1 } else { none })
+}
+
+fn App.set_backstop(edit self, backstop: Rows?) {
+  spot = @selected
+  _ = @change(spot, layout => edits.set_backstop(layout, spot, backstop))
 }
 
 pub fn App.move_block(edit self, direction: Direction) {

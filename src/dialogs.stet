@@ -226,10 +226,11 @@ fn step_list(steps: [Text]) {
   )
 }
 
-const key_meanings: [(Str, Str); 13] = [
+const key_meanings: [(Str, Str); 14] = [
   ("arrows, h j k l", "select a block or a shelf"),
   ("a", "add a product to the right of the selection"),
   ("+ -", "widen or narrow the block by one facing"),
+  ("[ ]", "hold one row fewer with a backstop, or one more"),
   ("Shift-arrows, H J K L", "move the block"),
   ("x, then v", "take the block off, then put it down elsewhere"),
   ("u d", "move the shelf up or down by {arrangement.notch} mm"),

@@ -1,6 +1,6 @@
 import ./plan { Plan }
 import ./samples { Sketch, shelf }
-import ./screen { Screen, down, escape, up }
+import ./screen { Screen, clear_field, down, escape, up }
 
 test "a product is found by name, and placed to the right of the selection" {
   var screen = Screen([shelf(100, "M1 O1"), shelf(500)])
@@ -24,8 +24,6 @@ test "a product that doesn't fit leaves the list open, with the reason" {
   expect screen.blocks() == " | " and screen.app.dialog is none and not screen.session.has_quit()
 }
 
-const clear_field = "\x15"
-
 test "a shelf's depth and limit are set together, if what's on it still fits" {
   var screen = Screen([shelf(100, "M2"), shelf(500)])
   screen.press("e{clear_field}900\r")
@@ -42,6 +40,7 @@ test "? lists the keys" {
   var screen = Screen([shelf(100)])
   screen.press("?")
   for (_, meaning) in key_meanings { expect screen.shows(meaning) }
+  expect screen.shows("[ ]") and screen.shows("close")
 }
 
 test "a trade says who gives what, and Enter makes it" {

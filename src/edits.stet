@@ -2,7 +2,7 @@
 // Their claims give the whole of the new arrangement, so nothing else can change unnoticed. Every
 // Layout fits, so the claims about failing say that only what wouldn't fit is refused.
 import ./arrangement {
-  Block, Facings, Fitting, Shelf, Spot, notch, only_blocks_differ, shelf_thickness,
+  Block, Facings, Fitting, Rows, Shelf, Spot, notch, only_blocks_differ, shelf_thickness,
 }
 import ./layout { Layout, Misfit }
 import ./measures { Millimeters }
@@ -34,6 +34,13 @@ spec fn is_resized(before: Layout, after: Layout, spot: Spot, gain: Int) -> Bool
     and now.code == was.code
     and now.facings == was.facings + gain
     and has_blocks(before, after, spot.shelf, blocks.with_item_at(spot.place, now))
+}
+
+// One block now has this backstop, and all else is as it was.
+spec fn has_backstop(before: Layout, after: Layout, spot: Spot, backstop: Rows?) -> Bool {
+  blocks = blocks_on(before, spot.shelf)
+  was = blocks.get(spot.place) else return false
+  has_blocks(before, after, spot.shelf, blocks.with_item_at(spot.place, Block { ..was, backstop }))
 }
 
 // One block is somewhere else, and apart from it every shelf is as it was.
@@ -118,6 +125,17 @@ pub fn narrow(layout: Layout, spot: Spot) -> Layout {
 
   var shelves = layout.shelves
   shelves[spot.shelf].blocks[spot.place].facings -= 1
+  layout.rearranged(shelves)
+}
+
+pub fn set_backstop(layout: Layout, spot: Spot, backstop: Rows?) -> Layout {
+  claim if succeeds { has_backstop(layout, result, spot, backstop) }
+  claim if fails {
+    every after: Layout { not has_backstop(layout, after, spot, backstop) }
+  }
+
+  var shelves = layout.shelves
+  shelves[spot.shelf].blocks[spot.place].backstop = backstop
   layout.rearranged(shelves)
 }
 

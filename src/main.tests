@@ -227,6 +227,8 @@ table Action   | keys: Str {
   undo         | "z"
   widen        | "+"
   narrow       | "-"
+  remove_row   | "["
+  allow_row    | "]"
   take_off     | "x"
   put_down     | "v"
   move_up      | "K"
@@ -373,6 +375,24 @@ test "a balance is saved and printed once it's made, and not before" with scenar
     quit(process)
     expect run_command("{arguments} --print").stdout
       .contains("narrow Coffee creamer 750 g [4004] from 3 to 1.")
+  })
+}
+
+test "a backstop is saved, lasts into a new week and is printed in just its row" with scenarios {
+  with_demo(() => {
+    jam = "Apricot jam 450 g  2 wide × 4 deep × 2 high = 16 (backstop)"
+    first = open()
+    press(first, "kkllll[[-", jam)
+    press(first, "", "13.3d ")
+    press(first, "wy", "A new week has started")
+    quit(first)
+
+    second = open()
+    press(second, "kkllll", jam)
+    press(second, "", "13.3d ")
+    sheet = run_command("{arguments} --print").stdout
+    expect sheet.lines().filter(line => line.contains("backstop"))
+      == ["5  3005  Apricot jam 450 g     2     4     2     16  13.3d  backstop"]
   })
 }
 

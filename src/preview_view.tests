@@ -3,15 +3,7 @@ import ./balance_model { crowded_bay }
 import ./layout { Layout }
 import ./plan { Plan }
 import ./samples { bay_of, cube, shelf }
-import ./screen { Screen, down, escape }
-
-const demo_products: [u8] = embed "../demo/products.csv"
-const demo_plan: [u8] = embed "../demo/bay/plan.json"
-
-fn demo(size: (Int, Int) = (80, 24)) -> Screen {
-  plan = Plan.from_json(demo_plan) catch e { panic("{e}") }
-  Screen.of_plan(samples.catalog_of(demo_products.utf8_lossy()), plan, size)
-}
+import ./screen { Screen, demo, demo_plan, down, escape }
 
 // Scrolls down until the dialog has these words, and returns false if it never does.
 fn scrolls_to(edit screen: Screen, words: Str) -> Bool {

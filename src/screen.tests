@@ -9,6 +9,7 @@ import ./samples
 import ./view
 
 pub const escape = "\x1b"
+pub const clear_field = "\x15"
 pub const up = "\x1b[A"
 pub const down = "\x1b[B"
 pub const right = "\x1b[C"
@@ -34,6 +35,14 @@ pub fn Screen.of_plan(catalog: Frozen<Catalog>, plan: Plan, size: (Int, Int) = (
   var screen = Screen { app, session: ui.Session.new(size) }
   screen.press("")
   screen
+}
+
+const demo_products: [u8] = embed "../demo/products.csv"
+pub const demo_plan: [u8] = embed "../demo/bay/plan.json"
+
+pub fn demo(size: (Int, Int) = (80, 24)) -> Screen {
+  plan = Plan.from_json(demo_plan) catch e { panic("{e}") }
+  Screen.of_plan(samples.catalog_of(demo_products.utf8_lossy()), plan, size)
 }
 
 pub fn Screen.press(edit self, keys: Str) {

@@ -175,6 +175,8 @@ fn keys(edit app: App) {
   if ui.is_pressed(:char('a')) { app.dialog = :add_product(Search {}) }
   if ui.is_pressed(:char('+')) or ui.is_pressed(:char('=')) { app.widen() }
   if ui.is_pressed(:char('-')) { app.narrow() }
+  if ui.is_pressed(:char('[')) { app.remove_row() }
+  if ui.is_pressed(:char(']')) { app.allow_row() }
   if ui.is_pressed(:char('x')) or ui.is_pressed(:delete) { app.take_off() }
   if ui.is_pressed(:char('v')) { app.put_down() }
 

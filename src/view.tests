@@ -1,5 +1,6 @@
+import ./plan { Plan }
 import ./samples { Sketch, shelf }
-import ./screen { Screen, down, left, right, up }
+import ./screen { Screen, clear_field, demo, demo_plan, down, left, right, up }
 
 fn sample(size: (Int, Int) = (80, 24)) -> Screen {
   Screen([shelf(100, "M2 O1 B1"), shelf(500, "B4 T1"), shelf(800)], size)
@@ -161,4 +162,79 @@ test "only an empty shelf can be removed, and not the last one" {
   expect screen.shows("Take the products off this shelf first.")
   screen.press("kXxX")
   expect screen.levels() == [100] and screen.shows("A bay needs at least one shelf.")
+}
+
+// The keys that select these in the demo.
+const to_jam = "kkllll"
+const to_curry = "kkkkhhhl"
+
+test "a backstop behind the demo's jam leaves the weight for more pilchards" {
+  var screen = demo()
+  screen.press(to_jam)
+  expect screen.shows("jam 450 g  3 wide × 6 deep × 2 high = 36") and screen.shows("76.8 of 80 kg")
+  screen.press("hhhh+")
+  expect screen.shows("Shelf 3 would carry 82.4 kg") and screen.app.past.is_empty()
+  screen.press("llll[")
+  expect screen.shows("jam 450 g  3 wide × 5 deep × 2 high = 30 (backstop)")
+  expect screen.shows("25.0d+") and screen.shows("73.8 of 80 kg")
+  screen.press("hhhh+")
+  expect screen.shows("Pilchards 400 g  4 wide") and screen.shows("4× 3.0d~")
+  expect screen.shows("79.4 of 80 kg")
+
+  // The row can't come back now that its weight has been used.
+  screen.press("llll]")
+  expect screen.shows("Shelf 3 would carry 82.4 kg") and screen.shows("= 30 (backstop)")
+}
+
+test "[ stops at one row, and one z takes back each" {
+  var screen = demo()
+  screen.press("{to_jam}[[[[[")
+  expect screen.shows("3 wide × 1 deep × 2 high = 6 (backstop)")
+  screen.press("[")
+  expect screen.shows("That's its last row.") and screen.shows("= 6 (backstop)")
+  screen.press("zzzzz")
+  expect screen.app.plan_to_save() == Plan.from_json(demo_plan) and screen.app.past.is_empty()
+}
+
+test "] allows one more row, and takes the backstop out at the last" {
+  var screen = demo()
+  screen.press("{to_jam}[[]")
+  expect screen.shows("5 deep × 2 high = 30 (backstop)")
+  screen.press("]")
+  expect screen.shows("6 deep × 2 high = 36") and not screen.shows("backstop")
+  screen.press("]")
+  expect screen.shows("It has no backstop")
+  screen.press("z")
+  expect screen.shows("5 deep × 2 high = 30 (backstop)")
+}
+
+test "a backstop stays when its block is put down or its shelf deepened, and a new block has none" {
+  curry = "Curry powder 100 g  3 wide × 6 deep × 1 high = 18 (backstop)"
+  var screen = demo()
+  screen.press("{to_curry}[[[[[[")
+  expect screen.shows(curry) and screen.shows(" 9.0d ")
+  screen.press("xv")
+  expect screen.shows(curry) and screen.shows(" 9.0d ")
+  screen.press("e{clear_field}500\r")
+  expect screen.shows(curry)
+  screen.press("h")
+  expect screen.shows("Braai salt 200 ml  3 wide × 9 deep")
+  screen.press("lxacurry\r")
+  expect screen.shows("Curry powder 100 g  1 wide × 14 deep") and not screen.shows("backstop")
+}
+
+test "[ and ] do nothing on an empty shelf" {
+  var screen = Screen.of_plan(samples.catalog(), Plan(samples.bay))
+  shown = screen.text
+  screen.press(each("[", "]"))
+  expect screen.text == shown and screen.app.past.is_empty()
+}
+
+test "a backstop keeps its rows on a shallower shelf, where [ and ] go by what the block holds" {
+  (keys, expected) = each(("", " | B2/3"), ("J", "B2/3 | "), ("[", " | B2/1"), ("]", " | B2"))
+  var shallow = shelf(500)
+  shallow.fitting.depth = 200
+  var screen = Screen([shelf(100, "B1"), shallow])
+  screen.press("[+K{keys}")
+  expect screen.blocks() == expected
 }
