@@ -33,6 +33,13 @@ pub spec fn only_blocks_differ(before: [Shelf], after: [Shelf], shelf: Int) -> B
   }
 }
 
+// Whether these are the same products in the same order, with the same backstops.
+pub spec fn only_facings_differ(before: [Block], after: [Block]) -> Bool {
+  after.size == before.size and every place in 0..before.size {
+    after[place].code == before[place].code and after[place].backstop == before[place].backstop
+  }
+}
+
 // The clear height above a shelf, up to the underside of the next one or the top of the bay.
 pub fn headroom(bay: Bay, shelves: [Shelf], index: Size) -> Int {
   require index < shelves.size

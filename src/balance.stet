@@ -4,7 +4,7 @@
 // nothing but its headroom, and curing a product raises just one quota.
 part proofs/balance
 
-import ./arrangement { Block, Fitting, Rows, Shelf, Spot, notch }
+import ./arrangement { Block, Fitting, Rows, Shelf, Spot, notch, only_facings_differ }
 import ./capacity
 import ./donors { Offer, Room }
 import ./fit
@@ -33,24 +33,19 @@ pub spec fn harms_nobody(before: Layout, after: Layout) -> Bool {
   }
 }
 
-spec fn has_same_products(before: [Block], after: [Block]) -> Bool {
-  after.size == before.size
-    and every place in 0..before.size { after[place].code == before[place].code }
-}
-
 // A shelf is the same but for its level, which is within 100 mm in steps of 25.
 spec fn is_nearby(before: Fitting, after: Fitting) -> Bool {
   rise = after.level - before.level
   after == Fitting { ..before, level: after.level } and -100 <= rise <= 100 and rise % 25 == 0
 }
 
-// Every shelf has the same products in the same order, and is nearby. The bottom one hasn't moved.
+// Every shelf has the same blocks but for their facings, and is nearby. The bottom one stays.
 pub spec fn keeps_places(before: Layout, after: Layout) -> Bool {
   is_same_bay(before, after)
     and after.shelves.size == before.shelves.size
     and every index, was in before.shelves {
       now = after.shelves[index]
-      has_same_products(was.blocks, now.blocks)
+      only_facings_differ(was.blocks, now.blocks)
         and is_nearby(was.fitting, now.fitting)
         and (index > 0 or now.fitting == was.fitting)
     }
@@ -197,7 +192,7 @@ fn can_meet(layout: Layout, shelf: Size, quotas: [Quota], headroom: Millimeters)
 // A shelf's blocks at its new headroom: widened to meet their quotas, and then narrowed to fit.
 fn resized(layout: Layout, shelf: Size, quotas: [Quota], headroom: Millimeters) -> List<Block> {
   proved require shelf < layout.shelves.size and are_for(layout, blocks_on(layout, shelf), quotas)
-  claim has_same_products(blocks_on(layout, shelf), result)
+  claim only_facings_differ(blocks_on(layout, shelf), result)
   claim every place, block in result {
     held_at(layout, shelf, block, headroom) >= quotas[place].packages
   }
@@ -205,13 +200,14 @@ fn resized(layout: Layout, shelf: Size, quotas: [Quota], headroom: Millimeters) 
   Shelf { fitting, blocks } = layout.shelves[shelf]
   var offers = List<Offer>(), lacking = lacking_when_empty(layout, shelf), widened = List<Block>()
   for place, block in blocks {
-    invariant offers.size == place and has_same_products(blocks[..place], widened)
+    invariant offers.size == place and only_facings_differ(blocks[..place], widened)
     invariant every done in 0..place {
       can_spare(widened[done], offers[done], quotas[done], fitting.depth, headroom)
     }
 
     donor = quotas[place].product
     packages = capacity.fill(donor, block.backstop, fitting.depth, headroom).packages()
+    prove packages == fit.per_facing(donor, block.backstop, fitting.depth, headroom)
     fewest = quotas[place].fewest_facings(packages)
     facings = max(block.facings, fewest)
     widened.push(Block { ..block, facings })
@@ -219,6 +215,7 @@ fn resized(layout: Layout, shelf: Size, quotas: [Quota], headroom: Millimeters) 
 
     stock = layout.stock(block.code) - packages_held(layout, shelf, block) + facings * packages
     offers.push(Offer { place, donor, stock, packages, spare: facings - fewest })
+    prove can_spare(widened[place], offers[place], quotas[place], fitting.depth, headroom)
   }
 
   if not donors.collect(edit offers, lacking) { panic("the shelf can meet its quotas") }

@@ -32,6 +32,7 @@ spec fn is_resized(before: Layout, after: Layout, spot: Spot, gain: Int) -> Bool
   blocks.get(spot.place) is some(was)
     and blocks_on(after, spot.shelf).get(spot.place) is some(now)
     and now.code == was.code
+    and now.backstop == was.backstop
     and now.facings == was.facings + gain
     and has_blocks(before, after, spot.shelf, blocks.with_item_at(spot.place, now))
 }

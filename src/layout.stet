@@ -114,6 +114,7 @@ fn full_grams(catalog: Catalog, shelf: Shelf, headroom: Millimeters) -> Int {
   for block in shelf.blocks {
     product = catalog[block.code]
     fill = capacity.fill(product, block.backstop, shelf.fitting.depth, headroom)
+    prove fill.packages() == fit.per_facing(product, block.backstop, shelf.fitting.depth, headroom)
     grams += block.facings * fill.packages() * product.grams
   }
 
@@ -178,6 +179,15 @@ pub fn Layout.headroom(self, shelf: Size) -> Millimeters {
 
 // What each facing of a block holds on this shelf, or would if it were put there.
 pub fn Layout.fill(self, shelf: Size, block: Block) -> Fill {
+  // It's never more rows than the backstop allows, and it's just what the stock and weight count.
+  claim if block.backstop is some(allowed) { result.deep <= allowed }
+  claim block.facings * result.deep * result.high == fit.packages_in(
+    @catalog.value,
+    block,
+    @shelves[shelf].fitting.depth,
+    fit.clear_height(@bay, @shelves, shelf),
+  )
+
   capacity.fill(@product(block), block.backstop, @shelves[shelf].fitting.depth, @headroom(shelf))
 }
 

@@ -7,10 +7,13 @@ import ./layout { Layout }
 import ./products { Catalog }
 import ./terms { depth_of, facing_on, grams_on, height_of, max_grams, width_on }
 
-// Each block is a saved one, no wider than it was, and they're in their saved order.
+// Each block is a saved one with its backstop, no wider than it was, and they're in their saved
+// order.
 spec fn is_cut_from(blocks: [Block], saved: [Block]) -> Bool {
   (every block in blocks {
-    any was in saved { was.code == block.code and block.facings <= was.facings }
+    any was in saved {
+      was.code == block.code and was.backstop == block.backstop and block.facings <= was.facings
+    }
   })
     and every i in 0..blocks.size {
       every j in 0..i {

@@ -1,7 +1,7 @@
 // Suggests who should give up space, so that a product can have one more facing.
 part proofs/trades
 
-import ./arrangement { Bay, Block, Rows, Shelf, Spot, only_blocks_differ }
+import ./arrangement { Bay, Block, Rows, Shelf, Spot, only_blocks_differ, only_facings_differ }
 import ./fit
 import ./layout { Layout }
 import ./products { Catalog, Product }
@@ -29,12 +29,20 @@ spec fn spares_donors(before: Layout, after: Layout) -> Bool {
   }
 }
 
+// Every block keeps its place and its backstop, and a new one has no backstop.
+spec fn keeps_backstops(before: [Block], after: [Block]) -> Bool {
+  after.size >= before.size
+    and only_facings_differ(before, after[..before.size])
+    and every place in before.size..after.size { after[place].backstop is none }
+}
+
 // The taker gains packages, and whichever product loses some is named as a donor. Nothing changes
 // but the blocks of one shelf.
 spec fn is_as_described(trade: Trade, before: Layout, taker: Product) -> Bool {
   after = trade.after
   is_same_bay(before, after)
     and only_blocks_differ(before.shelves, after.shelves, trade.spot.shelf)
+    and keeps_backstops(blocks_on(before, trade.spot.shelf), blocks_on(after, trade.spot.shelf))
     and (after.stocks.get(taker.code) else 0) > (before.stocks.get(taker.code) else 0)
     and every code, product in before.catalog.value {
       (after.stocks.get(code) else 0) >= (before.stocks.get(code) else 0)
@@ -126,6 +134,7 @@ fn block_for(blocks: [Block], code: Str) -> Block {
 // What the shelf lacks for one more facing, or none if the product can't stand there at all.
 fn lacking_for(layout: Layout, taker: Product, shelf: Size) -> Room? {
   require shelf < layout.shelves.size
+  proved require layout.catalog.value.get(taker.code) == taker
   claim (result is none) == (next_facing(layout, shelf, taker) == 0)
   claim if result is some(room) { is_lacking_for(layout, taker, shelf, room) }
 

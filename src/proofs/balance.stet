@@ -27,6 +27,7 @@ spec fn must_keep(layout: Layout, lowest: Map<Text, Spot>, shelf: Int, block: Bl
 spec fn are_for(layout: Layout, blocks: [Block], quotas: [Quota]) -> Bool {
   quotas.size == blocks.size and every place in 0..blocks.size {
     layout.catalog.value.get(blocks[place].code) == quotas[place].product
+      and blocks[place].backstop == quotas[place].backstop
   }
 }
 
@@ -40,6 +41,7 @@ spec fn are_harmless(layout: Layout, lowest: Map<Text, Spot>, shelf: Int, quotas
 spec fn are_raised(before: [Quota], after: [Quota]) -> Bool {
   after.size == before.size and every place in 0..before.size {
     after[place].product == before[place].product
+      and after[place].backstop == before[place].backstop
       and after[place].packages >= before[place].packages
   }
 }
@@ -60,7 +62,7 @@ spec fn keeps_enough(
   headroom: Int,
 ) -> Bool {
   own = blocks_on(layout, shelf)
-  has_same_products(own, blocks) and every place in 0..own.size {
+  only_facings_differ(own, blocks) and every place in 0..own.size {
     held_at(layout, shelf, blocks[place], headroom) >= must_keep(layout, lowest, shelf, own[place])
   }
 }

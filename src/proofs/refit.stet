@@ -74,6 +74,7 @@ spec fn has_other_facings(
     and 0 <= room.grams <= start.grams
     and every place, block in kept {
       blocks[place].code == block.code
+        and blocks[place].backstop == block.backstop
         and blocks[place].facings <= block.facings
         and (blocks[place] == block or not has_room(bare, shelf, block, room.width, room.grams))
     }

@@ -32,8 +32,7 @@ spec fn are_sound(layout: Layout, shelf: Int, offers: [Offer]) -> Bool {
 // The shelf's blocks have lost just what these offers gave.
 spec fn is_narrowed(layout: Layout, shelf: Int, offers: [Offer], blocks: [Block]) -> Bool {
   own = blocks_on(layout, shelf)
-  blocks.size == own.size
-    and (every place in 0..own.size { blocks[place].code == own[place].code })
+  only_facings_differ(own, blocks)
     and width_on(layout, blocks) == width_on(layout, own) - width_given(offers)
     and grams_on(layout, shelf, blocks) == grams_on(layout, shelf, own) - grams_given(offers)
     and every code: Text {
@@ -69,8 +68,10 @@ spec fn is_lacking_for(layout: Layout, taker: Product, shelf: Int, room: Room) -
 spec fn has_gained(before: [Block], after: [Block], code: Str, place: Int) -> Bool {
   after.get(place) is some(block)
     and block.code == code
+    and block.backstop == backstop_of(before, code)
     and if place < before.size {
       before[place].code == code
+        and block.backstop == before[place].backstop
         and block.facings == before[place].facings + 1
         and after == before.with_item_at(place, block)
     } else {
@@ -90,6 +91,7 @@ proof fn resize_one(
 ) {
   require 0 <= place < blocks.size, layout.catalog.value.get(block.code) == product
   require block.code == blocks[place].code, block.facings == blocks[place].facings + gain
+  require block.backstop == blocks[place].backstop
 
   spec after = blocks.with_item_at(place, block)
   claim width_on(layout, after) == width_on(layout, blocks) + gain * product.width
@@ -132,6 +134,7 @@ proof fn gain_one(
 ) {
   require has_gained(before, after, taker.code, place),
     layout.catalog.value.get(taker.code) == taker
+  require only_facings_differ(blocks_on(layout, shelf), before)
   claim width_on(layout, after) == width_on(layout, before) + taker.width
   claim grams_on(layout, shelf, after)
     == grams_on(layout, shelf, before) + next_facing(layout, shelf, taker) * taker.grams
