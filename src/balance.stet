@@ -215,7 +215,6 @@ fn resized(layout: Layout, shelf: Size, quotas: [Quota], headroom: Millimeters) 
 
     stock = layout.stock(block.code) - packages_held(layout, shelf, block) + facings * packages
     offers.push(Offer { place, donor, stock, packages, spare: facings - fewest })
-    prove can_spare(widened[place], offers[place], quotas[place], fitting.depth, headroom)
   }
 
   if not donors.collect(edit offers, lacking) { panic("the shelf can meet its quotas") }

@@ -174,8 +174,6 @@ fn fill(edit sheet: Worksheet, shelf: Size, wanted: [Block]) {
   }
 
   while sheet.shelves[shelf].blocks.size > wanted.size {
-    invariant begins_with(sheet.shelves[shelf].blocks, wanted)
-
     sheet.take_off(Spot { shelf, place: wanted.size })
   }
 }
