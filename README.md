@@ -87,8 +87,8 @@ that lacks any is refused, with a message that names each one.
 
 ## How far to trust it
 **Proved,** for every input:
-- A capacity counts whole packages only, and all that fit within the stack limit. A product's stock
-  is the total of its blocks.
+- A capacity counts whole packages only, and all that fit within the stack limit and the backstop. It
+  never has more rows than the backstop allows. A product's stock is the total of its blocks.
 - In every arrangement of this week that the program holds, the packages fit and no shelf is over its
   weight limit when full. Each change is checked as it's made, and that check is proved to accept
   exactly what fits.
@@ -98,11 +98,12 @@ that lacks any is refused, with a message that names each one.
 - The list of shortages has each placed product that runs out, once, and nothing else, with member
   deals first. Their order by days, and the heading and printout that show them, are only tested.
 - A suggested trade fits, adds to the short product's stock and changes just one shelf. Any product
-  that loses packages is named as a donor, and still lasts until its refill. That a trade is found
-  whenever one shelf can spare a facing, and the numbers shown with it, are only tested.
+  that loses packages is named as a donor, and still lasts until its refill. It moves no backstop, and
+  a block that it starts has none. That a trade is found whenever one shelf can spare a facing, and
+  the numbers shown with it, are only tested.
 - A balance never makes a product run out, and takes no package from one that already does. Every
-  shelf keeps the same products in the same order, and moves only as far as this page says. That it
-  fits is checked each time, before the preview.
+  shelf keeps the same products in the same order, with their backstops, and moves only as far as this
+  page says. That it fits is checked each time, before the preview.
 - Opening the preview changes no plan, and does nothing while a refit waits. Its lists of the shelves
   that move and of what still runs out are true of the arrangement that it holds. Accepting it makes
   just that arrangement, as one change, or leaves nothing to undo if it's today's. Its list of products
@@ -112,13 +113,14 @@ that lacks any is refused, with a message that names each one.
   arrangement. The list is never empty if something has changed. The proof stops before the words,
   and doesn't cover room or weight between steps: see the packer below.
 - An edit changes just the block or shelf that it's given, and is refused only if the result wouldn't
-  fit, or if a shelf to be removed isn't empty. Where a new shelf goes and when it's refused, and
-  which edit each key makes, are only tested.
+  fit, or if a shelf to be removed isn't empty. A block that's widened, narrowed or moved keeps its
+  backstop. Where a new shelf goes and when it's refused, which edit each key makes, and how many rows
+  `[` and `]` ask for or when they refuse to, are only tested.
 - A refused edit leaves the plan alone, and one undo takes back any edit, trade, balance, new week or
   accepted refit. With nothing left to undo, the plan to be saved is the one that was opened.
-- A refit moves no shelf, and adds, widens or reorders no block. It leaves alone a shelf that still
-  fits, and takes facings from a block only if there's no room for another. That it finds an answer
-  whenever the shelves themselves are possible is only tested.
+- A refit moves no shelf or backstop, and adds, widens or reorders no block. It leaves alone a shelf
+  that still fits, and takes facings from a block only if there's no room for another. That it finds an
+  answer whenever the shelves themselves are possible is only tested.
 - Opening a plan doesn't change it, and it waits for a refit exactly when it no longer fits. That it
   opens at all, and that only `y` ends the wait, are tested.
 - A save writes the plan on the screen to the plan's file, or the plan that was opened while a refit
@@ -126,10 +128,10 @@ that lacks any is refused, with a message that names each one.
 - `p` and `--print` picture only this week's shelves of the plan to be saved, and only if they fit.
 
 **Tested by a simulated packer,** who reads only the printed sheet and starts from full shelves. On
-generated pairs of weeks, with shelves of several depths and limits and packages that change between
-the weeks, the words lead to exactly the new arrangement, and after no step is a shelf overloaded or
-a package without room. That supposes that the bay matched the picture when the week was started, and
-that nobody refills halfway through, which the sheet forbids.
+generated pairs of weeks, with shelves of several depths and limits, and packages and backstops that
+change between the weeks, the words lead to exactly the new arrangement, and after no step is a shelf
+overloaded or a package without room. That supposes that the bay matched the picture when the week was
+started, and that nobody refills halfway through, which the sheet forbids.
 
 **Tested against a slow balance,** which tries every set of heights on generated bays of up to four
 shelves: who is cured, where the shelves go and which blocks give. None of those choices is proved.
