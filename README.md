@@ -86,45 +86,50 @@ that lacks any is refused, with a message that names each one.
 | `refill_days` | whole days between refills |
 
 ## How far to trust it
-**Proved,** for every input:
+All of this goes by the product file as it was when the program started, so open the plan again after
+you change that file. It also supposes that nothing else replaces or removes the plan's file or folder
+while it's open. The program doesn't check for that, and work can be lost: see REVIEWS.md.
+
+**Proved,** for every input. The proofs cover what's worked out. Which key does what, and how an answer
+is worded, drawn or printed, are only tested.
 - A capacity counts whole packages only, and all that fit within the stack limit and the backstop. It
   never has more rows than the backstop allows. A product's stock is the total of its blocks.
-- In every arrangement of this week that the program holds, the packages fit and no shelf is over its
-  weight limit when full. Each change is checked as it's made, and that check is proved to accept
-  exactly what fits.
+- In this week's arrangement, the packages always fit and no shelf is over its weight limit when full.
+  Each change is checked as it's made, and that check is proved to accept exactly what fits.
 - A product is rated as running out exactly when its stock is less than it sells before its refill,
   with the lift. Its days are rounded down to a tenth, and the other ratings change where this page
-  says. Drawing them is only tested.
+  says.
 - The list of shortages has each placed product that runs out, once, and nothing else, with member
-  deals first. Their order by days, and the heading and printout that show them, are only tested.
+  deals first. Their order by days is only tested.
 - A suggested trade fits, adds to the short product's stock and changes just one shelf. Any product
-  that loses packages is named as a donor, and still lasts until its refill. It moves no backstop, and
-  a block that it starts has none. That a trade is found whenever one shelf can spare a facing, and
-  the numbers shown with it, are only tested.
+  that loses packages is one of its donors, and still lasts until its refill. It moves no backstop, and
+  a block that it starts has none. That a trade is found whenever one shelf can spare a facing, who
+  gives first, and the numbers shown with it, are only tested.
 - A balance never makes a product run out, and takes no package from one that already does. Every
   shelf keeps the same products in the same order, with their backstops, and moves only as far as this
-  page says. That it fits is checked each time, before the preview.
-- Opening the preview changes no plan, and does nothing while a refit waits. Its lists of the shelves
-  that move and of what still runs out are true of the arrangement that it holds. Accepting it makes
-  just that arrangement, as one change, or leaves nothing to undo if it's today's. Its list of products
-  that change, its count of cures, how it's drawn, and that Enter accepts the one on the screen are
-  only tested.
-- The steps of the change list find the shelves and blocks that they name, and give exactly the new
-  arrangement. The list is never empty if something has changed. The proof stops before the words,
-  and doesn't cover room or weight between steps: see the packer below.
+  page says. That it fits is checked each time, before the preview. What it cures is only tested.
+- Opening a balance's preview changes no plan, and does nothing while a refit waits. The preview is
+  right about which shelves move and what still runs out. Accepting it makes just that balance, as one
+  change, or leaves nothing to undo if nothing would change. Its list of products that change, its
+  count of cures, and that Enter accepts the one on the screen are only tested.
+- The steps of the change list find the shelves and blocks that they name, and give exactly this week's
+  shelves, blocks, facings and backstops. The list is never empty if any of those has changed. That it
+  replaces packages whose size or weight has changed, takes off rows and layers that have to go, and
+  is safe between steps is only tested: see the packer below.
 - An edit changes just the block or shelf that it's given, and is refused only if the result wouldn't
   fit, or if a shelf to be removed isn't empty. A block that's widened, narrowed or moved keeps its
-  backstop. Where a new shelf goes and when it's refused, which edit each key makes, and how many rows
-  `[` and `]` ask for or when they refuse to, are only tested.
+  backstop. That it does so through `x` and `v`, where a new shelf goes and when it's refused, and how
+  many rows `[` and `]` ask for or when they refuse to, are only tested.
 - A refused edit leaves the plan alone, and one undo takes back any edit, trade, balance, new week or
   accepted refit. With nothing left to undo, the plan to be saved is the one that was opened.
 - A refit moves no shelf or backstop, and adds, widens or reorders no block. It leaves alone a shelf
   that still fits, and takes facings from a block only if there's no room for another. That it finds an
-  answer whenever the shelves themselves are possible is only tested.
-- Opening a plan doesn't change it, and it waits for a refit exactly when it no longer fits. That it
-  opens at all, and that only `y` ends the wait, are tested.
-- A save writes the plan on the screen to the plan's file, or the plan that was opened while a refit
-  is waiting. It counts only if the latest write succeeded. `--print` writes no file.
+  answer whenever the shelves themselves are possible, and that its question lists every change, are
+  only tested.
+- Opening a plan doesn't change it, and it waits for a refit exactly when it no longer fits. Reading it
+  from its file, and that only `y` ends the wait, are only tested.
+- A save writes the plan on the screen, or while a refit waits, the plan that was opened. A write that
+  fails is never counted as a save. `--print` writes no file.
 - `p` and `--print` picture only this week's shelves of the plan to be saved, and only if they fit.
 
 **Tested by a simulated packer,** who reads only the printed sheet and starts from full shelves. On
