@@ -64,3 +64,42 @@ doesn't say which.
   runs out wasn't drawn in a 1200 mm bay, so the picture had no `!`. NOTES.md allows that.
 - **Should a plan with no record of last week's packages say so?** In one, narrowing the jam's package
   to 70 mm gave no step to replace the old jars, where the demo gives two. NOTES.md allows that.
+
+## 2027-01-08, a second review, of commit d7f52dd
+The code hasn't changed since the review above, so its three bugs stand. I looked elsewhere, and
+**found no new bug.** I ran the built program on a terminal, and tried:
+- What it chooses, on 2,000 random bays of up to five shelves, with backstops and products on several
+  shelves. All 1,530 refits, 1,522 trades and 763 balances matched a model of my own, which tries every
+  set of heights, and so did each case with nothing to do. I took the breaking of ties from the code.
+- Closing the terminal, four signals, Ctrl-C and Ctrl-Z, each just after an edit. The edit was always
+  saved. A save that failed was reported, and 10,000 edits and undos gave the plan back.
+- 60 sessions of random keys, clicks and resizes, from 1 by 1 to 300 by 100. Nothing panicked. At nine
+  sizes of screen, editing keys and clicks didn't get past the refit question.
+- 37 spellings of a number in four columns, a product file pasted in twice, a row of totals, headings
+  that resemble the ten, barcodes, long names, odd paths and time zones, and 300 made-up last weeks.
+
+### For the owner to decide
+- **Should the packer be told to unload a shelf before changing it?** In the demo, start a new week
+  and rate shelf 3 for 90 kg. The only step is "swap it for one 450 mm deep for 90 kg", with 76.8 kg of
+  goods still on it.
+- **May the change list move shelves that she didn't?** Shelves at 100 and 450 mm each have four
+  products, weighing 48 kg in all, and she swaps their products. The list takes out the upper shelf,
+  raises the full lower one by 350 mm, and puts in another under it. That's 11 steps in place of 16, but
+  NOTES.md says that "a block that moves is taken off and put on again".
+- **Should a wide bay's printout avoid cutting through a figure?** In a bay 1800 mm wide, put 8 facings
+  of a 105 mm product, and then 4 of a 100 mm one that lasts `10.6d!`. The picture comes in two strips,
+  one under the other. The first ends with `4× 1`, and the second starts with `0.6d!`. The table is
+  right, but neither the sheet nor README.md says that the strips join.
+- **Should `a` show codes, and put an exact one first?** List 11001, "Robertsons Spice Refill Box
+  Original Blend Chicken 84 g", and then 1001, the same with "Steak". Type `a` and `1001`. The two rows
+  look the same, since both are cut at "Ble…", and Enter places the chicken.
+- **Should typing in `e` replace the old number?** In the demo, `e`, Tab, `60` and Enter rate shelf 1
+  for 8060 kg. The screen shows that, but nothing asks, and the limit then protects nothing.
+- **Should a higher stack limit be a change?** Start a week with the rooibos's `max_stack` at 2, and
+  then blank it. Its table goes from 2 high to 4, and the sheet says "Nothing has changed since last
+  week." Lowering the limit does give a step. README.md names this gap.
+- **Should sales of `2,000` between semicolons be refused?** They're read as 2 a day without a word,
+  though `2.000` is refused there as unclear. README.md does say not to group thousands.
+- **Should a balance leave an empty shelf some room?** A bay 400 mm wide and 500 high has shelves at
+  100, 325 and 475 mm. Only the lowest has a product: four facings of 100 mm cubes, 4 deep, that need 40.
+  `b` raises shelf 2 to 425 mm, and its preview doesn't say that this leaves it 25 mm of headroom.
