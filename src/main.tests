@@ -3,7 +3,8 @@ import system { FakeDisk }
 import tasks
 import extra/tui
 import server/scenarios {
-  HostProcess, becomes_true, main_host, read_file, run_command, start_command, write_file,
+  HostProcess, becomes_true, main_host, read_file, read_file_bytes, remove_file, run_command,
+  start_command, write_file,
 }
 import ./arrangement { Shelf }
 import ./samples { products_file }
@@ -538,5 +539,89 @@ test "nothing is printed once a refit has been undone" with scenarios {
     process.type_text("p")
     quit(process)
     expect read_file("bay/printout.txt") is none
+  })
+}
+
+const replaced_warning = "Not saved: the saved plan has been replaced"
+
+fn plan_in(path: Str) -> Plan {
+  Plan.from_json(read_file_bytes(path) else panic("no {path}")) catch e { panic("{e}") }
+}
+
+fn facings(plan: Plan, code: Str) -> Int {
+  plan.this_week.sum(shelf => shelf.blocks.filter(b => b.code == code).sum(b => b.facings))
+}
+
+const maize = "1001"
+const rice = "1005"
+
+fn narrow_and_save(process: HostProcess) {
+  press(process, "-", "Maize meal 5 kg  1 wide")
+  _ = tasks.sleep(1s)
+}
+
+// Quits, and returns the plan in the new file, which the program has to name.
+fn quit_to(process: HostProcess, rescued: Str) -> Plan {
+  process.type_text("q")
+  expect process.wait_for_exit(5s) == 1 and screen_of(process).replace("\n", "").contains(rescued)
+  plan_in(rescued)
+}
+
+test "a restored backup is left alone, and my plan goes in a new file each time" with scenarios {
+  with_demo(() => {
+    var first: Text? = none
+    for rescued in ["bay/rescued-1.json", "bay/rescued-2.json"] {
+      process = open()
+      narrow_and_save(process)
+      write_file("bay/plan.json", demo_plan)
+      press(process, "p", "Not printed")
+      expect screen_of(process).contains(replaced_warning)
+      expect facings(quit_to(process, rescued), maize) == 1
+      expect read_file_bytes("bay/plan.json") == demo_plan and read_file("bay/printout.txt") is none
+      first = first else read_file(rescued)
+    }
+
+    expect read_file("bay/rescued-1.json") == first
+  })
+}
+
+test "a plan that's put in a copy of the folder isn't overwritten" with scenarios {
+  with_demo(() => {
+    process = open()
+    main_host().run_function(() => io.rename("bay", "old") catch e { panic("{e}") })
+    var theirs = Plan.from_json(demo_plan)
+    theirs.this_week[1].blocks.retain(block => block.code != rice)
+    write_file("bay/plan.json", theirs.to_json())
+
+    process.type_text("-")
+    mine = quit_to(process, "bay/rescued-1.json")
+    expect saved_plan() == theirs and facings(mine, rice) == 2 and facings(mine, maize) == 1
+  })
+}
+
+test "a plan that's only removed is written back, even if its folder went too" with scenarios {
+  with_demo(() => {
+    process = open()
+    narrow_and_save(process)
+    remove_file("bay/plan.json")
+    if each(false, true) {
+      main_host().run_function(() => io.remove("bay") catch e { panic("{e}") })
+    }
+
+    quit(process)
+    expect facings(saved_plan(), maize) == 1
+  })
+}
+
+test "an exact copy of the saved plan is no replacement" with scenarios {
+  with_demo(() => {
+    process = open()
+    remove_file("bay/plan.json")
+    write_file("bay/plan.json", demo_plan)
+    press(process, "-p", "ready to print")
+    quit(process)
+    expect not process.terminal_output().contains("Not saved")
+    expect facings(saved_plan(), maize) == 1 and read_file("bay/rescued-1.json") is none
+    expect read_file("bay/printout.txt") == run_command("{arguments} --print").stdout
   })
 }
