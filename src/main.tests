@@ -625,3 +625,88 @@ test "an exact copy of the saved plan is no replacement" with scenarios {
     expect read_file("bay/printout.txt") == run_command("{arguments} --print").stdout
   })
 }
+
+// What she does, and what others do to the plan's file meanwhile.
+table Happening | keys: Str {
+  widen         | "+"
+  undo          | "z"
+  print_sheet   | "p"
+  colleagues    | ""
+  backup        | ""
+  damaged       | ""
+  emptied       | ""
+  put_back      | ""
+  removed       | ""
+}
+
+table Exit  | keys: Str | code: Int | code_after_rescue: Int {
+  quit      | "q"       | 0         | 1
+  interrupt | "\x03"    | 130       | 130
+  hang_up   | ""        | 129       | 129
+}
+
+fn beans_plan(count: Int) -> Text {
+  Plan { ..Plan(samples.bay), this_week: [samples.shelf(100, "B{count}")] }.to_json()
+}
+
+test "whatever happens to the file, neither my plan nor one that's put in its place is lost" (
+  happenings: List<Happening>,
+  exit: Exit,
+) with scenarios {
+  with_tool(() => {
+    // `ours` is what the program last read or wrote, and `theirs` is anything else in its place.
+    var mine = 2, ours = beans_plan(2), theirs: Text? = none
+    write_file("bay/plan.json", ours)
+    process = open()
+
+    for happening in happenings.first_items(8) {
+      is_change = happening is :widen or (happening is :undo and mine > 2)
+      if is_change {
+        mine += if happening is :widen { 1 } else { -1 }
+      }
+
+      put: Text? = match happening {
+        :colleagues => beans_plan(1)
+        :backup => beans_plan(2)
+        :damaged => ours[..40]
+        :emptied => ""
+        :put_back => ours
+        else => none
+      }
+
+      if put is some(text) {
+        write_file("bay/plan.json", text)
+        theirs = if text == ours { none } else { text }
+      } else if happening is :removed {
+        if read_file("bay/plan.json") is not none { remove_file("bay/plan.json") }
+        theirs = none
+      }
+
+      write_file("bay/printout.txt", "an old sheet")
+      process.type_text(happening.keys)
+      _ = tasks.sleep(1s)
+
+      is_printed = read_file("bay/printout.txt") != "an old sheet"
+      expect is_printed == (happening is :print_sheet and theirs is none)
+      if theirs is none {
+        ours = read_file("bay/plan.json") else ours
+        expect ours == beans_plan(mine) and not screen_of(process).contains("Not saved")
+      } else {
+        expect read_file("bay/plan.json") == theirs
+        if is_change or happening is :print_sheet {
+          expect screen_of(process).contains(replaced_warning)
+        }
+      }
+    }
+
+    if exit is :hang_up { process.signal(:hup) } else { process.type_text(exit.keys) }
+    code = process.wait_for_exit(10s)
+    found = (read_file("bay/plan.json"), read_file("bay/rescued-1.json"))
+    if theirs is none {
+      expect code == exit.code and found.0 == beans_plan(mine) and found.1 is none
+    } else {
+      expect code == exit.code_after_rescue and found.0 == theirs and found.1 == beans_plan(mine)
+      expect process.terminal_output().contains("bay/rescued-1.json")
+    }
+  })
+}
