@@ -12,7 +12,7 @@ None.
    next refill, counting the members' lift.
 4. A suggested trade never leaves a donor short before its next refill.
 5. Following the change list turns last week's arrangement into exactly this week's.
-6. My plan is never lost or changed without my being told.
+6. My plan is never lost or changed without my being told, and nor is one that was put in its place.
 7. No figure is ever shown from a product file that lacks one of the ten columns.
 8. Whatever I've done since opening a plan, undoing all of it and quitting leaves the saved plan as I
    found it, or tells me that it couldn't be saved.
@@ -74,6 +74,13 @@ None.
   ahead, and ignored. When an undo brings the question back, `y` works at once, and `z` does nothing.
 - Undo restores the plan and nothing else. A printout.txt stays until the next `p`, a new bay keeps its
   empty shelves, and a plan.json that's written back is laid out as the program writes it today.
-- Only one copy of the program can have a plan open.
+- Only one copy of the program can have a plan open, unless its folder is replaced or removed meanwhile.
+- The saved plan counts as replaced if it gives another plan than the one that was last read or written,
+  or none, or can't be read. How its text is laid out doesn't matter. It counts even if it matches the
+  plan on the screen.
+- If the plan's folder is gone, it's made again. `p` saves the plan first, and a save that fails for
+  another reason, such as a full disk, doesn't stop it from trying to print.
+- After a rescue, Ctrl-C and signals keep their own exit codes. While a refit waits, the plan that's
+  rescued is the one that was opened.
 - So that no sum overflows, lengths go up to 10 m, a package to 1 t, a shelf's limit to 10 t, daily
   sales to a million, the lift to 10,000% and a refill to 365 days.

@@ -47,6 +47,29 @@ If the plan no longer fits the product file, the program lists what would have t
 the refit too: the question comes back, and the saved plan goes back to the one that you opened.
 Undo ends when you quit, so the next run can't take back anything from this one.
 
+## If the saved plan is replaced while it's open
+If a backup, a colleague's plan or a damaged file takes the place of plan.json, the program leaves it
+alone. By your next change or `p`, the last row warns that your work isn't being saved, and `p` is
+refused. Saving goes on if the plan that was there is put back. A plan that's only removed is written
+again, at the latest when you quit.
+
+Otherwise, when the program ends, it puts your plan in a new file in the bay's folder, such as
+rescued-1.json, and names it. After `q` it exits with 1. To use the rescued plan, close the program and
+put it in place of the other, or give it a folder of its own:
+
+    mv tmp/bay/plan.json tmp/bay/theirs.json && cp tmp/bay/rescued-1.json tmp/bay/plan.json
+    mkdir tmp/mine && cp tmp/bay/rescued-1.json tmp/mine/plan.json    # or this
+
+If that file can't be written, the plan is printed on the terminal. Copy it into a plan.json.
+
+These limits are left:
+- The file is checked just before each save replaces it. A plan that arrives in the instant between
+  the two, or is still being copied then, can be overwritten with no warning.
+- While the warning shows, your plan is only in memory, so a power cut or `kill -9` loses it.
+- If you close the terminal, the plan is rescued but you won't see its name. Take the newest file.
+- Once the folder itself has been replaced, a second copy of the program can open it. The first to save
+  a change keeps plan.json, and the other's plan is rescued.
+
 ## Backstops
 A block is filled to the back of its shelf. To keep a slow seller's front with less stock and weight,
 `[` puts in a backstop, or moves it forward, so that every facing holds one row fewer. `]` allows one
@@ -87,8 +110,7 @@ that lacks any is refused, with a message that names each one.
 
 ## How far to trust it
 All of this goes by the product file as it was when the program started, so open the plan again after
-you change that file. It also supposes that nothing else replaces or removes the plan's file or folder
-while it's open. The program doesn't check for that, and work can be lost: see REVIEWS.md.
+you change that file.
 
 **Proved,** for every input. The proofs cover what's worked out. Which key does what, and how an answer
 is worded, drawn or printed, are only tested.
@@ -130,6 +152,9 @@ is worded, drawn or printed, are only tested.
   from its file, and that only `y` ends the wait, are only tested.
 - A save writes the plan on the screen, or while a refit waits, the plan that was opened. A write that
   fails is never counted as a save. `--print` writes no file.
+- A save goes ahead only if it found no file, or a plan that the program itself last read or wrote, or
+  tried to. A rescue only makes a new file, and writes the plan that it's given. The warning, the refusal
+  of `p`, and that your plan is rescued or written back at the end, are only tested.
 - `p` and `--print` picture only this week's shelves of the plan to be saved, and only if they fit.
 
 **Tested by a simulated packer,** who reads only the printed sheet and starts from full shelves. On

@@ -2,6 +2,7 @@
 //
 // Plans one bay of shelves on the terminal. The plan is saved in FOLDER as it changes.
 import cli
+import file_changes { Snapshot }
 import io
 import screen_io { ScreenIo }
 import system
@@ -9,7 +10,7 @@ import terminal
 import zone
 import extra/term_ui as ui
 import extra/tui { Style }
-import ./app { App }
+import ./app { App, Notice }
 import ./arrangement { Bay }
 import ./fit
 import ./measures { Millimeters }
@@ -47,6 +48,7 @@ claim never uses files except [
   zone.local,
   system.time_zone,
   State.save,
+  rescue,
   save_printout,
 ]
 
@@ -55,11 +57,36 @@ claim never uses printout except [todays_printout]
 
 type Failure { message: LogLine }
 
-// `saved` is the plan that the file is known to hold, and `save_problem` is why the last save
-// failed.
-type State { app: App, saved: Plan?, save_problem: Text? = none }
+// Why the plan's file has to be left alone.
+type NotOurs = replaced | unreadable(io.Error)
+
+NotOurs is Shown {
+  fn text(self) -> Text {
+    match self {
+      :replaced => "the saved plan has been replaced"
+      :unreadable(e) => "the saved plan can't be read: {e.unquoted()}"
+    }
+  }
+}
+
+type State {
+  app: App,
+  // The plan that the program last read from the file, or wrote to it.
+  saved: Plan?,
+  // The plan of a later save that failed, which may have replaced the file all the same.
+  unconfirmed: Plan? = none,
+  // This is set by a change or a failed save, and stays set until a save works.
+  is_save_due: Bool = false,
+  // Why the last save failed.
+  save_problem: Text? = none,
+}
 
 fn plan_path(folder: Path) -> Path { "{folder}/plan.json" }
+
+// Reading a pipe or a device uses up what's in it, and may wait for ever.
+fn is_pipe(path: Path) -> Bool {
+  io.stat(path) is some(stat) and stat.kind is not :file | :folder
+}
 
 fn load_catalog(path: Path) -> Catalog {
   products.read_catalog(io.read_text(path)) catch e {
@@ -111,51 +138,92 @@ fn lock(folder: Path) -> io.Lock {
   }
 }
 
-fn State.unsaved_plan(self) -> Plan? {
-  current = @app.plan_to_save()
-  if current == @saved { none } else { current }
+fn State.is_saved(self) -> Bool { @unconfirmed is none and @saved == @app.plan_to_save() }
+
+fn plan_from(bytes: [u8]) -> Plan? {
+  Plan.from_json(bytes) catch _ { none }
 }
 
+fn look_at_plan(folder: Path) -> Snapshot {
+  if is_pipe(plan_path(folder)) { fail io.error(plan_path(folder), :not_file) }
+  file_changes.snapshot(plan_path(folder))
+}
+
+// Fails with NotOurs if anything else has taken the saved plan's place.
 fn State.save(edit self, folder: Path) {
   // Only the plan on the screen is written, or the one that was opened while a refit is waiting.
-  claim before io.save(path, bytes, is_durable) {
+  claim before Snapshot.replace_if_unchanged(_, path, bytes, _) {
     wanted = (old @app).plan_to_save()
     path == plan_path(folder)
-      and is_durable
       and bytes == wanted.to_json().bytes
       and ((old @app).waiting_refit is none or wanted == (old @app).opened.value)
   }
 
-  // A file that already holds that plan is left alone.
-  claim if old @saved == (old @app).plan_to_save() { io.save never called }
-
-  // A plan counts as saved only once the disk has it, and only until another write is tried.
-  claim if io.save never called { @saved == old @saved }
-  claim if io.save called and @saved is some(known) {
-    last io.save(_, bytes, _) returned _ and bytes == known.to_json().bytes
+  // It only ever replaces a plan that the program itself last read or wrote. And a file that
+  // already holds the right plan is left alone.
+  claim before Snapshot.replace_if_unchanged(seen, _, _, _) {
+    if seen.bytes is some(bytes) {
+      plan_from(bytes) is some(found)
+        and (found == old @saved or found == old @unconfirmed)
+        and (found != (old @app).plan_to_save() or old @unconfirmed is not none)
+    }
   }
 
-  claim if succeeds { @saved == @app.plan_to_save() }
+  claim never uses files except [files.read, io.make_folders, Snapshot.replace_if_unchanged]
 
-  current = @unsaved_plan() else return
+  // A plan counts as saved only once the disk has it, and only until another write is tried.
+  claim if Snapshot.replace_if_unchanged never called {
+    @saved == old @saved and @unconfirmed == old @unconfirmed
+  }
 
-  // A save that fails may already have replaced the file.
-  @saved = none
-  io.save(plan_path(folder), current.to_json())
-  @saved = current
+  claim if Snapshot.replace_if_unchanged called and @unconfirmed is none {
+    @saved is some(known)
+      and last Snapshot.replace_if_unchanged(_, _, bytes, _) returned _
+      and bytes == known.to_json().bytes
+  }
+
+  claim if succeeds { @saved == @app.plan_to_save() and @unconfirmed is none }
+
+  seen = look_at_plan(folder) catch e { fail NotOurs.unreadable(e) }
+  if seen.bytes is some(bytes) {
+    found = plan_from(bytes) else fail NotOurs.replaced
+    if found != @saved and found != @unconfirmed { fail NotOurs.replaced }
+    if @is_saved() { return }
+    @saved = found
+  } else {
+    io.make_folders(folder)
+  }
+
+  current = @app.plan_to_save()
+  @unconfirmed = current
+  seen.replace_if_unchanged(plan_path(folder), current.to_json()) catch e {
+    if e.reason is :changed { fail NotOurs.replaced }
+    fail e
+  }
+
+  (@saved, @unconfirmed) = (current, none)
+}
+
+// Saves, or else sets the warning. Returns false if the plan's file is no longer the program's own.
+fn State.save_or_warn(edit self, folder: Path) -> Bool {
+  (@is_save_due, @save_problem) = (false, none)
+  @save(folder) catch failure {
+    @is_save_due = true
+    @save_problem = match failure {
+      NotOurs(why) => "Not saved: {why}. q puts yours in a new file."
+      io.Error(e) => "Not saved: {e.unquoted()}"
+    }
+
+    return failure is not NotOurs(_)
+  }
+
+  true
 }
 
 // A save that fails is tried again, and shows a warning until it works.
 fn autosave(folder: Path, edit state: State) {
-  if state.unsaved_plan() is none {
-    state.save_problem = none
-    return
-  }
-
-  if ui.every("save", save_interval) {
-    state.save_problem = none
-    state.save(folder) catch e { state.save_problem = "Not saved: {e.unquoted()}" }
-  }
+  if not state.is_saved() { state.is_save_due = true }
+  if state.is_save_due and ui.every("save", save_interval) { _ = state.save_or_warn(folder) }
 
   if state.save_problem is some(problem) {
     // The warning has the last row to itself, and floats there so that no dialog can cover it.
@@ -164,6 +232,37 @@ fn autosave(folder: Path, edit state: State) {
       ui.label(problem, style: Style { color: :red, reverse: true })
     })
   }
+}
+
+// Puts the plan in a new file beside the saved one, and returns its path.
+fn rescue(folder: Path, plan: Plan) -> Path {
+  // It overwrites nothing, and the file that it names has the plan.
+  claim never uses files except [io.save_new]
+  claim if succeeds {
+    last io.save_new(path, bytes, _) returned _ and path == result and bytes == plan.to_json().bytes
+  }
+
+  var number = 1
+  loop {
+    path: Path = "{folder}/rescued-{number}.json"
+    io.save_new(path, plan.to_json()) catch io.Error { reason: :exists, .. } {
+      number += 1
+      continue
+    }
+
+    return path
+  }
+}
+
+// Returns false if the plan had to go in a new file.
+fn save_or_rescue(folder: Path, edit state: State) -> Bool {
+  state.save(folder) catch NotOurs(why) {
+    path = rescue(folder, state.app.plan_to_save())
+    io.print_error("shelf_picture: {why}. It's been left alone, and yours is in {path.display()}")
+    return false
+  }
+
+  true
 }
 
 fn todays_printout(app: App) -> Text {
@@ -180,16 +279,25 @@ fn todays_printout(app: App) -> Text {
   printout(app.layout, app.last_week, today)
 }
 
-fn save_printout(folder: Path, edit app: App) {
-  if app.waiting_refit is not none { return }
+fn save_printout(folder: Path, app: App) -> Notice {
+  proved require app.waiting_refit is none
 
   path: Path = "{folder}/printout.txt"
-  io.save(path, todays_printout(app)) catch e {
-    app.notice = :refused("Can't save the printout: {e}")
-    return
-  }
+  io.save(path, todays_printout(app)) catch e { return :refused("Can't save the printout: {e}") }
 
-  app.notice = :done("Saved {path.display()}, ready to print.")
+  :done("Saved {path.display()}, ready to print.")
+}
+
+// What `p` does.
+fn State.print(edit self, folder: Path) {
+  is_ours = @save_or_warn(folder)
+  if @app.waiting_refit is not none { return }
+
+  @app.notice = if is_ours {
+    save_printout(folder, @app)
+  } else {
+    :refused("Not printed, since your work isn't being saved.")
+  }
 }
 
 // Takes over the terminal, runs the view until it ends, and then puts the terminal back.
@@ -197,7 +305,7 @@ fn run_on_screen(folder: Path, edit state: State) -> ui.Ending {
   (ending, received) = terminal.full_screen(time_to_stop, screen => with ScreenIo = screen.io() {
     ui.run(edit state, (edit draft, edit provider) => with ui.View = edit provider {
       view.show(edit draft.app)
-      if replace(edit draft.app.is_printout_wanted, false) { save_printout(folder, edit draft.app) }
+      if replace(edit draft.app.is_printout_wanted, false) { draft.print(folder) }
       autosave(folder, edit draft)
     })
   }) catch e {
@@ -235,13 +343,13 @@ fn run(options: Options) -> u8 {
   var state = load(options, catalog)
   ending = run_on_screen(folder, edit state)
 
-  state.save(folder) catch e {
-    if state.unsaved_plan() is some(unsaved) { Console.print(unsaved.to_json()) }
+  is_saved = save_or_rescue(folder, edit state) catch e {
+    Console.print(state.app.plan_to_save().to_json())
     fail Failure { message: "can't save the plan, so it's printed above: {e}" }
   }
 
   match ending {
-    :quit => 0
+    :quit => if is_saved { 0 } else { 1 }
     :interrupted => 130  // as a shell reports Ctrl-C
   }
 }

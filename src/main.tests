@@ -1,4 +1,5 @@
 // These tests run the real main on a simulated machine, where waiting takes no time.
+import sim
 import system { FakeDisk }
 import tasks
 import extra/tui
@@ -106,7 +107,7 @@ test "a power cut during a save leaves the old plan or the new one"
 
   // Once a save has been reported, only the new plan will do.
   found = load_plan("bay")
-  expect found == state.app.plan_to_save() or (found == first and state.saved is none)
+  expect found == state.app.plan_to_save() or (found == first and not state.is_saved())
 }
 
 test "a second copy can't open the same plan" with scenarios {
@@ -708,5 +709,77 @@ test "whatever happens to the file, neither my plan nor one that's put in its pl
       expect code == exit.code_after_rescue and found.0 == theirs and found.1 == beans_plan(mine)
       expect process.terminal_output().contains("bay/rescued-1.json")
     }
+  })
+}
+
+test "a plan that's put in place during a save is kept, up to the instant before the rename"
+    with scenarios {
+  with_tool(() => {
+    var overwritten_at = List<Int>()
+    for operation in 1..=40 {
+      write_file("bay/plan.json", beans_plan(2))
+      process = open()
+      (code, put) = sim.pause_at_file_operation(
+        operation,
+        1m,
+        () => {
+          process.type_text("+q")
+          process.wait_for_exit(2m)
+        },
+        _ => write_file("bay/plan.json", beans_plan(1)),
+      )
+
+      if operation == 40 { expect put is none }  // So no operation was left out.
+      if code == 1 {
+        expect saved_blocks() == "B1" and read_file("bay/rescued-1.json") == beans_plan(3)
+        remove_file("bay/rescued-1.json")
+      } else {
+        expect code == 0
+        if put is not none and saved_blocks() != "B1" { overwritten_at.push(operation) }
+      }
+    }
+
+    // That instant is the five calls between the library's last look at the file and its rename.
+    expect overwritten_at.size == 5 and overwritten_at[4] == overwritten_at[0] + 4
+  })
+}
+
+test "a plan that can't be rescued is printed" with scenarios {
+  with_demo(() => {
+    process = open()
+    narrow_and_save(process)
+    mine = saved_plan()
+    write_file("bay/plan.json", demo_plan)
+    main_host().edit_disk(disk => disk.free_bytes = 0)
+    process.type_text("q")
+    expect process.wait_for_exit(5s) == 1 and read_file_bytes("bay/plan.json") == demo_plan
+    expect process.terminal_output().replace("\r", "").contains(mine.to_json())
+  })
+}
+
+test "a saved plan that can't be read is left alone too" with scenarios {
+  with_demo(() => {
+    process = open()
+    remove_file("bay/plan.json")
+    write_file("bay/plan.json/notes.txt", "It's a folder now.")
+    press(process, "p", "Not printed")
+    expect screen_of(process).contains("Not saved: the saved plan can't be read")
+    expect quit_to(process, "bay/rescued-1.json") == Plan.from_json(demo_plan)
+  })
+}
+
+test "a change that's undone at once still brings the warning" with scenarios {
+  with_demo(() => {
+    process = open()
+    write_file("bay/plan.json", beans_plan(1))
+    press(process, "-z", replaced_warning)
+  })
+}
+
+test "the plan that was opened is the one that's rescued while a refit waits" with scenarios {
+  with_demo(() => {
+    process = open_with_wrong_products()
+    write_file("bay/plan.json", beans_plan(1))
+    expect quit_to(process, "bay/rescued-1.json") == Plan.from_json(demo_plan)
   })
 }
