@@ -783,3 +783,28 @@ test "the plan that was opened is the one that's rescued while a refit waits" wi
     expect quit_to(process, "bay/rescued-1.json") == Plan.from_json(demo_plan)
   })
 }
+
+const demo_jam = "Apricot jam 450 g,75,100,75,500"
+
+test "p is refused while the jam's weight is corrected, or the product file is gone"
+    with scenarios {
+  with_demo(() => {
+    process = open()
+    press(process, "p", "ready to print")
+    first = read_file("bay/printout.txt")
+
+    write_file("products.csv", demo_products.replace(demo_jam, demo_jam.replace("500", "900")))
+    narrow_and_save(process)
+    press(process, "p", "Not printed: the product file has changed. Quit and open the plan again.")
+    expect read_file("bay/printout.txt") == first and facings(saved_plan(), maize) == 1
+
+    remove_file("products.csv")
+    press(process, "p", "no such file")
+    expect screen_of(process).contains("open the plan again")
+    expect read_file("bay/printout.txt") == first
+
+    write_file("products.csv", demo_products)
+    press(process, "p", "ready to print")
+    expect read_file("bay/printout.txt") != first
+  })
+}
