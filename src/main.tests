@@ -808,3 +808,55 @@ test "p is refused while the jam's weight is corrected, or the product file is g
     expect read_file("bay/printout.txt") != first
   })
 }
+
+// What can become of a product file. Only the first three leave its products as they were.
+type Revision =
+  | restored
+  | reordered
+  | with_notes
+  | cell(row: u8, column: u8)
+  | without_row(u8)
+  | with_new_product
+  | without_heading
+  | not_text
+  | removed
+
+fn revise_products(revision: Revision) {
+  var rows = products_file.lines().map(line => line.split(',').map(cell => copy cell))
+  match revision {
+    :restored | :not_text | :removed => {}
+    :reordered => rows[1..].reverse()
+    :with_notes => for edit row in rows { row.push("notes") }
+    :cell(row, column) => rows[1 + row % 4][column % 10].add("1")
+    :without_row(row) => _ = rows.remove(1 + row % 4)
+    :with_new_product => rows.push(samples.cube("N", 1).split(',').map(cell => copy cell))
+    :without_heading => _ = rows.remove(0)
+  }
+
+  write_file("products.csv", rows.map(row => row.join(",")).join("\n"))
+  if revision is :not_text { write_file("products.csv", [0xff]) }
+  if revision is :removed { remove_file("products.csv") }
+}
+
+test "p prints just when the file gives the same products, and then agrees with a fresh --print" (
+  revisions: List<Revision>,
+) with scenarios {
+  with_tool(() => {
+    write_file("bay/plan.json", beans_plan(1))
+    process = open()
+    for done, revision in revisions.first_items(5) {
+      revise_products(revision)
+      write_file("bay/printout.txt", "an old sheet")
+      process.type_text("+p")
+      _ = tasks.sleep(1s)
+
+      expect saved_blocks() == "B{done + 2}"
+      if revision is :restored | :reordered | :with_notes {
+        expect read_file("bay/printout.txt") == run_command("{arguments} --print").stdout
+      } else {
+        expect read_file("bay/printout.txt") == "an old sheet"
+        expect screen_of(process).words().list().join(" ").contains("open the plan again")
+      }
+    }
+  })
+}
