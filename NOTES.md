@@ -23,6 +23,7 @@ None.
 13. A block is never counted as holding more rows than its backstop allows.
 14. A plan with no backstops gives the same figures, trades, balances and printout as it did before
     there were any.
+15. Every figure on a printout agrees with the product file as it was when I printed.
 
 ## Other rules that a user would notice
 - Daily sales are without the members' lift, which the program adds. A member deal is a product whose
@@ -80,6 +81,8 @@ None.
   plan on the screen.
 - If the plan's folder is gone, it's made again. `p` saves the plan first, and a save that fails for
   another reason, such as a full disk, doesn't stop it from trying to print.
+- For `p`, the product file gives the same products if only the order of its rows, its layout or its
+  other columns have changed. A change to any product counts, even one that's on no shelf.
 - After a rescue, Ctrl-C and signals keep their own exit codes. While a refit waits, the plan that's
   rescued is the one that was opened.
 - So that no sum overflows, lengths go up to 10 m, a package to 1 t, a shelf's limit to 10 t, daily

@@ -109,8 +109,10 @@ that lacks any is refused, with a message that names each one.
 | `refill_days` | whole days between refills |
 
 ## How far to trust it
-All of this goes by the product file as it was when the program started, so open the plan again after
-you change that file.
+The screen goes by the product file as it was when the program started, so open the plan again after
+you change that file. Until then you can edit and save, but `p` reads the file again, and writes no
+printout if its products have changed or it can't be read. Products that came through a pipe can be read
+just once, so `p` prints those as they came.
 
 **Proved,** for every input. The proofs cover what's worked out. Which key does what, and how an answer
 is worded, drawn or printed, are only tested.
@@ -156,6 +158,8 @@ is worded, drawn or printed, are only tested.
   tried to. A rescue only makes a new file, and writes the plan that it's given. The warning, the refusal
   of `p`, and that your plan is rescued or written back at the end, are only tested.
 - `p` and `--print` picture only this week's shelves of the plan to be saved, and only if they fit.
+- `p` saves a sheet only after reading the products again and finding them the same. That it skips this
+  just for a pipe, and that it does print when they're the same, are only tested.
 
 **Tested by a simulated packer,** who reads only the printed sheet and starts from full shelves. On
 generated pairs of weeks, with shelves of several depths and limits, and packages and backstops that

@@ -43,6 +43,7 @@ const save_interval = 250ms
 claim never uses files except [
   io.read,
   io.read_text,
+  io.stat,
   io.make_folders,
   io.lock,
   zone.local,
@@ -54,6 +55,7 @@ claim never uses files except [
 
 // Nothing else makes a sheet to print.
 claim never uses printout except [todays_printout]
+claim never uses save_printout except [State.print]
 
 type Failure { message: LogLine }
 
@@ -288,12 +290,35 @@ fn save_printout(folder: Path, app: App) -> Notice {
   :done("Saved {path.display()}, ready to print.")
 }
 
-// What `p` does.
-fn State.print(edit self, folder: Path) {
+// Says why, if the file no longer gives these products.
+fn change_in_products(path: Path, catalog: Catalog) -> Text? {
+  claim if result is none { last io.read_text(file, _) returned _ and file == path }
+
+  now = {
+    if is_pipe(path) { fail io.error(path, :not_file) }
+    products.read_catalog(io.read_text(path))
+  } catch e {
+    return "the product file can't be read: {e}"
+  }
+
+  if now == catalog { none } else { "the product file has changed" }
+}
+
+// What `p` does. There's no `products_path` if they came through a pipe.
+fn State.print(edit self, products_path: Path?, folder: Path) {
+  // A sheet is saved only once the product file has been read again, and has the sheet's products.
+  claim before save_printout(_, app) {
+    products_path is none
+      or (last products.read_catalog(_) returned now and now == app.layout.catalog.value)
+  }
+
   is_ours = @save_or_warn(folder)
   if @app.waiting_refit is not none { return }
 
-  @app.notice = if is_ours {
+  @app.notice = if products_path is some(path)
+      and change_in_products(path, @app.layout.catalog.value) is some(why) {
+    :refused("Not printed: {why}. Quit and open the plan again.")
+  } else if is_ours {
     save_printout(folder, @app)
   } else {
     :refused("Not printed, since your work isn't being saved.")
@@ -301,11 +326,11 @@ fn State.print(edit self, folder: Path) {
 }
 
 // Takes over the terminal, runs the view until it ends, and then puts the terminal back.
-fn run_on_screen(folder: Path, edit state: State) -> ui.Ending {
+fn run_on_screen(products_path: Path?, folder: Path, edit state: State) -> ui.Ending {
   (ending, received) = terminal.full_screen(time_to_stop, screen => with ScreenIo = screen.io() {
     ui.run(edit state, (edit draft, edit provider) => with ui.View = edit provider {
       view.show(edit draft.app)
-      if replace(edit draft.app.is_printout_wanted, false) { draft.print(folder) }
+      if replace(edit draft.app.is_printout_wanted, false) { draft.print(products_path, folder) }
       autosave(folder, edit draft)
     })
   }) catch e {
@@ -337,11 +362,16 @@ fn print(options: Options) -> u8 {
 fn run(options: Options) -> u8 {
   if options.print { return print(options) }
 
-  catalog = load_catalog(options.products.path())
+  products_path = options.products.path()
+  is_piped = is_pipe(products_path) catch e {
+    fail Failure { message: "can't load the products: {e}" }
+  }
+
+  catalog = load_catalog(products_path)
   folder = options.folder.path()
   _lock = lock(folder)
   var state = load(options, catalog)
-  ending = run_on_screen(folder, edit state)
+  ending = run_on_screen(if is_piped { none } else { products_path }, folder, edit state)
 
   is_saved = save_or_rescue(folder, edit state) catch e {
     Console.print(state.app.plan_to_save().to_json())

@@ -9,6 +9,7 @@ import shutil
 import struct
 import subprocess
 import termios
+import threading
 
 PRODUCTS = """\
 code,name,width_mm,height_mm,depth_mm,weight_g,max_stack,daily_sales,member_lift_percent,refill_days
@@ -48,8 +49,12 @@ def beans_in(path):
         return json.load(file)["this_week"][0]["blocks"][0]["facings"]
 
 
-with open("products.csv", "w") as file:
-    file.write(PRODUCTS)
+def write_products(path):
+    with open(path, "w") as file:
+        file.write(PRODUCTS)
+
+
+write_products("products.csv")
 
 # The lock stays with the old folder, so a second copy can open the new one.
 with Program("products.csv", "bay") as first:
@@ -71,3 +76,17 @@ with Program("products.csv", "bay") as program:
     os.mkfifo("bay/plan.json")
     program.press(b"+q", b"bay/rescued-2.json")
     assert program.process.wait(20) == 1 and beans_in("bay/rescued-2.json") == 4
+
+# Products that came through a pipe are read just once.
+os.mkfifo("pipe.csv")
+threading.Thread(target=write_products, args=["pipe.csv"], daemon=True).start()
+with Program("pipe.csv", "piped") as program:
+    program.press(b"", b"quit")
+    program.press(b"abeans\rp", b"ready")
+
+# But a pipe that takes the product file's place can't be checked.
+with Program("products.csv", "unpiped") as program:
+    program.press(b"", b"quit")
+    os.rename("pipe.csv", "products.csv")
+    program.press(b"p", b"Not printed")
+    assert not os.path.exists("unpiped/printout.txt")
