@@ -126,3 +126,28 @@ test "a name can't send commands to the terminal or the printer" {
   sheet = printed(Layout(catalog, samples.bay, [shelf(100, "B1")]), [shelf(100)])
   expect sheet.bytes.all(byte => byte >= ' ' or byte == '\n')
 }
+
+// The rows of each strip of the picture, from the top of the bay to its bottom shelf.
+fn strips_of(sheet: Str) -> List<Str> {
+  paragraphs = sheet.cut_text("Blocks show").0.trim_end().split_text("\n\n").list()
+  paragraphs[1..].map(strip => strip)
+}
+
+// What's written in a strip's blocks.
+fn words_in_blocks(strip: Str) -> List<Text> {
+  rows = strip.lines().filter(line => not line.contains("━") and not line.starts_with("Part "))
+  rows
+    .flat_map(row => row.replace("│", " ").words().map(word => copy word))
+    .filter(word => not ["─", "┌", "┐", "┬", "╭", "╮"].any(line => word.contains(line)))
+}
+
+test "a figure isn't cut in two between a wide bay's strips" {
+  rows: List<Text> = ["A,Apples,105,150,100,100,1,1,,1", "B,Beans,100,150,100,100,1,1.5,,14"]
+  stocked = Shelf { ..shelf(100, "A8 B4"), fitting: arrangement.standard_fitting(100) }
+  layout = samples.bay_of(rows, 400, [stocked], 1800)
+  [first, second] = strips_of(printed(layout, layout.shelves)) else panic("it isn't in two strips")
+  expect words_in_blocks(first) == ["Apples", "8×", "32.0d+"]
+  expect words_in_blocks(second) == ["Beans", "4×", "10.6d!"]
+  expect first.starts_with("Part 1 of 2, from the left\n╭")
+  expect second.starts_with("Part 2 of 2, from the left\n─")
+}
