@@ -46,3 +46,27 @@ test "a long name is wrapped, and then cut" {
 test "a frame of any size can be drawn" (columns: u8, rows: u8) {
   _ = drawn(sample(), Int(columns), Int(rows), Spot { shelf: 0, place: 1 })
 }
+
+test "a figure isn't cut by the edge of the screen either" (
+  sketch: samples.WideSketch,
+  columns: u8,
+  place: u8,
+) {
+  layout = sketch.layout()
+  blocks = layout.shelves[0].blocks
+  whole = blocks.flat_map(block => {
+    cover = supply.supply_in(layout, layout.product(block))
+    labels: List<Text> = [
+      "{block.facings}× {cover.days_text()}",
+      cover.days_text(),
+      cover.band.mark,
+    ]
+    labels
+  })
+
+  selected = Spot { shelf: 0, place: Int(place) % max(blocks.size, 1) }
+  row = drawn(layout, 20 + Int(columns) % 100, 4, selected).text().lines()[2]
+  for cell in row.replace("║", "│").split_text("│") {
+    expect cell.is_blank() or whole.has(cell.trim())
+  }
+}

@@ -151,3 +151,54 @@ test "a figure isn't cut in two between a wide bay's strips" {
   expect first.starts_with("Part 1 of 2, from the left\n╭")
   expect second.starts_with("Part 2 of 2, from the left\n─")
 }
+
+// What's between two of a row's upright lines, cut where each strip of 80 columns ends.
+fn cells(row: Str) -> List<List<Text>> {
+  var found = List<List<Text>>(), parts = List<Text>()
+  for column, character in row.char_list() {
+    if character == '│' {
+      if not parts.is_empty() { found.push(replace(edit parts, [])) }
+    } else {
+      if parts.is_empty() or column % 80 == 0 { parts.push("") }
+      parts[parts.size - 1].push_char(character)
+    }
+  }
+
+  found
+}
+
+test "every block has its name and as many figures as fit, once and whole, in one headed strip" (
+  sketch: samples.WideSketch,
+) {
+  layout = sketch.layout()
+  strips = strips_of(printed(layout, layout.shelves))
+
+  // The strips are laid side by side, and read upward from the shelf.
+  rows = List.filled_by(3, up => {
+    cells(strips.map(strip => strip.lines().reversed()[up].pad_end(80)).join(""))
+  })
+
+  for place, block in layout.shelves[0].blocks {
+    room = rows[1][place].map(part => part.char_count()).max() else 0
+    cover = supply.supply_in(layout, layout.product(block))
+    labels = ["{block.facings}× {cover.days_text()}", cover.days_text(), cover.band.mark]
+    label = labels.first_where(text => text.char_count() <= room) else ""
+    expect written(rows[1][place]) == written([label])
+    expect written(rows[2][place]) == [tui.truncate("2.5kg", room)]
+  }
+
+  expect (strips.size == 1) == (layout.bay.width <= 1560)
+  for index, strip in strips {
+    start = if strips.size == 1 {
+      "╭"
+    } else {
+      "Part {index + 1} of {strips.size}, from the left\n"
+    }
+
+    expect strip.starts_with(start)
+  }
+}
+
+fn written(parts: [Text]) -> List<Text> {
+  parts.filter(part => not part.is_blank()).map(part => copy part.trim())
+}

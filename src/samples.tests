@@ -127,3 +127,22 @@ pub fn Sketch.layout(self, take products: Frozen<Catalog> = catalog()) -> Layout
 
   layout
 }
+
+// For generated pictures: a bay of up to 5 m with one shelf, and the width, facings and sales of each
+// block to try on it. Each is at least 40 mm wide, and is called "2.5kg".
+pub data WideSketch { width: u8, blocks: List<(u8, u8, u8)> }
+
+pub fn WideSketch.layout(self) -> Layout {
+  width: Millimeters = 1200 + Int(@width) * 37 % 256 * 15
+  var rows: List<Text> = [cube("unplaced", 1)], stocked = shelf(100, "", 1000), free = Int(width)
+  for index, (size, count, sales) in @blocks + @blocks + @blocks {
+    (across, facings) = (40 + Int(size), 1 + Int(count) % 12)
+    if across * facings > free { continue }
+
+    free -= across * facings
+    rows.push("{index},2.5kg,{across},150,100,100,1,{sales / 10}.{sales % 10},,14")
+    stocked.blocks.push(Block { code: "{index}", facings })
+  }
+
+  bay_of(rows, 400, [stocked], width)
+}
