@@ -22,8 +22,8 @@ None.
 12. Enter makes exactly the balance that the preview showed.
 13. A block is never counted as holding more rows than its backstop allows.
 14. A plan with no backstops gives the same figures, trades, balances and printout as it did before
-    there were any.
-15. Every figure on a printout agrees with the product file as it was when I printed.
+    there were any, apart from the headings and the blocks' text in a picture of several strips.
+15. Every figure on a printout is whole, and agrees with the product file as it was when I printed.
 
 ## Other rules that a user would notice
 - Daily sales are without the members' lift, which the program adds. A member deal is a product whose
@@ -37,6 +37,8 @@ None.
   apart, each 450 mm deep and rated for 80 kg. A bay's own size can't be changed later.
 - A block that's under two columns wide in the picture (20 mm each at most) shows no mark, and one under
   a column may not be drawn. The lists and tables still have it.
+- A block that crosses the edge of a printed strip has its name and figures in its widest part, the left
+  one if they tie, and nothing in the rest. On the screen, they're in the part that's in view.
 - `v` puts down the block that was last taken off, as often as it's pressed, and even after an undo.
 - A change that wouldn't fit is refused with the reason. That includes raising a shelf so far that
   another layer would overload the one below, and a `]` whose row would overload its shelf.

@@ -16,6 +16,9 @@ to whatever runs out before its next refill. It prints the picture and the chang
 lasts less than a quarter past it, green is enough, and blue `+` lasts at least twice as long as it
 has to. A `*` marks a member deal.
 
+A bay that's over 1560 mm wide is printed in strips, each headed with its place from the left. A block
+that crosses from one to the next has its name and figures in just one, and shows less if they don't fit.
+
 ## Running it
 
     stet build
@@ -171,7 +174,7 @@ started, and that nobody refills halfway through, which the sheet forbids.
 shelves: who is cured, where the shelves go and which blocks give. None of those choices is proved.
 
 **Also only tested:** reading products, and refusing a file that lacks a column; the keys, the picture
-and the printout; that every step can be read on the screen; that a new week keeps its packages; that
+and the printout, and that no strip cuts a figure; that every step can be read on the screen; that a new week keeps its packages; that
 a saved plan reads back the same; and when it's saved, through undos, signals, a full disk, a power
 cut and a second copy of the program.
 

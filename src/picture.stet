@@ -82,8 +82,21 @@ pub fn Scale.corner_for(self, layout: Layout, selected: Spot, frame: Frame) -> C
   }
 }
 
-pub fn draw(edit frame: Frame, layout: Layout, scale: Scale, corner: Corner, selected: Spot?) {
+// A frame's columns from `start`, up to but not including `end`.
+data Span { start: Int, end: Int }
+
+// `starts` has the picture's first column in each frame that shows it: this one, and any other
+// strips of the same size.
+pub fn draw(
+  edit frame: Frame,
+  layout: Layout,
+  scale: Scale,
+  corner: Corner,
+  selected: Spot?,
+  starts: [Int],
+) {
   left = -corner.column
+  frames = starts.map(column => Span { start: left + column, end: left + column + frame.columns })
   frame.put(left, -corner.row, "╭{"─".repeat(scale.columns)}╮", Style {})
   for index, shelf in layout.shelves {
     board = scale.board_row(index) - corner.row
@@ -111,7 +124,7 @@ pub fn draw(edit frame: Frame, layout: Layout, scale: Scale, corner: Corner, sel
       rows = (stacked * scale.rows[index]).ceil_div(layout.headroom(index))
       outline = Outline { dividers, top: board - max(rows, min_rows), bottom: board - 1 }
       is_chosen = selected == Spot { shelf: index, place }
-      draw_block(edit frame, outline, product, supply.supply_in(layout, product), is_chosen)
+      draw_block(edit frame, frames, outline, product, supply.supply_in(layout, product), is_chosen)
     }
   }
 }
@@ -128,6 +141,7 @@ data Outline { dividers: List<Int>, top: Int, bottom: Int }
 
 fn draw_block(
   edit frame: Frame,
+  frames: [Span],
   outline: Outline,
   product: Product,
   cover: supply.Supply,
@@ -136,7 +150,7 @@ fn draw_block(
   facings = outline.dividers.size - 1
   left = outline.dividers[0]
   width = outline.dividers[facings] - left
-  if width == 0 or left + width <= 0 or left >= frame.columns { return }
+  if width == 0 or left + width < 0 or left >= frame.columns { return }
 
   border = if is_selected { Border.selected } else { Border.plain }
   style = Style { ..band_style(cover.band), bold: is_selected }
@@ -162,17 +176,26 @@ fn draw_block(
     }
   }
 
-  if inside == 0 { return }
+  room = widest_part(Span { start: left + 1, end: left + 1 + inside }, frames) else return
+  columns = room.end - room.start
   first_row = if has_lid { outline.top + 1 } else { outline.top }
-  for offset, line in name_lines(starred_name(product), inside, outline.bottom - first_row) {
-    frame.put(left + 1, first_row + offset, line, style)
+  for offset, line in name_lines(starred_name(product), columns, outline.bottom - first_row) {
+    frame.put(room.start, first_row + offset, line, style)
   }
 
   days = cover.days_text()
   labels = ["{facings}× {days}", days, cover.band.mark]
-  if labels.first_where(label => tui.display_width(label) <= inside) is some(label) {
-    frame.put(left + 1, outline.bottom, label, style)
+  if labels.first_where(label => tui.display_width(label) <= columns) is some(label) {
+    frame.put(room.start, outline.bottom, label, style)
   }
+}
+
+// A block's text goes in the frame that shows the most of it, so that no edge cuts a figure in two.
+fn widest_part(inside: Span, frames: [Span]) -> Span? {
+  frames
+    .map(frame => Span { start: max(inside.start, frame.start), end: min(inside.end, frame.end) })
+    .filter(part => part.start < part.end)
+    .max_by(part => part.end - part.start)
 }
 
 // Wraps a name between its words into at most `rows` lines, and cuts off what doesn't fit.

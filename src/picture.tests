@@ -3,7 +3,8 @@ import ./samples { layout_of, shelf }
 fn drawn(layout: Layout, columns: Int, rows: Int, selected: Spot) -> Frame {
   var frame = Frame.new((columns, rows))
   scale = Scale.to_fit(layout, columns, rows)
-  draw(edit frame, layout, scale, scale.corner_for(layout, selected, frame), selected)
+  corner = scale.corner_for(layout, selected, frame)
+  draw(edit frame, layout, scale, corner, selected, [corner.column])
   frame
 }
 

@@ -26,10 +26,15 @@ fn strips(layout: Layout) -> Text {
   rows = layout.bay.height / millimeters_per_row
   least = Scale.to_fit(layout, page_columns, rows)
   scale = Scale.to_fit(layout, least.width().round_up(page_columns), rows)
+  starts = List.filled_by(scale.width().ceil_div(page_columns), index => index * page_columns)
   var text = ""
-  for column in 0..scale.width() by page_columns {
+  for index, column in starts {
+    if starts.size > 1 {
+      text.add("Part {index + 1} of {starts.size}, from the left\n")
+    }
+
     var frame = Frame.new((page_columns, scale.height()))
-    picture.draw(edit frame, layout, scale, Corner { column, row: 0 }, none)
+    picture.draw(edit frame, layout, scale, Corner { column, row: 0 }, none, starts)
     text.add("{frame.text().trim_end()}\n\n")
   }
 

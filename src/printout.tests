@@ -127,10 +127,15 @@ test "a name can't send commands to the terminal or the printer" {
   expect sheet.bytes.all(byte => byte >= ' ' or byte == '\n')
 }
 
-// The rows of each strip of the picture, from the top of the bay to its bottom shelf.
-fn strips_of(sheet: Str) -> List<Str> {
-  paragraphs = sheet.cut_text("Blocks show").0.trim_end().split_text("\n\n").list()
-  paragraphs[1..].map(strip => strip)
+// Each strip of the picture, down to its bottom shelf. A strip may have blank rows.
+fn strips_of(sheet: Str) -> List<Text> {
+  var strips = List<Text>(), strip = ""
+  for line in sheet.cut_text("Blocks show").0.lines()[1..] {
+    strip.add("{line}\n")
+    if line.contains("Shelf 1 at") { strips.push(replace(edit strip, "").trim()) }
+  }
+
+  strips
 }
 
 // What's written in a strip's blocks.

@@ -128,8 +128,8 @@ pub fn Sketch.layout(self, take products: Frozen<Catalog> = catalog()) -> Layout
   layout
 }
 
-// For generated pictures: a bay of up to 5 m with one shelf, and the width, facings and sales of each
-// block to try on it. Each is at least 40 mm wide, and is called "2.5kg".
+// For generated pictures: a bay of up to 5 m with one shelf, and the width, facings and sales of
+// each block to try on it. Each is at least 40 mm wide, and is called "2.5kg".
 pub data WideSketch { width: u8, blocks: List<(u8, u8, u8)> }
 
 pub fn WideSketch.layout(self) -> Layout {

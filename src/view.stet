@@ -87,7 +87,7 @@ fn bay_picture(app: App) {
   ui.canvas((edit frame) => {
     scale = Scale.to_fit(app.layout, frame.columns, frame.rows)
     corner = scale.corner_for(app.layout, app.selected, frame)
-    picture.draw(edit frame, app.layout, scale, corner, app.selected)
+    picture.draw(edit frame, app.layout, scale, corner, app.selected, [corner.column])
   })
 }
 
