@@ -1,6 +1,7 @@
+import ./arrangement { Shelf }
 import ./plan { Plan }
 import ./samples { Sketch, shelf }
-import ./screen { Screen, clear_field, down, escape, up }
+import ./screen { Screen, clear_field, down, escape, page_down, up }
 
 test "a product is found by name, and placed to the right of the selection" {
   var screen = Screen([shelf(100, "M1 O1"), shelf(500)])
@@ -120,4 +121,86 @@ test "a second Enter trades for the same product, though it has moved down the l
   expect screen.blocks() == "B2 T1"
   screen.press("\r")
   expect screen.blocks() == "B3 T1"
+}
+
+// The toilet rolls need a facing from each of the spices, and `shorts` other products run out too.
+fn spice_bay(spices: Int, shorts: Int, name: Str = "Robertsons spice refill box no.") -> Layout {
+  var rows: List<Text> = ["T,Toilet rolls 18 pack,{40 * spices},250,150,2000,1,9,50,3"]
+  var lower = Shelf {
+    fitting: arrangement.standard_fitting(100),
+    blocks: [Block { code: "T", facings: 1 }],
+  }
+
+  var upper = Shelf { fitting: arrangement.standard_fitting(450) }
+  for n in 1..=spices {
+    rows.push("D{n},{name} {n},40,100,50,50,1,0.1,,7")
+    lower.blocks.push(Block { code: "D{n}", facings: 2 })
+  }
+
+  for n in 1..=shorts {
+    rows.push("S{n},Short {n},100,100,50,50,1,20,,7")
+    upper.blocks.push(Block { code: "S{n}", facings: 1 })
+  }
+
+  samples.bay_of(rows, 800, [lower, upper], 120 * spices)
+}
+
+const rolls_gain = "Give Toilet rolls 18 pack a facing on shelf 1: 0.2d! → 0.4d!, refill in 3d."
+
+fn spice_gives(n: Int) -> Text {
+  "Robertsons spice refill box no. {n} gives up 1: 180.0d+ → 90.0d+, refill in 7d."
+}
+
+// The rows inside the box that's open, wherever it is, without any scroll bar.
+fn box_rows(screen: Screen) -> List<Text> {
+  lines = screen.text.lines().map(line => line.char_list())
+  top = screen.text.lines().find_where(line => line.contains("╭ ")) else panic("no box is open")
+  start = lines[top].find_last_where(character => character == '╭') else panic("it has a corner")
+  end = lines[top].find_where(character => character == '╮') else panic("and another")
+  var rows = List<Text>()
+  for line in lines[top + 1..] {
+    if line[start] == '╰' { break }
+    rows.push(line[start + 1..end].map(character => "{character}").join("").replace("┃", "").trim())
+  }
+
+  rows
+}
+
+fn box_words(screen: Screen) -> Text { box_rows(screen).join(" ").words().list().join(" ") }
+
+fn shows_keys(screen: Screen) -> Bool {
+  box_words(screen).ends_with("enter make this trade escape close")
+}
+
+fn read_on_to(edit screen: Screen, sentence: Str) {
+  while not box_words(screen).contains(sentence) {
+    expect shows_keys(screen) and screen.shows("page down read on")
+    shown = screen.text
+    screen.press(page_down)
+    expect screen.text != shown
+  }
+
+  expect shows_keys(screen)
+}
+
+test "all seven donors of a long trade can be read by keys, and then Enter makes it" {
+  var screen = Screen.of(spice_bay(7, 7), each((80, 24), (60, 16)))
+  screen.press("t")
+  read_on_to(edit screen, rolls_gain)
+  for n in 1..=7 { read_on_to(edit screen, spice_gives(n)) }
+  screen.press("\r")
+  expect screen.blocks().starts_with("T2 D11 D21 D31 D41 D51 D61 D71 |")
+}
+
+test "each product's trade starts at its first line" {
+  var screen = Screen.of(spice_bay(7, 7), each((80, 24), (60, 16)))
+  screen.press("t")
+  first = screen.text
+  read_on_to(edit screen, spice_gives(7))
+  screen.press(down)
+  expect box_words(screen).contains("─ Give Short 1 a facing")
+  screen.press(up)
+  expect screen.text == first
+  screen.press(escape)
+  expect screen.app.dialog is none and screen.app.past.is_empty()
 }
