@@ -1,7 +1,7 @@
 import ./arrangement { Shelf }
 import ./plan { Plan }
 import ./samples { Sketch, shelf }
-import ./screen { Screen, clear_field, down, escape, page_down, up }
+import ./screen { Screen, clear_field, down, escape, page_down, page_up, up }
 
 test "a product is found by name, and placed to the right of the selection" {
   var screen = Screen([shelf(100, "M1 O1"), shelf(500)])
@@ -203,4 +203,71 @@ test "each product's trade starts at its first line" {
   expect screen.text == first
   screen.press(escape)
   expect screen.app.dialog is none and screen.app.past.is_empty()
+}
+
+fn screen_size(columns: u8, rows: u8) -> (Int, Int) {
+  (30 + Int(columns) * 13 % 70, 8 + Int(rows) * 7 % 30)
+}
+
+test "all of any trade can be read by keys, and the box says when there's more" (
+  spices: u8,
+  shorts: u8,
+  name_words: u8,
+  columns: u8,
+  rows: u8,
+) {
+  (count, name) = (1 + Int(spices) * 7 % 30, "Spice{" box".repeat(Int(name_words) % 30)}")
+  var screen =
+    Screen.of(spice_bay(count, min(count, Int(shorts) % 12), name), screen_size(columns, rows))
+  gifts = List.filled_by(count, n => "{name} {n + 1} gives up 1: 180.0d+ → 90.0d+, refill in 7d.")
+  trade = "{rolls_gain}{gifts.join("")}".replace(" ", "")
+
+  // Each page has to go on from the part that's been read, with no gap.
+  var read_to = 0
+  screen.press("t")
+  first = screen.text
+  loop {
+    expect shows_keys(screen)
+    below_list = box_words(screen).cut_text("─ ").1 else ""
+    page = below_list.cut_text("enter make").0.cut_text("page ").0.replace(" ", "")
+    while not trade.bytes[read_to..].starts_with(page) { read_to -= 1 }
+    read_to += page.size
+    expect box_words(screen).contains("page down read on") == (read_to < trade.size)
+    if read_to == trade.size { break }
+
+    shown = screen.text
+    screen.press(page_down)
+    expect screen.text != shown
+  }
+
+  if screen.text != first {
+    screen.press(page_up.repeat(trade.size / 10))
+    expect screen.text == first
+  }
+}
+
+test "every step of a refit or the change list can be reached by keys on any screen" (
+  is_refit: Bool,
+  columns: u8,
+  rows: u8,
+) {
+  layout = spice_bay(7, 7)
+  var plan = Plan { bay: layout.bay, last_week: layout.shelves, this_week: layout.shelves }
+  if not is_refit {
+    for edit each in plan.this_week { each.blocks.clear() }
+  }
+
+  // None of the 15 blocks is of a sample product, so a refit takes them all off.
+  var screen = Screen.of_plan(samples.catalog(), plan, screen_size(columns, rows))
+  screen.press("c")
+  var starts = Set<Text>()
+  loop {
+    for row in box_rows(screen) { starts.add(row.cut(' ').0) }
+    shown = screen.text
+    screen.press(down)
+    if screen.text == shown { break }
+  }
+
+  expect every step in 1..=15 { starts.has("{step}.") }
+  expect box_words(screen).cut_text("15. ").1?.contains("wide.") != false
 }
