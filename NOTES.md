@@ -24,6 +24,7 @@ None.
 14. A plan with no backstops gives the same figures, trades, balances and printout as it did before
     there were any, apart from the headings and the blocks' text in a picture of several strips.
 15. Every figure on a printout is whole, and agrees with the product file as it was when I printed.
+16. I can read all of a trade before I make it.
 
 ## Other rules that a user would notice
 - Daily sales are without the members' lift, which the program adds. A member deal is a product whose
@@ -52,6 +53,8 @@ None.
   donors are on that shelf, and the one that would last longest past its refill gives first. It never
   takes a whole block off, even if that product has enough on other shelves. A block that it starts has
   no backstop, whatever the product's other blocks have.
+- Page Up and Down scroll a trade that's too long for its box, and otherwise move through the list of
+  shortages. Enter works whether or not it's all been read. The box needs a screen of 30 by 8.
 - In a balance, "only its lowest block gains or gives" means packages. So a product's higher block is
   widened if it loses a layer, and may be narrowed if it gains one, so long as it holds what it did.
 - Of two balances that move as many shelves as far, the one with the lower shelves is taken, comparing

@@ -39,7 +39,7 @@ Each bay has a folder, where its plan is saved as you work.
 | `x`, then `v` | take the block off, then put it down elsewhere |
 | `u` `d` | move the shelf up or down by 25 mm |
 | `n` `X` `e` | add a shelf, remove it, or edit its depth and weight limit |
-| `t` | see what runs out and who could give up space. Enter makes the trade |
+| `t` | see what runs out and who could give up space. Page Down reads on, and Enter makes the trade |
 | `b` | preview a balance of the whole bay. Enter makes it, and Escape closes it |
 | `c` `p` | see the changes from last week, or save them with the picture as printout.txt |
 | `w` | start a new week from this arrangement |
@@ -174,7 +174,7 @@ started, and that nobody refills halfway through, which the sheet forbids.
 shelves: who is cured, where the shelves go and which blocks give. None of those choices is proved.
 
 **Also only tested:** reading products, and refusing a file that lacks a column; the keys, the picture
-and the printout, and that no strip cuts a figure; that every step can be read on the screen; that a new week keeps its packages; that
+and the printout, and that no strip cuts a figure; that every step and every line of a trade can be read on the screen; that a new week keeps its packages; that
 a saved plan reads back the same; and when it's saved, through undos, signals, a full disk, a power
 cut and a second copy of the program.
 

@@ -1,7 +1,8 @@
 // The boxes that open over the main screen.
+import printf
 import unicode
 import extra/term_ui as ui
-import extra/tui { Style }
+import extra/tui { Run, Style }
 import ./app { App, Notice, Search, ShelfForm }
 import ./arrangement { Block }
 import ./layout { Layout }
@@ -15,19 +16,36 @@ import ./wording
 
 const dim = Style { dim: true }
 
-pub fn show(edit app: App) {
-  if app.waiting_refit is some(changes) { return refitted(edit app, changes) }
+pub data ScreenSize { columns: Size, rows: Size }
+
+const wide_box = 76
+
+// The rows of a box that its border and one line of keys take.
+const frame_rows = 3
+
+pub fn show(edit app: App, screen: ScreenSize) {
+  if app.waiting_refit is some(changes) { return refitted(edit app, changes, screen) }
 
   dialog = app.dialog else return
   match dialog {
     :add_product(search) => add_product(edit app, search)
     :edit_shelf(form) => edit_shelf(edit app, form)
-    :trades(selected) => trade_list(edit app, selected)
+    :trades(selected) => trade_list(edit app, selected, screen)
     :balance(preview) => balance(edit app, copy preview)
-    :changes => change_list(edit app)
+    :changes => change_list(edit app, screen)
     :new_week => new_week(edit app)
     :help => help(edit app)
   }
+}
+
+// The columns inside a wide box, between its borders and margins.
+fn ScreenSize.inside_box(self) -> Size { max(min(@columns, wide_box) - 4, 1) }
+
+fn wrapped(paragraphs: [Text], columns: Size) -> List<Text> {
+  paragraphs.flat_map(paragraph => {
+    rows = tui.wrap([Run { text: printf.replace_control_chars(paragraph) }], columns)
+    rows.map(row => copy row.map(run => run.text).join("").trim_end())
+  })
 }
 
 pub fn notice_text(notice: Notice) {
@@ -119,45 +137,101 @@ fn field(title: Str, edit value: Text) -> Bool {
   is_entered
 }
 
-fn trade_list(edit app: App, selected: Size) {
+const max_listed = 8
+
+fn trade_list(edit app: App, selected: Size, screen: ScreenSize) {
   shortages = supply.shortages(app.layout)
-  ui.dialog("trades", "Running out before the next refill", width: :fixed(76), () => {
-    row = ui.list(
-      "shortages",
-      shortages.size,
-      selected,
-      height: :fixed(min(shortages.size, 8)),
-      index => { product_row(app.layout, shortages[index]) },
-    )
-
-    app.dialog = :trades(row)
-    if shortages.get(row) is some(product) {
-      ui.separator()
-      suggestion(edit app, product)
-    } else {
+  title = "Running out before the next refill"
+  if shortages.is_empty() {
+    return ui.dialog("trades", title, width: :fixed(wide_box), () => {
       ui.text("Everything on the shelves lasts until its refill.")
-    }
+      footer(edit app)
+    })
+  }
 
+  product = shortages[selected]
+  trade = trades.suggest(app.layout, product)
+  sentences = suggestion(app.layout, product, trade)
+  line_count = wrapped(sentences, screen.inside_box()).size
+  listed = min(shortages.size, max_listed)
+  height = min(listed + 1 + line_count + frame_rows, screen.rows)
+  ui.dialog("trades", title, width: :fixed(wide_box), height: :fixed(height), () => {
+    // The keys take their rows first. If the rest is too short, the list shrinks as far as half.
+    ui.with_size((_, rows) => {
+      list_rows = min(listed, max(rows - 1 - line_count, max((rows - 1) / 2, 1)))
+      row = ui.list("shortages", shortages.size, selected, height: :fixed(list_rows), index => {
+        product_row(app.layout, shortages[index])
+      })
+
+      app.dialog = :trades(row)
+      ui.separator()
+
+      // Another product, or the next trade for this one, starts at its first line.
+      ui.component(
+        "{product.code} {app.past.size}",
+        () => pages(sentences, screen.inside_box(), rows - 1 - list_rows),
+      )
+    })
+
+    if trade is some(found) and ui.is_pressed(:enter, help: "make this trade") { app.accept(found) }
     footer(edit app)
   })
 }
 
-fn suggestion(edit app: App, product: Product) {
-  trade = trades.suggest(app.layout, product) else return ui.text(
-    "No shelf can make room for another facing of {product.name} without leaving something else short or taking a whole block off. Try moving a shelf, or choose a block to take off."
-  )
+fn suggestion(layout: Layout, product: Product, found: Trade?) -> List<Text> {
+  trade = found else return [
+    "No shelf can make room for another facing of {product.name} without leaving something else short or taking a whole block off. Try moving a shelf, or choose a block to take off.",
+  ]
 
-  ui.text(
-    "Give {product.name} a facing on shelf {trade.spot.shelf + 1}: {effect(app.layout, trade, product)}."
-  )
-  if trade.gifts.is_empty() { ui.text("There's room already, so nothing has to give.") }
+  var sentences: List<Text> = [
+    "Give {product.name} a facing on shelf {trade.spot.shelf + 1}: {effect(layout, trade, product)}.",
+  ]
+  if trade.gifts.is_empty() {
+    sentences.push("There's room already, so nothing has to give.")
+  }
+
   for gift in trade.gifts {
-    ui.text(
-      "{starred_name(gift.donor)} gives up {gift.facings}: {effect(app.layout, trade, gift.donor)}."
+    sentences.push(
+      "{starred_name(gift.donor)} gives up {gift.facings}: {effect(layout, trade, gift.donor)}."
     )
   }
 
-  if ui.is_pressed(:enter, help: "make this trade") { app.accept(trade) }
+  sentences
+}
+
+// Shows text in this much room. If it doesn't fit, it takes Page Up and Page Down from the list
+// above, and its last row says so.
+fn pages(paragraphs: [Text], columns: Size, rows: Int) {
+  whole = wrapped(paragraphs, columns)
+  if whole.size <= rows {
+    for line in whole { ui.label(line) }
+    return
+  }
+
+  lines = wrapped(paragraphs, columns - 1)  // The scroll bar takes a column.
+  ui.scroll_list("pages", lines.size, takes_focus: false, index => ui.label(lines[index]))
+  (first, end) = ui.visible_items("pages")
+
+  // A page repeats the last line of the one before, so that a sentence of two lines is seen whole.
+  step = max(end - first - 1, 1)
+  ui.intercept_keys(event => {
+    match event {
+      :key(:page_down, _) => ui.scroll_by("pages", step)
+      :key(:page_up, _) => ui.scroll_by("pages", -step)
+      else => return false
+    }
+
+    true
+  })
+
+  var hints = List<Run>()
+  if end < lines.size { hints.extend(key_hint("page down", "read on")) }
+  if first > 0 { hints.extend(key_hint("page up", "go back")) }
+  ui.styled_text(hints, wraps: false)
+}
+
+fn key_hint(key: Str, meaning: Str) -> List<Run> {
+  [Run { text: key }, Run { text: " {meaning}  ", style: dim }]
 }
 
 fn effect(layout: Layout, trade: Trade, product: Product) -> Text {
@@ -168,7 +242,7 @@ fn effect(layout: Layout, trade: Trade, product: Product) -> Text {
 
 fn balance(edit app: App, preview: Frozen<Preview>) {
   height: ui.Length = if preview.shortage_count == 0 { :fit } else { :percent(85) }
-  ui.dialog("balance", "Balance the bay", width: :fixed(76), height: height, () => {
+  ui.dialog("balance", "Balance the bay", width: :fixed(wide_box), height: height, () => {
     preview_view.show(preview.value)
     meaning = if preview.value.cured_count() > 0 { "make this balance" } else { "" }
     if ui.is_pressed(:enter, help: meaning) { app.accept_balance(preview) }
@@ -176,14 +250,13 @@ fn balance(edit app: App, preview: Frozen<Preview>) {
   })
 }
 
-fn change_list(edit app: App) {
+fn change_list(edit app: App, screen: ScreenSize) {
   steps = wording.change_list(app.last_week, app.layout)
-  ui.dialog("changes", "Changes from last week", width: :fixed(76), () => {
+  ui.dialog("changes", "Changes from last week", width: :fixed(wide_box), () => {
     if steps.is_empty() {
       ui.text(wording.no_changes)
     } else {
-      ui.text(wording.how_to_read, style: dim)
-      step_list(steps)
+      step_list(wording.how_to_read, dim, steps, screen)
     }
 
     footer(edit app)
@@ -204,10 +277,10 @@ fn new_week(edit app: App) {
 // else.
 const time_to_notice = 1s
 
-fn refitted(edit app: App, changes: [Text]) {
-  ui.dialog("refitted", "The products have changed", width: :fixed(76), () => {
-    ui.text("The saved plan no longer fits the product file. It would with these changes:")
-    step_list(changes)
+fn refitted(edit app: App, changes: [Text], screen: ScreenSize) {
+  ui.dialog("refitted", "The products have changed", width: :fixed(wide_box), () => {
+    lead = "The saved plan no longer fits the product file. It would with these changes:"
+    step_list(lead, Style {}, changes, screen)
     if ui.is_pressed(:char('y'), help: "accept them") and ui.elapsed() >= time_to_notice {
       app.accept_refit()
     }
@@ -217,11 +290,14 @@ fn refitted(edit app: App, changes: [Text]) {
   })
 }
 
-fn step_list(steps: [Text]) {
+// The list takes the keys that would scroll the box, so it has to fit on the screen.
+fn step_list(lead: Text, lead_style: Style, steps: [Text], screen: ScreenSize) {
+  ui.text(lead, style: lead_style)
+  room = screen.rows - frame_rows - wrapped([lead], screen.inside_box()).size
   ui.scroll_list(
     "steps",
     steps.size,
-    height: :fixed(12),
+    height: :fixed(room.clamp(1, 12)),
     index => ui.text("{index + 1}. {steps[index]}"),
   )
 }

@@ -1,4 +1,4 @@
-import ./arrangement { Shelf }
+import ./arrangement { Bay, Shelf }
 import ./plan { Plan }
 import ./samples { Sketch, shelf }
 import ./screen { Screen, clear_field, down, escape, page_down, page_up, up }
@@ -257,8 +257,9 @@ test "every step of a refit or the change list can be reached by keys on any scr
     for edit each in plan.this_week { each.blocks.clear() }
   }
 
-  // None of the 15 blocks is of a sample product, so a refit takes them all off.
-  var screen = Screen.of_plan(samples.catalog(), plan, screen_size(columns, rows))
+  // None of the 15 blocks is of a listed product, so a refit takes them all off.
+  catalog = samples.catalog_of_rows([samples.cube("X", 1)])
+  var screen = Screen.of_plan(catalog, plan, screen_size(columns, rows))
   screen.press("c")
   var starts = Set<Text>()
   loop {
@@ -270,4 +271,16 @@ test "every step of a refit or the change list can be reached by keys on any scr
 
   expect every step in 1..=15 { starts.has("{step}.") }
   expect box_words(screen).cut_text("15. ").1?.contains("wide.") != false
+}
+
+test "the trade that follows Enter starts at its first line too" {
+  layout = spice_bay(7, 7)
+  var shelves = layout.shelves
+  for edit block in shelves[0].blocks[1..] { block.facings = 3 }
+  plan = Plan { bay: Bay { ..layout.bay, width: 1120 }, last_week: shelves, this_week: shelves }
+  var screen = Screen.of_plan(layout.catalog, plan, (60, 12))
+  screen.press("t{page_down}")
+  expect screen.shows("page up go back")
+  screen.press("\r")
+  expect box_words(screen).contains("─ Give Toilet rolls") and screen.shows("page down read on")
 }

@@ -3,7 +3,7 @@ import extra/term_ui as ui
 import extra/tui { Key, Run, Style }
 import ./app { App, Direction, Search }
 import ./arrangement { Block }
-import ./dialogs
+import ./dialogs { ScreenSize }
 import ./layout { Layout }
 import ./picture { Scale, band_style, starred_name }
 import ./products { Product }
@@ -37,16 +37,18 @@ pub fn show(edit app: App) {
   })
 
   shortages = supply.shortages(app.layout)
-  heading(app.layout, shortages)
-  ui.with_size((columns, _) => ui.row(height: :fill, gap: 1, () => {
-    bay_picture(app)
-    if columns >= min_columns_for_list { shortage_list(app.layout, shortages) }
-  }))
+  ui.with_size((columns, rows) => {
+    heading(app.layout, shortages)
+    ui.row(height: :fill, gap: 1, () => {
+      bay_picture(app)
+      if columns >= min_columns_for_list { shortage_list(app.layout, shortages) }
+    })
 
-  ui.with_size(height: :fixed(2), (columns, _) => details(app, columns))
-  status_line(app)
-  keys(edit app)
-  dialogs.show(edit app)
+    ui.column(height: :fixed(2), () => details(app, columns))
+    status_line(app)
+    keys(edit app)
+    dialogs.show(edit app, ScreenSize { columns, rows })
+  })
 }
 
 fn status_line(app: App) {
