@@ -860,3 +860,17 @@ test "p prints just when the file gives the same products, and then agrees with 
     }
   })
 }
+
+test "two columns of notes are ignored, but a second daily_sales is named" with scenarios {
+  with_demo(() => {
+    sheet = run_command("{arguments} --print")
+    rows = demo_products.utf8_lossy().lines()
+    body = rows[1..].map(row => "{row},,").join("\n")
+    write_file("products.csv", "{rows[0]},Notes,notes\n{body}")
+    expect run_command("{arguments} --print") == sheet
+
+    write_file("products.csv", "{rows[0]},Notes,Daily_Sales\n{body}")
+    expect complaint("--print")
+      == "can't load the products: it has more than one column headed daily_sales"
+  })
+}
