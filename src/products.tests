@@ -118,3 +118,47 @@ test "a damaged file is read or refused, without a panic" (position: u8, byte: u
   bytes[position % bytes.size] = byte
   _ = problem_with(bytes.utf8_lossy())
 }
+
+// Headings that often clash with each other.
+const clashing: List<Text> = [
+  "Notes", "notes", " NOTES", "", " ", "two\nlines", "a,b;\"c\"", "codes",
+]
+
+test "other columns never matter, whatever their headings, and each of the ten that repeats is named" (
+  others: List<(u8, u8, Text?)>,
+  repeats: List<(u8, u8)>,
+  has_repeats: Bool,
+  has_semicolons: Bool,
+) {
+  ten = header.split(',').map(column => copy column)
+  var headings = copy ten, cells = beans_row.split(',').map(cell => copy cell)
+  for (place, choice, drawn) in others {
+    heading = drawn else clashing[choice % clashing.size]
+    if ten.has(column_name(heading)) { continue }
+    headings.insert(place % (cells.size + 1), heading)
+    cells.insert(place % (cells.size + 1), "anything")
+  }
+
+  repeated = if has_repeats { repeats.first_items(3) } else { [] }
+  for (place, column) in repeated {
+    headings.insert(place % (cells.size + 1), " {ten[column % 10].upper_ascii()}")
+    cells.insert(place % (cells.size + 1), "1")
+  }
+
+  separator: csv.Separator = if has_semicolons { ';' } else { ',' }
+  var text = "\n"
+  csv.add_exact_row(edit text, headings, separator)
+  csv.add_exact_row(edit text, cells, separator)
+  if not repeated.is_empty() {
+    named = ten.filter(name => repeated.any(((_, column)) => ten[column % 10] == name))
+    expect columns_named(problem_with(text)).join(" ") == named.join(" ")
+    return
+  }
+
+  expect read_catalog(text) == read_catalog("{header}\n{beans_row}")
+
+  // A mistake is still blamed on the right line.
+  line = text.count("\n") + 1
+  csv.add_exact_row(edit text, cells, separator)
+  expect problem_with(text) == "line {line}: the code B is used twice"
+}
