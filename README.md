@@ -99,8 +99,9 @@ Enter makes it as one change, which one `z` takes back.
 
 ## The product file
 It's CSV in UTF-8, with commas, or with semicolons and decimal commas. Don't group thousands.
-It needs all ten of these columns, in any order, in capitals or not. Other columns are ignored. A file
-that lacks any is refused, with a message that names each one.
+It needs all ten of these columns, in any order, in capitals or not. Other columns are ignored, whatever
+their headings. A file that lacks any of the ten, or has one twice, is refused, with a message that
+names each one.
 
 | Column | |
 |-|-|
@@ -173,7 +174,7 @@ started, and that nobody refills halfway through, which the sheet forbids.
 **Tested against a slow balance,** which tries every set of heights on generated bays of up to four
 shelves: who is cured, where the shelves go and which blocks give. None of those choices is proved.
 
-**Also only tested:** reading products, and refusing a file that lacks a column; the keys, the picture
+**Also only tested:** reading products, and refusing a file that lacks or repeats a column; the keys, the picture
 and the printout, and that no strip cuts a figure; that every step and every line of a trade can be read on the screen; that a new week keeps its packages; that
 a saved plan reads back the same; and when it's saved, through undos, signals, a full disk, a power
 cut and a second copy of the program.

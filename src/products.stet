@@ -47,6 +47,7 @@ pub type Catalog = Map<Text, Product> where every code, product in it { product.
 
 pub type CatalogError =
   | missing_columns(List<Text>)
+  | repeated_columns(List<Text>)
   | no_products
   | repeated_code(line: Int, code: Text)
   | grouped_sales(line: Int)
@@ -55,6 +56,8 @@ pub CatalogError is Shown {
   fn text(self) -> LogLine {
     match self {
       :missing_columns(columns) => system.unquoted_line(missing_columns_text(columns))
+      :repeated_columns(columns) =>
+        system.unquoted_line("it has more than one column headed {listed(columns, "and")}")
       :no_products => "it lists no products"
       :repeated_code(line, code) => "line {line}: the code {code} is used twice"
       :grouped_sales(line) => "daily_sales: write 1500 or 1,5 and not 1.500, on line {line}"
@@ -77,22 +80,48 @@ fn listed(words: [Text], conjunction: Str) -> Text {
 
 fn column_name(heading: Str) -> Text { unicode.trim(heading).lower_ascii() }
 
-// This reads the first row by itself, since a named reader would stop at a repeated heading.
-fn missing_columns(text: Str, separator: csv.Separator) -> List<Text> {
+// Another column's heading can mislead the library's guess, so the ten headings have the last word.
+fn separator_of(text: Str) -> csv.Separator {
+  choices: List<csv.Separator> = [csv.guess_separator(text), ',', ';', '\t', '|']
+  best = choices.max_by(separator => {
+    var reader = csv.reader(text, separator)
+    _ = reader.next() catch _ { return 0 }
+    csv.column_names<Product>()
+      .count(column => reader.row.any(heading => column_name(heading) == column))
+  })
+
+  best else panic("there are choices")
+}
+
+// Checks that each of the ten columns is there once, and returns the file with just their headings.
+// The others are left blank, since a named reader would stop at one that's repeated.
+fn with_own_headings(text: Str, separator: csv.Separator) -> Text {
   var reader = csv.reader(text, separator)
   _ = reader.next()
-  found = reader.row.map(heading => column_name(heading))
-  csv.column_names<Product>().filter(column => not found.has(column))
+  (wanted, found) = (csv.column_names<Product>(), reader.row.map(heading => column_name(heading)))
+  missing = wanted.filter(column => not found.has(column))
+  if not missing.is_empty() { fail CatalogError.missing_columns(missing) }
+
+  repeated = wanted.filter(column => found.count(name => name == column) > 1)
+  if not repeated.is_empty() { fail CatalogError.repeated_columns(repeated) }
+
+  // A heading may have line breaks. Blank lines take their place, so that every row keeps its line.
+  last_line = reader.line + reader.row.sum(heading => heading.count("\n"))
+  var rows = text, rewritten = "\n".repeat(last_line - 1)
+  for _ in 0..last_line { rows = rows.cut('\n').1 else "" }
+  csv.add_exact_row(
+    edit rewritten,
+    found.map(name => if wanted.has(name) { name } else { "" }),
+    separator,
+  )
+  rewritten + rows
 }
 
 // A spreadsheet that's set up for South Africa writes semicolons between cells, and 12,5 for 12.5.
 pub fn read_catalog(text: Str) -> Catalog {
-  separator = csv.guess_separator(text)
-  missing = missing_columns(text, separator)
-  if not missing.is_empty() { fail CatalogError.missing_columns(missing) }
-
-  var reader = csv.named_reader(text, separator), catalog = Map<Text, Product>()
-  reader.rename_columns(column_name)
+  separator = separator_of(text)
+  headed = with_own_headings(text, separator)
+  var reader = csv.named_reader(headed, separator), catalog = Map<Text, Product>()
   while reader.next() {
     if reader.row.all(cell => cell.is_blank()) { continue }
 

@@ -162,3 +162,8 @@ test "other columns never matter, whatever their headings, and each of the ten t
   csv.add_exact_row(edit text, cells, separator)
   expect problem_with(text) == "line {line}: the code B is used twice"
 }
+
+test "separators in another column's heading don't change how the file is split" {
+  text = "\";\n;\n;a\",{header}\nanything,{beans_row}"
+  expect read_catalog(text) == read_catalog("{header}\n{beans_row}")
+}
