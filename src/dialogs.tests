@@ -223,7 +223,7 @@ test "all of any trade can be read by keys, and the box says when there's more" 
   trade = "{rolls_gain}{gifts.join("")}".replace(" ", "")
 
   // Each page has to go on from the part that's been read, with no gap.
-  var read_to = 0
+  var read_to = 0, turns = 0
   screen.press("t")
   first = screen.text
   loop {
@@ -237,13 +237,12 @@ test "all of any trade can be read by keys, and the box says when there's more" 
 
     shown = screen.text
     screen.press(page_down)
+    turns += 1
     expect screen.text != shown
   }
 
-  if screen.text != first {
-    screen.press(page_up.repeat(trade.size / 10))
-    expect screen.text == first
-  }
+  screen.press(page_up.repeat(turns))
+  expect screen.text == first
 }
 
 test "every step of a refit or the change list can be reached by keys on any screen" (
