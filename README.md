@@ -56,11 +56,12 @@ alone. By your next change or `p`, the last row warns that your work isn't being
 refused. Saving goes on if the plan that was there is put back. A plan that's only removed is written
 again, at the latest when you quit.
 
-Otherwise, when the program ends, it puts your plan in a new file in the bay's folder, such as
-rescued-1.json, and names it. After `q` it exits with 1. To use the rescued plan, close the program and
-put it in place of the other, or give it a folder of its own:
+If the other file is still there when the program ends, your plan goes in a new file beside it, such as
+rescued-1.json, even if you changed nothing. The program names that file, and after `q` exits with 1.
+To use the rescued plan, put it in place of the other while nobody has the bay open, or give it a folder
+of its own:
 
-    mv tmp/bay/plan.json tmp/bay/theirs.json && cp tmp/bay/rescued-1.json tmp/bay/plan.json
+    mv -i tmp/bay/plan.json tmp/bay/theirs.json && cp tmp/bay/rescued-1.json tmp/bay/plan.json
     mkdir tmp/mine && cp tmp/bay/rescued-1.json tmp/mine/plan.json    # or this
 
 If that file can't be written, the plan is printed on the terminal. Copy it into a plan.json.
@@ -174,10 +175,10 @@ started, and that nobody refills halfway through, which the sheet forbids.
 **Tested against a slow balance,** which tries every set of heights on generated bays of up to four
 shelves: who is cured, where the shelves go and which blocks give. None of those choices is proved.
 
-**Also only tested:** reading products, and refusing a file that lacks or repeats a column; the keys, the picture
-and the printout, and that no strip cuts a figure; that every step and every line of a trade can be read on the screen; that a new week keeps its packages; that
-a saved plan reads back the same; and when it's saved, through undos, signals, a full disk, a power
-cut and a second copy of the program.
+**Also only tested:** reading products, and refusing a file that lacks or repeats a column; the keys,
+the picture and the printout, and that no strip cuts a figure; that every step and every line of a trade
+can be read on the screen; that a new week keeps its packages; that a saved plan reads back the same;
+and when it's saved, through undos, signals, a full disk, a power cut and a second copy of the program.
 
 **Checked as it runs:** indexes and arithmetic that the compiler couldn't prove safe. The proofs are
 about calls that return, so they don't rule out a panic from one of those checks.

@@ -1,4 +1,6 @@
 # Reviews
+The three bugs below have since been fixed, and so have the questions on a corrected product file and
+on a wide bay's printout. On the other questions, the owner has decided that the program stays as it is.
 
 ## 2027-01-08, of commit 2c9c0c9
 I ran the built program on a terminal, and tried:
