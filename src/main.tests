@@ -1,63 +1,18 @@
-// These tests run the real main on a simulated machine, where waiting takes no time.
 import sim
 import system { FakeDisk }
 import tasks
-import extra/tui
 import server/scenarios {
   HostProcess, becomes_true, main_host, read_file, read_file_bytes, remove_file, run_command,
   start_command, write_file,
 }
 import ./arrangement { Shelf }
+import ./demo { demo_plan, demo_products, facings, maize, rice }
+import ./machine {
+  arguments, beans_plan, complaint, narrow_and_save, open, open_with_wrong_products, plan_in, press,
+  refit_question, quit, save_beans, saved_blocks, saved_plan, screen_of, with_demo, with_tool,
+}
 import ./samples { products_file }
 import ./week { Week }
-
-const arguments = "products.csv bay"
-
-fn with_tool(scene: fn()) {
-  scenarios.run(main, autostart: false, files: [("products.csv", products_file)], scene)
-}
-
-fn screen_of(process: HostProcess) -> Text {
-  var pane = tui.Pane.new(80, 24, 0)
-  _ = pane.push(process.terminal_output().bytes)
-  pane.frame(0).text()
-}
-
-// Types the keys, and waits for the screen to show the text.
-fn press(process: HostProcess, keys: Str, expected: Str) {
-  process.type_text(keys)
-  expect becomes_true(2s, () => screen_of(process).contains(expected))
-}
-
-fn open(options: Str = "") -> HostProcess {
-  process = start_command("{arguments} {options}", has_terminal: true)
-  press(process, "", "Shelf 1 at")
-  process
-}
-
-fn quit(process: HostProcess) {
-  process.type_text("q")
-  expect process.wait_for_exit(5s) == 0
-}
-
-// Saves a plan with two facings of beans on the bottom shelf.
-fn save_beans() {
-  process = open()
-  press(process, "abeans\r+", "Beans  2 wide")
-  quit(process)
-}
-
-fn saved_plan() -> Plan {
-  Plan.from_json((read_file("bay/plan.json") else panic("no plan")).bytes) catch e { panic("{e}") }
-}
-
-fn saved_blocks() -> Text { samples.blocks_text(saved_plan().this_week[..1]) }
-
-fn complaint(options: Str = "") -> Text {
-  result = run_command("{arguments} {options}")
-  expect result.exit_code == 1 and result.stdout.is_empty()
-  result.stderr.trim().trim_prefix("shelf_picture: ")
-}
 
 test "the plan is saved at q, and opens as it was left" with scenarios {
   with_tool(() => {
@@ -348,17 +303,6 @@ test "--print doesn't make up a plan, or print one that no longer fits" with sce
   })
 }
 
-const demo_products: [u8] = embed "../demo/products.csv"
-const demo_plan: [u8] = embed "../demo/bay/plan.json"
-
-fn with_demo(scene: fn()) {
-  with_tool(() => {
-    write_file("products.csv", demo_products)
-    write_file("bay/plan.json", demo_plan)
-    scene()
-  })
-}
-
 test "the demo's plan fits its products, and has shortages and changes to show" with scenarios {
   with_demo(() => {
     sheet = run_command("{arguments} --print").stdout
@@ -436,18 +380,7 @@ test "bottles are stacked only if their cell under max_stack is blank" with scen
   })
 }
 
-const question = "The products have changed"
-
 fn saved_block_count() -> Int { saved_plan().this_week.sum(shelf => shelf.blocks.size) }
-
-// Opens the demo with only products 1001 to 2004, and waits until a `y` would count.
-fn open_with_wrong_products() -> HostProcess {
-  write_file("products.csv", demo_products.utf8_lossy().lines()[..10].join("\n"))
-  process = start_command(arguments, has_terminal: true)
-  press(process, "", question)
-  _ = tasks.sleep(1s)
-  process
-}
 
 fn accept_and_save(process: HostProcess) {
   press(process, "y", "? help")
@@ -461,7 +394,7 @@ test "z takes back a refit that's been saved, and asks again" with scenarios {
     asked = screen_of(process)
     accept_and_save(process)
 
-    press(process, "z", question)
+    press(process, "z", refit_question)
     expect screen_of(process) == asked
     press(process, "\x1b[F", "14. Shelf")
     expect not screen_of(process).contains("15. Shelf")
@@ -487,8 +420,8 @@ test "a refit is undone after the changes that followed it, and then z does noth
     expect becomes_true(1s, () => saved_plan().last_packages.size == 22)
     press(process, "", "Maize meal 5 kg  1 wide")
     press(process, "z", "Maize meal 5 kg  2 wide")
-    expect not screen_of(process).contains(question)
-    press(process, "z", question)
+    expect not screen_of(process).contains(refit_question)
+    press(process, "z", refit_question)
 
     process.type_text("z")
     _ = tasks.sleep(1s)
@@ -502,7 +435,7 @@ test "a refit that was undone can be accepted again" with scenarios {
   with_demo(() => {
     process = open_with_wrong_products()
     press(process, "y", "? help")
-    press(process, "z", question)
+    press(process, "z", refit_question)
     process.type_text("y")
     quit(process)
     expect saved_block_count() == 9
@@ -517,7 +450,7 @@ test "an old plan that can't be written back is reported, and tried again or pri
     accept_and_save(process)
     main_host().edit_disk(disk => disk.free_bytes = 0)
     press(process, "z", "Not saved")
-    expect screen_of(process).contains(question) and saved_block_count() == 9
+    expect screen_of(process).contains(refit_question) and saved_block_count() == 9
 
     if each(true, false) {
       main_host().edit_disk(disk => disk.free_bytes = 1 << 20)
@@ -534,7 +467,7 @@ test "nothing is printed once a refit has been undone" with scenarios {
   with_demo(() => {
     process = open_with_wrong_products()
     accept_and_save(process)
-    press(process, "zp", question)
+    press(process, "zp", refit_question)
     _ = tasks.sleep(1s)
     expect complaint("--print") == "the plan no longer fits the products. Open it to see why"
     process.type_text("p")
@@ -544,22 +477,6 @@ test "nothing is printed once a refit has been undone" with scenarios {
 }
 
 const replaced_warning = "Not saved: the saved plan has been replaced"
-
-fn plan_in(path: Str) -> Plan {
-  Plan.from_json(read_file_bytes(path) else panic("no {path}")) catch e { panic("{e}") }
-}
-
-fn facings(plan: Plan, code: Str) -> Int {
-  plan.this_week.sum(shelf => shelf.blocks.filter(b => b.code == code).sum(b => b.facings))
-}
-
-const maize = "1001"
-const rice = "1005"
-
-fn narrow_and_save(process: HostProcess) {
-  press(process, "-", "Maize meal 5 kg  1 wide")
-  _ = tasks.sleep(1s)
-}
 
 // Quits, and returns the plan in the new file, which the program has to name.
 fn quit_to(process: HostProcess, rescued: Str) -> Plan {
@@ -644,10 +561,6 @@ table Exit  | keys: Str | code: Int | code_after_rescue: Int {
   quit      | "q"       | 0         | 1
   interrupt | "\x03"    | 130       | 130
   hang_up   | ""        | 129       | 129
-}
-
-fn beans_plan(count: Int) -> Text {
-  Plan { ..Plan(samples.bay), this_week: [samples.shelf(100, "B{count}")] }.to_json()
 }
 
 test "whatever happens to the file, neither my plan nor one that's put in its place is lost" (

@@ -1,9 +1,10 @@
 import ./arrangement { Fitting, Shelf }
 import ./balance_model { crowded_bay }
+import ./demo { demo_plan }
 import ./layout { Layout }
 import ./plan { Plan }
 import ./samples { bay_of, cube, shelf }
-import ./screen { Screen, demo, demo_plan, down, escape }
+import ./screen { Screen, down, escape }
 
 // Scrolls down until the dialog has these words, and returns false if it never does.
 fn scrolls_to(edit screen: Screen, words: Str) -> Bool {
@@ -17,7 +18,7 @@ fn scrolls_to(edit screen: Screen, words: Str) -> Bool {
 }
 
 test "the demo's preview shows five cures, and what still runs out" {
-  var screen = demo()
+  var screen = Screen.demo()
   screen.press("b")
   expected = """
     Cures 5 of 7 shortages, and moves no shelf.
@@ -40,7 +41,7 @@ test "the demo's preview shows five cures, and what still runs out" {
 }
 
 test "Escape leaves the plan alone, and no key can change it under the preview" {
-  var screen = demo()
+  var screen = Screen.demo()
   screen.press("-b+-xuKzwyb")
   expect screen.shows("Cures") and screen.app.past.size == 1
   screen.press(escape)
@@ -50,13 +51,14 @@ test "Escape leaves the plan alone, and no key can change it under the preview" 
 }
 
 test "a second balance of the demo cures nothing, and one z takes back the first" {
-  var screen = demo()
+  var screen = Screen.demo()
   screen.press("b\r")
   expect screen.shows("2 running out") and screen.shows("The bay is balanced.")
   screen.press("b")
   expect screen.shows("Nothing can be cured.")
   screen.press("\rz")
-  expect screen.app.plan_to_save() == Plan.from_json(demo_plan) and screen.text == demo().text
+  expect screen.app.plan_to_save() == Plan.from_json(demo_plan)
+    and screen.text == Screen.demo().text
 }
 
 test "where there's nothing to cure it says why, and Enter leaves nothing to undo" {
@@ -122,7 +124,7 @@ test "the largest figures can be read beside the longest names, and so can the n
 }
 
 test "the preview can be drawn on a screen of any size" (columns: u8, rows: u8) {
-  var screen = demo((Int(columns), Int(rows)))
+  var screen = Screen.demo((Int(columns), Int(rows)))
   screen.press("b{down}")
 }
 

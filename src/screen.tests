@@ -2,6 +2,7 @@
 import extra/term_ui as ui
 import ./app { App }
 import ./arrangement { Shelf }
+import ./demo { demo_plan, demo_products }
 import ./layout { Layout }
 import ./plan { Plan }
 import ./products { Catalog }
@@ -39,10 +40,7 @@ pub fn Screen.of_plan(catalog: Frozen<Catalog>, plan: Plan, size: (Int, Int) = (
   screen
 }
 
-const demo_products: [u8] = embed "../demo/products.csv"
-pub const demo_plan: [u8] = embed "../demo/bay/plan.json"
-
-pub fn demo(size: (Int, Int) = (80, 24)) -> Screen {
+pub fn Screen.demo(size: (Int, Int) = (80, 24)) -> Screen {
   plan = Plan.from_json(demo_plan) catch e { panic("{e}") }
   Screen.of_plan(samples.catalog_of(demo_products.utf8_lossy()), plan, size)
 }

@@ -1,6 +1,7 @@
+import ./demo { demo_plan }
 import ./plan { Plan }
 import ./samples { Sketch, shelf }
-import ./screen { Screen, clear_field, demo, demo_plan, down, left, right, up }
+import ./screen { Screen, clear_field, down, left, right, up }
 
 fn sample(size: (Int, Int) = (80, 24)) -> Screen {
   Screen([shelf(100, "M2 O1 B1"), shelf(500, "B4 T1"), shelf(800)], size)
@@ -169,7 +170,7 @@ const to_jam = "kkllll"
 const to_curry = "kkkkhhhl"
 
 test "a backstop behind the demo's jam leaves the weight for more pilchards" {
-  var screen = demo()
+  var screen = Screen.demo()
   screen.press(to_jam)
   expect screen.shows("jam 450 g  3 wide × 6 deep × 2 high = 36") and screen.shows("76.8 of 80 kg")
   screen.press("hhhh+")
@@ -187,7 +188,7 @@ test "a backstop behind the demo's jam leaves the weight for more pilchards" {
 }
 
 test "[ stops at one row, and one z takes back each" {
-  var screen = demo()
+  var screen = Screen.demo()
   screen.press("{to_jam}[[[[[")
   expect screen.shows("3 wide × 1 deep × 2 high = 6 (backstop)")
   screen.press("[")
@@ -197,7 +198,7 @@ test "[ stops at one row, and one z takes back each" {
 }
 
 test "] allows one more row, and takes the backstop out at the last" {
-  var screen = demo()
+  var screen = Screen.demo()
   screen.press("{to_jam}[[]")
   expect screen.shows("5 deep × 2 high = 30 (backstop)")
   screen.press("]")
@@ -210,7 +211,7 @@ test "] allows one more row, and takes the backstop out at the last" {
 
 test "a backstop stays when its block is put down or its shelf deepened, and a new block has none" {
   curry = "Curry powder 100 g  3 wide × 6 deep × 1 high = 18 (backstop)"
-  var screen = demo()
+  var screen = Screen.demo()
   screen.press("{to_curry}[[[[[[")
   expect screen.shows(curry) and screen.shows(" 9.0d ")
   screen.press("xv")
