@@ -70,7 +70,7 @@ test "where there's no trade, it allows that a whole block could go" {
   // Tea has plenty on the lower shelf, so its one facing on the upper could go to the beans.
   var screen = Screen([shelf(100, "T6", 3), shelf(205), shelf(240, "T1 B1", 4), shelf(365, "", 1)])
   screen.press("t")
-  expect screen.dialog_words().contains(
+  expect screen.box_words().contains(
     "another facing of Beans without leaving something else short or taking a whole block off."
   )
 }
@@ -96,11 +96,7 @@ test "every step of the change list can be read in full on the screen" (
   screen.app = App(samples.catalog(), plan)
   screen.press("c")
   for index, step in wording.change_list(screen.app.last_week, screen.app.layout) {
-    while not screen.dialog_words().contains(" {index + 1}. {step}") {
-      shown = screen.text
-      screen.press(down)
-      expect screen.text != shown
-    }
+    screen.scroll_to(" {index + 1}. {step}")
   }
 }
 
@@ -151,34 +147,15 @@ fn spice_gives(n: Int) -> Text {
   "Robertsons spice refill box no. {n} gives up 1: 180.0d+ → 90.0d+, refill in 7d."
 }
 
-// The rows inside the box that's open, wherever it is, without any scroll bar.
-fn box_rows(screen: Screen) -> List<Text> {
-  lines = screen.text.lines().map(line => line.char_list())
-  top = screen.text.lines().find_where(line => line.contains("╭ ")) else panic("no box is open")
-  start = lines[top].find_last_where(character => character == '╭') else panic("it has a corner")
-  end = lines[top].find_where(character => character == '╮') else panic("and another")
-  var rows = List<Text>()
-  for line in lines[top + 1..] {
-    if line[start] == '╰' { break }
-    rows.push(line[start + 1..end].map(character => "{character}").join("").replace("┃", "").trim())
-  }
-
-  rows
-}
-
-fn box_words(screen: Screen) -> Text { box_rows(screen).join(" ").words().list().join(" ") }
-
 fn shows_keys(screen: Screen) -> Bool {
-  box_words(screen).ends_with("enter make this trade escape close")
+  screen.box_words().ends_with("enter make this trade escape close")
 }
 
+// Pages through a trade, with its keys in view all the way.
 fn read_on_to(edit screen: Screen, sentence: Str) {
-  while not box_words(screen).contains(sentence) {
-    expect shows_keys(screen) and screen.shows("page down read on")
-    shown = screen.text
-    screen.press(page_down)
-    expect screen.text != shown
-  }
+  screen.scroll_to(sentence, page_down, page => {
+    expect shows_keys(page) and page.shows("page down read on")
+  })
 
   expect shows_keys(screen)
 }
@@ -198,7 +175,7 @@ test "each product's trade starts at its first line" {
   first = screen.text
   read_on_to(edit screen, spice_gives(7))
   screen.press(down)
-  expect box_words(screen).contains("─ Give Short 1 a facing")
+  expect screen.box_words().contains("─ Give Short 1 a facing")
   screen.press(up)
   expect screen.text == first
   screen.press(escape)
@@ -228,17 +205,15 @@ test "all of any trade can be read by keys, and the box says when there's more" 
   first = screen.text
   loop {
     expect shows_keys(screen)
-    below_list = box_words(screen).cut_text("─ ").1 else ""
+    below_list = screen.box_words().cut_text("─ ").1 else ""
     page = below_list.cut_text("enter make").0.cut_text("page ").0.replace(" ", "")
     while not trade.bytes[read_to..].starts_with(page) { read_to -= 1 }
     read_to += page.size
-    expect box_words(screen).contains("page down read on") == (read_to < trade.size)
+    expect screen.box_words().contains("page down read on") == (read_to < trade.size)
     if read_to == trade.size { break }
 
-    shown = screen.text
-    screen.press(page_down)
+    expect screen.scroll(page_down)
     turns += 1
-    expect screen.text != shown
   }
 
   screen.press(page_up.repeat(turns))
@@ -262,14 +237,12 @@ test "every step of a refit or the change list can be reached by keys on any scr
   screen.press("c")
   var starts = Set<Text>()
   loop {
-    for row in box_rows(screen) { starts.add(row.cut(' ').0) }
-    shown = screen.text
-    screen.press(down)
-    if screen.text == shown { break }
+    for row in screen.box_rows() { starts.add(row.cut(' ').0) }
+    if not screen.scroll(down) { break }
   }
 
   expect every step in 1..=15 { starts.has("{step}.") }
-  expect box_words(screen).cut_text("15. ").1?.contains("wide.") != false
+  expect screen.box_words().cut_text("15. ").1?.contains("wide.") != false
 }
 
 test "the trade that follows Enter starts at its first line too" {
@@ -281,5 +254,5 @@ test "the trade that follows Enter starts at its first line too" {
   screen.press("t{page_down}")
   expect screen.shows("page up go back")
   screen.press("\r")
-  expect box_words(screen).contains("─ Give Toilet rolls") and screen.shows("page down read on")
+  expect screen.box_words().contains("─ Give Toilet rolls") and screen.shows("page down read on")
 }

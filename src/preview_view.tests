@@ -6,17 +6,6 @@ import ./plan { Plan }
 import ./samples { bay_of, cube, shelf }
 import ./screen { Screen, down, escape }
 
-// Scrolls down until the dialog has these words, and returns false if it never does.
-fn scrolls_to(edit screen: Screen, words: Str) -> Bool {
-  while not screen.dialog_words().contains(words) {
-    shown = screen.text
-    screen.press(down)
-    if screen.text == shown { return false }
-  }
-
-  true
-}
-
 test "the demo's preview shows five cures, and what still runs out" {
   var screen = Screen.demo()
   screen.press("b")
@@ -37,7 +26,7 @@ test "the demo's preview shows five cures, and what still runs out" {
     enter make this balance
     """
 
-  expect screen.dialog_words().contains(expected.replace("\n", " "))
+  expect screen.box_words().contains(expected.replace("\n", " "))
 }
 
 test "Escape leaves the plan alone, and no key can change it under the preview" {
@@ -75,7 +64,7 @@ test "where there's nothing to cure it says why, and Enter leaves nothing to und
 
   var screen = Screen.of(bay_of(rows, 700, [shelf(100, "A2 B2", 80), shelf(300, "C4", 80)]))
   screen.press("b")
-  expect screen.dialog_words().contains(words)
+  expect screen.box_words().contains(words)
   screen.press("\rz")
   expect screen.shows("There's nothing to undo.")
 }
@@ -85,7 +74,7 @@ test "a product on several shelves shows each block, since its totals may not ch
   rows = [cube("A", 24), cube("C", 16)]
   var screen = Screen.of(bay_of(rows, 500, [shelf(100, "A2 C2"), shelf(300, "C1")]))
   screen.press("b")
-  expect screen.dialog_words()
+  expect screen.box_words()
     .contains("C 3 → 3 facings 1.0d~ → 1.0d~ its blocks, from the bottom up: 2 + 1 → 1 + 2")
 }
 
@@ -119,7 +108,7 @@ test "the largest figures can be read beside the longest names, and so can the n
     "holds 500000, needs 36865000000",
     "third",
   ] {
-    expect scrolls_to(edit screen, words)
+    screen.scroll_to(words)
   }
 }
 
@@ -163,9 +152,9 @@ test "Enter makes all that the preview showed, and nothing else" (seed: u32) {
   before = crowded_bay(seed)
   var screen = Screen.of(before, (80, 40))
   screen.press("b")
-  words = screen.dialog_words()
-  from_title = words.cut_text("Balance the bay").1 else panic("the preview is open")
-  (shown, _) = from_title.cut_text("escape close")
+  expect screen.shows("Balance the bay")
+  words = screen.box_words()
+  (shown, _) = words.cut_text("escape close")
   screen.press("\r")
 
   after = screen.app.layout

@@ -1,5 +1,6 @@
 // Runs the view with no terminal, for the tests of each screen.
 import extra/term_ui as ui
+import extra/tui
 import ./app { App }
 import ./arrangement { Shelf }
 import ./demo { demo_plan, demo_products }
@@ -53,15 +54,58 @@ pub fn Screen.press(edit self, keys: Str) {
 
 pub fn Screen.shows(self, text: Str) -> Bool { @text.contains(text) }
 
-// The words inside a dialog that's 76 columns wide, unwrapped and without the scroll bar.
-pub fn Screen.dialog_words(self) -> Text {
-  var text = ""
-  for line in @text.lines() {
-    for character in line.pad_end(80).char_list()[3..76] { text.push_char(character) }
-    text.push(' ')
+// What's in each column of a line. A wide character leaves its second column empty.
+fn columns_of(line: Str) -> List<Text> {
+  var columns = List<Text>()
+  for character in line.chars {
+    columns.push("{character}")
+    if tui.display_width("{character}") == 2 { columns.push("") }
   }
 
-  text.replace("┃", " ").words().list().join(" ")
+  columns
+}
+
+// The rows inside the box that's open, wherever it is, without any scroll bar.
+pub fn Screen.box_rows(self) -> List<Text> {
+  lines = @text.lines()
+  top = lines.find_where(line => line.contains("╭ ")) else panic("no box is open")
+  lid = columns_of(lines[top])
+  start = lid.find_last_where(column => column == "╭") else panic("it has a corner")
+  end = lid.find_where(column => column == "╮") else panic("and another")
+  var rows = List<Text>()
+  for line in lines[top + 1..] {
+    columns = columns_of(line)
+    if columns[start] == "╰" { break }
+    rows.push(columns[start + 1..end].join("").replace("┃", "").trim())
+  }
+
+  rows
+}
+
+// The words inside the box that's open, unwrapped.
+pub fn Screen.box_words(self) -> Text { @box_rows().join(" ").words().list().join(" ") }
+
+// Presses a key, and returns whether that changed the screen.
+pub fn Screen.scroll(edit self, key: Str) -> Bool {
+  shown = @text
+  @press(key)
+  @text != shown
+}
+
+pub fn check_nothing(_screen: Screen) {}
+
+// Scrolls until the box has these words, and fails the test if it never does. `on_the_way` checks
+// each screen that doesn't have them yet.
+pub fn Screen.scroll_to(
+  edit self,
+  words: Str,
+  key: Str = down,
+  on_the_way: fn(Screen) = check_nothing,
+) {
+  while not @box_words().contains(words) {
+    on_the_way(self)
+    expect @scroll(key)
+  }
 }
 
 pub fn Screen.blocks(self) -> Text { samples.blocks_text(@app.layout.shelves) }

@@ -1,15 +1,11 @@
 #!/usr/bin/env python3
 """Times the preview of a balance on a real terminal, in a crowded bay and in the largest one."""
-import fcntl
 import json
 import os
-import pty
 import random
-import select
-import struct
-import subprocess
-import termios
 import time
+
+from program import Program
 
 
 def write_bay(folder, shelf_count, block_count):
@@ -40,12 +36,9 @@ def write_bay(folder, shelf_count, block_count):
         json.dump({"bay": bay, "last_week": shelves, "this_week": shelves}, file)
 
 
-def seconds_until(terminal, keys, text):
-    start, output = time.monotonic(), b""
-    os.write(terminal, keys)
-    while text not in output:
-        assert select.select([terminal], [], [], 30)[0], f"it didn't show {text}, but {output}"
-        output += os.read(terminal, 65536)
+def seconds_until(program, keys, text):
+    start = time.monotonic()
+    program.press(keys, text)
     return time.monotonic() - start
 
 
@@ -53,18 +46,10 @@ def balance(shelf_count, block_count):
     """Returns the seconds until the preview, and those to scroll it 50 times and make it."""
     folder = f"bay{shelf_count}"
     write_bay(folder, shelf_count, block_count)
-    terminal, device = pty.openpty()
-    fcntl.ioctl(device, termios.TIOCSWINSZ, struct.pack("4H", 24, 80, 0, 0))
-    command = [os.environ["PROGRAM"], f"{folder}/products.csv", folder]
-    environment = {**os.environ, "TERM": "xterm"}
-    program = subprocess.Popen(command, stdin=device, stdout=device, env=environment)
-    try:
-        seconds_until(terminal, b"", b"quit")
-        preview = seconds_until(terminal, b"b", b"Cures")
-        scrolling = seconds_until(terminal, b"\x1b[B" * 50 + b"\r", b"balanced.")
-    finally:
-        program.kill()
-        program.wait()
+    with Program(f"{folder}/products.csv", folder) as program:
+        program.press(b"", b"quit")
+        preview = seconds_until(program, b"b", b"Cures")
+        scrolling = seconds_until(program, b"\x1b[B" * 50 + b"\r", b"balanced.")
     print(f"{shelf_count * block_count} blocks: {preview:.3f} s, then {scrolling:.3f} s to scroll")
     return preview, scrolling
 

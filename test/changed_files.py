@@ -1,47 +1,16 @@
 #!/usr/bin/env python3
 """Changes the program's files while it runs, in ways that a simulated disk can't."""
-import fcntl
 import json
 import os
-import pty
-import select
 import shutil
-import struct
-import subprocess
-import termios
 import threading
+
+from program import Program
 
 PRODUCTS = """\
 code,name,width_mm,height_mm,depth_mm,weight_g,max_stack,daily_sales,member_lift_percent,refill_days
 B,Beans,100,100,100,500,,10,,3
 """
-
-
-class Program:
-    def __init__(self, products, folder):
-        self.terminal, device = pty.openpty()
-        fcntl.ioctl(device, termios.TIOCSWINSZ, struct.pack("4H", 24, 80, 0, 0))
-        self.process = subprocess.Popen(
-            [os.environ["PROGRAM"], products, folder],
-            stdin=device,
-            stdout=device,
-            stderr=device,
-            env={**os.environ, "TERM": "xterm"},
-        )
-
-    def __enter__(self):
-        return self
-
-    def __exit__(self, *_):
-        self.process.kill()
-        self.process.wait()
-
-    def press(self, keys, text):
-        os.write(self.terminal, keys)
-        output = b""
-        while text not in output:
-            assert select.select([self.terminal], [], [], 20)[0], f"no {text} in {output}"
-            output += os.read(self.terminal, 65536)
 
 
 def beans_in(path):
