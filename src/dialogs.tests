@@ -37,6 +37,15 @@ test "a shelf's depth and limit are set together, if what's on it still fits" {
   expect screen.app.dialog is none and screen.shows("60.0 of 60 kg") and screen.shows("6 deep")
 }
 
+test "a depth that's out of range leaves the box open, and nothing to undo" {
+  var screen = Screen.demo()
+  screen.press("e{clear_field}{each(0, 10001)}\r")
+  expect screen.box_words().contains("The depth has to be 1 to 10000 mm.")
+  screen.press(escape)
+  screen.press("z")
+  expect screen.shows("There's nothing to undo.")
+}
+
 test "? lists the keys" {
   var screen = Screen([shelf(100)])
   screen.press("?")

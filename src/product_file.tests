@@ -3,13 +3,21 @@ import io
 import tasks
 import server/scenarios { main_host, read_file, remove_file, run_command, write_file }
 import ./arrangement { Bay, Shelf }
-import ./demo { demo_products, facings, maize }
+import ./demo { demo_products, facings, maize, with_heavier_jam }
 import ./machine {
   arguments, beans_plan, complaint, narrow_and_save, open, press, saved_blocks, saved_plan,
   screen_of, with_demo, with_tool,
 }
 import ./plan { Plan }
 import ./samples { products_file }
+
+test "tabs or bars in place of commas give the same sheet" with scenarios {
+  with_demo(() => {
+    sheet = run_command("{arguments} --print")
+    write_file("products.csv", demo_products.replace(",", each("\t", "|")))
+    expect sheet.exit_code == 0 and run_command("{arguments} --print") == sheet
+  })
+}
 
 test "no sheet is printed if the lift's heading is misspelled" with scenarios {
   with_demo(() => {
@@ -63,8 +71,6 @@ test "two columns of notes are ignored, but a second daily_sales is named" with 
   })
 }
 
-const demo_jam = "Apricot jam 450 g,75,100,75,500"
-
 test "p is refused while the jam's weight is corrected, or the product file is gone"
     with scenarios {
   with_demo(() => {
@@ -72,7 +78,7 @@ test "p is refused while the jam's weight is corrected, or the product file is g
     press(process, "p", "ready to print")
     first = read_file("bay/printout.txt")
 
-    write_file("products.csv", demo_products.replace(demo_jam, demo_jam.replace("500", "900")))
+    write_file("products.csv", with_heavier_jam())
     narrow_and_save(process)
     press(process, "p", "Not printed: the product file has changed. Quit and open the plan again.")
     expect read_file("bay/printout.txt") == first and facings(saved_plan(), maize) == 1

@@ -5,7 +5,7 @@ import tasks
 import server/scenarios {
   HostProcess, main_host, read_file, read_file_bytes, remove_file, run_command, write_file,
 }
-import ./demo { demo_plan, facings, maize, rice }
+import ./demo { demo_plan, facings, maize, rice, with_heavier_jam }
 import ./machine {
   arguments, beans_plan, narrow_and_save, open, open_with_wrong_products, plan_in, press, quit,
   saved_blocks, saved_plan, screen_of, with_demo, with_tool,
@@ -36,6 +36,21 @@ test "a restored backup is left alone, and my plan goes in a new file each time"
     }
 
     expect read_file("bay/rescued-1.json") == first
+  })
+}
+
+test "a rescue takes the first free name, and p gives both reasons that it can't print"
+    with scenarios {
+  with_demo(() => {
+    write_file("bay/rescued-1.json", "first")
+    write_file("bay/rescued-3.json", "third")
+    process = open()
+    write_file("bay/plan.json", beans_plan(1))
+    write_file("products.csv", with_heavier_jam())
+    press(process, "p", "Not printed: the product file has changed.")
+    expect screen_of(process).contains(replaced_warning) and read_file("bay/printout.txt") is none
+    expect quit_to(process, "bay/rescued-2.json") == Plan.from_json(demo_plan)
+    expect read_file("bay/rescued-1.json") == "first" and read_file("bay/rescued-3.json") == "third"
   })
 }
 
@@ -117,6 +132,18 @@ test "an exact copy of the saved plan is no replacement" with scenarios {
     expect not process.terminal_output().contains("Not saved")
     expect facings(saved_plan(), maize) == 1 and read_file("bay/rescued-1.json") is none
     expect read_file("bay/printout.txt") == run_command("{arguments} --print").stdout
+  })
+}
+
+test "nor is the same plan on one line, which is left as it is" with scenarios {
+  with_demo(() => {
+    process = open()
+    one_line = demo_plan.replace("\n", "")
+    write_file("bay/plan.json", one_line)
+    press(process, "p", "ready to print")
+    quit(process)
+    expect not process.terminal_output().contains("Not saved")
+    expect read_file("bay/rescued-1.json") is none and read_file_bytes("bay/plan.json") == one_line
   })
 }
 

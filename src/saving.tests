@@ -1,9 +1,10 @@
 // When the running program saves its plan, and what it does if a save fails.
 import tasks
 import server/scenarios { becomes_true, main_host, run_command, start_command, write_file }
-import ./demo { demo_plan }
+import ./demo { demo_plan, facings, vinegar }
 import ./machine {
-  arguments, open, press, quit, save_beans, saved_blocks, saved_plan, with_demo, with_tool,
+  arguments, open, press, quit, save_beans, saved_blocks, saved_plan, screen_of, with_demo,
+  with_tool,
 }
 import ./plan { Plan }
 import ./samples { products_file }
@@ -40,6 +41,18 @@ test "a change is saved within a second, even if the program is killed" with sce
     _ = tasks.sleep(1s)
     process.signal(:kill)
     expect saved_blocks() == "B1"
+  })
+}
+
+test "= and Delete can be undone, and then neither is saved" with scenarios {
+  with_demo(() => {
+    process = open()
+    press(process, "kll=", "Brown vinegar 750 ml  3 wide × 6 deep × 1 high = 18")
+    expect screen_of(process).contains("76.7 of 80 kg · 35 mm free")
+    press(process, "\x1b[3~", "62.5 of 80 kg · 260 mm free")
+    process.type_text("zz")
+    quit(process)
+    expect facings(saved_plan(), vinegar) == 2
   })
 }
 
