@@ -12,10 +12,13 @@ import extra/term_ui as ui
 import extra/tui { Style }
 import ./app { App, Notice }
 import ./arrangement { Bay }
+import ./failure { Failure }
 import ./fit
 import ./measures { Millimeters }
+import ./pipes { is_pipe }
 import ./plan { Plan }
 import ./printout { printout }
+import ./product_file { can_be_reread, change_in_products, load_catalog }
 import ./products { Catalog }
 import ./view
 
@@ -57,8 +60,6 @@ claim never uses files except [
 claim never uses printout except [todays_printout]
 claim never uses save_printout except [State.print]
 
-type Failure { message: LogLine }
-
 // Why the plan's file has to be left alone.
 type NotOurs = replaced | unreadable(io.Error)
 
@@ -84,17 +85,6 @@ type State {
 }
 
 fn plan_path(folder: Path) -> Path { "{folder}/plan.json" }
-
-// Reading a pipe or a device uses up what's in it, and may wait for ever.
-fn is_pipe(path: Path) -> Bool {
-  io.stat(path) is some(stat) and stat.kind is not :file | :folder
-}
-
-fn load_catalog(path: Path) -> Catalog {
-  products.read_catalog(io.read_text(path)) catch e {
-    fail Failure { message: "can't load the products: {e}" }
-  }
-}
 
 fn load_plan(folder: Path) -> Plan? {
   bytes = io.read(plan_path(folder)) catch e {
@@ -290,20 +280,6 @@ fn save_printout(folder: Path, app: App) -> Notice {
   :done("Saved {path.display()}, ready to print.")
 }
 
-// Says why, if the file no longer gives these products.
-fn change_in_products(path: Path, catalog: Catalog) -> Text? {
-  claim if result is none { last io.read_text(file, _) returned _ and file == path }
-
-  now = {
-    if is_pipe(path) { fail io.error(path, :not_file) }
-    products.read_catalog(io.read_text(path))
-  } catch e {
-    return "the product file can't be read: {e}"
-  }
-
-  if now == catalog { none } else { "the product file has changed" }
-}
-
 // What `p` does. There's no `products_path` if they came through a pipe.
 fn State.print(edit self, products_path: Path?, folder: Path) {
   // A sheet is saved only once the product file has been read again, and has the sheet's products.
@@ -363,15 +339,12 @@ fn run(options: Options) -> u8 {
   if options.print { return print(options) }
 
   products_path = options.products.path()
-  is_piped = is_pipe(products_path) catch e {
-    fail Failure { message: "can't load the products: {e}" }
-  }
-
+  path_to_reread: Path? = if can_be_reread(products_path) { products_path } else { none }
   catalog = load_catalog(products_path)
   folder = options.folder.path()
   _lock = lock(folder)
   var state = load(options, catalog)
-  ending = run_on_screen(if is_piped { none } else { products_path }, folder, edit state)
+  ending = run_on_screen(path_to_reread, folder, edit state)
 
   is_saved = save_or_rescue(folder, edit state) catch e {
     Console.print(state.app.plan_to_save().to_json())
