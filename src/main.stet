@@ -8,17 +8,17 @@ import system
 import terminal
 import zone
 import extra/term_ui as ui
-import extra/tui { Style }
 import ./app { App, Notice }
 import ./arrangement { Bay }
 import ./failure { Failure }
 import ./fit
 import ./measures { Millimeters }
 import ./plan { Plan }
-import ./plan_file { NotOurs, PlanFile }
+import ./plan_file { PlanFile }
 import ./printout { printout }
 import ./product_file { can_be_reread, change_in_products, load_catalog }
 import ./products { Catalog }
+import ./saving { Saver }
 import ./view
 
 // Places products on a bay of shelves, and shows which will run out before their next refill.
@@ -39,7 +39,6 @@ Options is cli.Cli {
 
 // How long the program has to finish after a signal such as SIGTERM.
 const time_to_stop = 5s
-const save_interval = 250ms
 
 // Nothing else writes or removes a file.
 claim never uses files except [
@@ -59,18 +58,10 @@ claim never uses files except [
 claim never uses printout except [todays_printout]
 claim never uses save_printout except [State.print]
 
-type State {
-  app: App,
-  file: PlanFile,
-  // This is set by a change or a failed save, and stays set until a save works.
-  is_save_due: Bool = false,
-  // Why the last save failed.
-  save_problem: Text? = none,
-}
+type State { app: App, saver: Saver }
 
-fn load(options: Options, take catalog: Catalog) -> State {
-  file = PlanFile.load(options.folder.path())
-  saved = file.saved
+// Opens the saved plan, or else an empty bay of the size that the options give.
+fn open_app(options: Options, take catalog: Catalog, saved: Plan?) -> App {
   bay = Bay {
     width: options.width else saved?.bay.width else 1200,
     height: options.height else saved?.bay.height else 1800,
@@ -83,52 +74,9 @@ fn load(options: Options, take catalog: Catalog) -> State {
     }
   }
 
-  app = App(Frozen.of(catalog), current) catch misfit {
+  App(Frozen.of(catalog), current) catch misfit {
     fail Failure { message: "the shelves don't fit the bay: {system.unquoted_line("{misfit}")}" }
   }
-
-  State { app, file }
-}
-
-// Saves, or else sets the warning. Returns false if the plan's file is no longer the program's own.
-fn State.save_or_warn(edit self, folder: Path) -> Bool {
-  (@is_save_due, @save_problem) = (false, none)
-  @file.save(folder, @app) catch failure {
-    @is_save_due = true
-    @save_problem = match failure {
-      NotOurs(why) => "Not saved: {why}. q puts yours in a new file."
-      io.Error(e) => "Not saved: {e.unquoted()}"
-    }
-
-    return failure is not NotOurs(_)
-  }
-
-  true
-}
-
-// A save that fails is tried again, and shows a warning until it works.
-fn autosave(folder: Path, edit state: State) {
-  if not state.file.is_known_to_hold(state.app.plan_to_save()) { state.is_save_due = true }
-  if state.is_save_due and ui.every("save", save_interval) { _ = state.save_or_warn(folder) }
-
-  if state.save_problem is some(problem) {
-    // The warning has the last row to itself, and floats there so that no dialog can cover it.
-    ui.label("")
-    ui.overlay(:bottom_left, width: :fill, () => {
-      ui.label(problem, style: Style { color: :red, reverse: true })
-    })
-  }
-}
-
-// Returns false if the plan had to go in a new file.
-fn save_or_rescue(folder: Path, edit state: State) -> Bool {
-  state.file.save(folder, state.app) catch NotOurs(why) {
-    path = plan_file.rescue(folder, state.app.plan_to_save())
-    io.print_error("shelf_picture: {why}. It's been left alone, and yours is in {path.display()}")
-    return false
-  }
-
-  true
 }
 
 fn todays_printout(app: App) -> Text {
@@ -162,26 +110,32 @@ fn State.print(edit self, products_path: Path?, folder: Path) {
       or (last products.read_catalog(_) returned now and now == app.layout.catalog.value)
   }
 
-  is_ours = @save_or_warn(folder)
+  @saver.try_to_save(folder, @app)
   if @app.waiting_refit is not none { return }
 
   @app.notice = if products_path is some(path)
       and change_in_products(path, @app.layout.catalog.value) is some(why) {
     :refused("Not printed: {why}. Quit and open the plan again.")
-  } else if is_ours {
-    save_printout(folder, @app)
-  } else {
+  } else if @saver.status is :blocked(_) {
     :refused("Not printed, since your work isn't being saved.")
+  } else {
+    save_printout(folder, @app)
   }
+}
+
+// Draws a frame, and does the printing and saving that its keys call for.
+fn State.show(edit self, products_path: Path?, folder: Path) {
+  view.show(edit @app)
+  if replace(edit @app.is_printout_wanted, false) { @print(products_path, folder) }
+  @saver.autosave(folder, @app)
+  if @saver.status.warning() is some(text) { view.warning(text) }
 }
 
 // Takes over the terminal, runs the view until it ends, and then puts the terminal back.
 fn run_on_screen(products_path: Path?, folder: Path, edit state: State) -> ui.Ending {
   (ending, received) = terminal.full_screen(time_to_stop, screen => with ScreenIo = screen.io() {
     ui.run(edit state, (edit draft, edit provider) => with ui.View = edit provider {
-      view.show(edit draft.app)
-      if replace(edit draft.app.is_printout_wanted, false) { draft.print(products_path, folder) }
-      autosave(folder, edit draft)
+      draft.show(products_path, folder)
     })
   }) catch e {
     fail Failure { message: "can't use the terminal: {e}" }
@@ -196,15 +150,15 @@ fn run_on_screen(products_path: Path?, folder: Path, edit state: State) -> ui.En
 fn print(options: Options) -> u8 {
   claim never uses files except [io.read, io.read_text, zone.local, system.time_zone]
 
-  state = load(options, load_catalog(options.products.path()))
-  if state.file.saved is none { fail Failure { message: "that folder has no plan" } }
-  if state.app.waiting_refit is not none {
+  catalog = load_catalog(options.products.path())
+  file = PlanFile.load(options.folder.path())
+  app = open_app(options, catalog, file.saved)
+  if file.saved is none { fail Failure { message: "that folder has no plan" } }
+  if app.waiting_refit is not none {
     fail Failure { message: "the plan no longer fits the products. Open it to see why" }
   }
 
-  io.write_stdout(todays_printout(state.app)) catch e {
-    fail Failure { message: "can't print: {e}" }
-  }
+  io.write_stdout(todays_printout(app)) catch e { fail Failure { message: "can't print: {e}" } }
 
   0
 }
@@ -217,16 +171,17 @@ fn run(options: Options) -> u8 {
   catalog = load_catalog(products_path)
   folder = options.folder.path()
   _lock = plan_file.lock(folder)
-  var state = load(options, catalog)
+  file = PlanFile.load(folder)
+  var state = State { app: open_app(options, catalog, file.saved), saver: Saver(file) }
   ending = run_on_screen(path_to_reread, folder, edit state)
 
-  is_saved = save_or_rescue(folder, edit state) catch e {
+  outcome = state.saver.finish(folder, state.app) catch e {
     Console.print(state.app.plan_to_save().to_json())
     fail Failure { message: "can't save the plan, so it's printed above: {e}" }
   }
 
   match ending {
-    :quit => if is_saved { 0 } else { 1 }
+    :quit => if outcome is :saved { 0 } else { 1 }
     :interrupted => 130  // as a shell reports Ctrl-C
   }
 }

@@ -51,6 +51,14 @@ pub fn show(edit app: App) {
   })
 }
 
+// A warning has the last row to itself, and floats there so that no dialog can cover it.
+pub fn warning(text: Str) {
+  ui.label("")
+  ui.overlay(:bottom_left, width: :fill, () => {
+    ui.label(text, style: Style { color: :red, reverse: true })
+  })
+}
+
 fn status_line(app: App) {
   if app.dialog is not none or app.waiting_refit is not none { return ui.label("") }
   if app.notice is some(notice) { return dialogs.notice_text(notice) }
