@@ -3,23 +3,20 @@
 // Plans one bay of shelves on the terminal. The plan is saved in FOLDER as it changes.
 import cli
 import io
-import screen_io { ScreenIo }
 import system
-import terminal
 import zone
-import extra/term_ui as ui
-import ./app { App, Notice }
+import ./app { App }
 import ./arrangement { Bay }
 import ./failure { Failure }
-import ./fit
 import ./measures { Millimeters }
 import ./plan { Plan }
 import ./plan_file { PlanFile }
+import ./printing
 import ./printout { printout }
-import ./product_file { can_be_reread, change_in_products, load_catalog }
+import ./product_file { can_be_reread, load_catalog }
 import ./products { Catalog }
 import ./saving { Saver }
-import ./view
+import ./session { Session }
 
 // Places products on a bay of shelves, and shows which will run out before their next refill.
 data Options {
@@ -37,9 +34,6 @@ Options is cli.Cli {
   height as "--height MM"
 }
 
-// How long the program has to finish after a signal such as SIGTERM.
-const time_to_stop = 5s
-
 // Nothing else writes or removes a file.
 claim never uses files except [
   io.read,
@@ -51,14 +45,12 @@ claim never uses files except [
   system.time_zone,
   PlanFile.save,
   plan_file.rescue,
-  save_printout,
+  printing.save_printout,
 ]
 
 // Nothing else makes a sheet to print.
-claim never uses printout except [todays_printout]
-claim never uses save_printout except [State.print]
-
-type State { app: App, saver: Saver }
+claim never uses printout except [printing.todays_printout]
+claim never uses printing.save_printout except [Session.check_and_save_printout]
 
 // Opens the saved plan, or else an empty bay of the size that the options give.
 fn open_app(options: Options, take catalog: Catalog, saved: Plan?) -> App {
@@ -79,104 +71,31 @@ fn open_app(options: Options, take catalog: Catalog, saved: Plan?) -> App {
   }
 }
 
-fn todays_printout(app: App) -> Text {
-  proved require app.waiting_refit is none
-
-  // A picture is only ever of the plan that's being kept, and only if that fits.
-  claim before printout(pictured, _, _) {
-    kept = app.plan_to_save()
-    pictured.shelves == kept.this_week
-      and fit.fits(app.layout.catalog.value, kept.bay, kept.this_week)
-  }
-
-  today = zone.local(system.time_zone()).to_local(Clock.now()).date
-  printout(app.layout, app.last_week, today)
-}
-
-fn save_printout(folder: Path, app: App) -> Notice {
-  proved require app.waiting_refit is none
-
-  path: Path = "{folder}/printout.txt"
-  io.save(path, todays_printout(app)) catch e { return :refused("Can't save the printout: {e}") }
-
-  :done("Saved {path.display()}, ready to print.")
-}
-
-// What `p` does. There's no `products_path` if they came through a pipe.
-fn State.print(edit self, products_path: Path?, folder: Path) {
-  // A sheet is saved only once the product file has been read again, and has the sheet's products.
-  claim before save_printout(_, app) {
-    products_path is none
-      or (last products.read_catalog(_) returned now and now == app.layout.catalog.value)
-  }
-
-  @saver.try_to_save(folder, @app)
-  if @app.waiting_refit is not none { return }
-
-  @app.notice = if products_path is some(path)
-      and change_in_products(path, @app.layout.catalog.value) is some(why) {
-    :refused("Not printed: {why}. Quit and open the plan again.")
-  } else if @saver.status is :blocked(_) {
-    :refused("Not printed, since your work isn't being saved.")
-  } else {
-    save_printout(folder, @app)
-  }
-}
-
-// Draws a frame, and does the printing and saving that its keys call for.
-fn State.show(edit self, products_path: Path?, folder: Path) {
-  view.show(edit @app)
-  if replace(edit @app.is_printout_wanted, false) { @print(products_path, folder) }
-  @saver.autosave(folder, @app)
-  if @saver.status.warning() is some(text) { view.warning(text) }
-}
-
-// Takes over the terminal, runs the view until it ends, and then puts the terminal back.
-fn run_on_screen(products_path: Path?, folder: Path, edit state: State) -> ui.Ending {
-  (ending, received) = terminal.full_screen(time_to_stop, screen => with ScreenIo = screen.io() {
-    ui.run(edit state, (edit draft, edit provider) => with ui.View = edit provider {
-      draft.show(products_path, folder)
-    })
-  }) catch e {
-    fail Failure { message: "can't use the terminal: {e}" }
-  }
-
-  // If a signal stopped the program, it exits by that signal once main has returned.
-  if received is some(signal) { Signals.exit_with_signal(signal) }
-  ending
-}
-
 // This changes nothing, so it can run while the plan is open.
-fn print(options: Options) -> u8 {
+fn print_plan(options: Options) -> u8 {
   claim never uses files except [io.read, io.read_text, zone.local, system.time_zone]
 
   catalog = load_catalog(options.products.path())
   file = PlanFile.load(options.folder.path())
   app = open_app(options, catalog, file.saved)
   if file.saved is none { fail Failure { message: "that folder has no plan" } }
-  if app.waiting_refit is not none {
-    fail Failure { message: "the plan no longer fits the products. Open it to see why" }
-  }
 
-  io.write_stdout(todays_printout(app)) catch e { fail Failure { message: "can't print: {e}" } }
-
+  printing.print_to_stdout(app)
   0
 }
 
-fn run(options: Options) -> u8 {
-  if options.print { return print(options) }
-
+fn edit_plan(options: Options) -> u8 {
   products_path = options.products.path()
   path_to_reread: Path? = if can_be_reread(products_path) { products_path } else { none }
   catalog = load_catalog(products_path)
   folder = options.folder.path()
   _lock = plan_file.lock(folder)
   file = PlanFile.load(folder)
-  var state = State { app: open_app(options, catalog, file.saved), saver: Saver(file) }
-  ending = run_on_screen(path_to_reread, folder, edit state)
+  var session = Session { app: open_app(options, catalog, file.saved), saver: Saver(file) }
+  ending = session.run(path_to_reread, folder)
 
-  outcome = state.saver.finish(folder, state.app) catch e {
-    Console.print(state.app.plan_to_save().to_json())
+  outcome = session.saver.finish(folder, session.app) catch e {
+    Console.print(session.app.plan_to_save().to_json())
     fail Failure { message: "can't save the plan, so it's printed above: {e}" }
   }
 
@@ -184,6 +103,10 @@ fn run(options: Options) -> u8 {
     :quit => if outcome is :saved { 0 } else { 1 }
     :interrupted => 130  // as a shell reports Ctrl-C
   }
+}
+
+fn run(options: Options) -> u8 {
+  if options.print { print_plan(options) } else { edit_plan(options) }
 }
 
 fn main() -> u8 {

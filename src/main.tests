@@ -1,23 +1,6 @@
-import system { FakeDisk }
 import server/scenarios { write_file }
 import ./machine { complaint, open, quit, saved_plan, with_tool }
 import ./samples { products_file }
-
-test "a refit's question doesn't cover the warning of a failed save, however short the screen"
-    with Fs, Disk, FileInfo, FileControl = FakeDisk.new() {
-  too_wide = Plan { ..Plan(samples.bay), this_week: [samples.shelf(100, "B11")] }
-  var state = State { app: App(samples.catalog(), too_wide), saver: Saver(PlanFile.load("bay")) }
-  io.make_folders("bay")
-  io.save("bay/plan.json", "shopping list")
-  state.saver.try_to_save("bay", state.app)
-
-  var session = ui.Session.new((80, each(1..=24)))
-  frame =
-    session.render((edit provider) => with ui.View = edit provider { state.show(none, "bay") })
-
-  expect frame.text().lines().last()
-    == "Not saved: the saved plan has been replaced. q puts yours in a new file."
-}
 
 test "a bay's size is chosen when it's new" with scenarios {
   with_tool(() => {
