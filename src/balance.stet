@@ -16,12 +16,12 @@ import ./supply { lasts }
 import ./terms { blocks_on, depth_of, height_of, is_same_bay, stock_on }
 
 // The fewest packages that a block may hold. It's 0 or less if the product has enough elsewhere.
-data Quota { product: Product, backstop: Rows?, packages: Int }
+data Quota { product: Product, backstop: Rows?, must_hold: Int }
 
 fn Quota.fewest_facings(self, per_facing: Int) -> Int {
-  claim result * per_facing >= @packages
+  claim result * per_facing >= @must_hold
 
-  max(@packages.ceil_div(per_facing), 1)
+  max(@must_hold.ceil_div(per_facing), 1)
 }
 
 // A product that lasts until its refill still does, and one that runs out loses no package.
@@ -122,8 +122,8 @@ fn harmless_quotas(layout: Layout, lowest: Map<Text, Spot>, shelf: Size) -> List
     product = layout.product(block)
     surplus = max(layout.stock(block.code) - supply.needed(product), 0)
     spare = if lowest[block.code].shelf == shelf { surplus } else { 0 }
-    packages = packages_held(layout, shelf, block) - spare
-    quotas.push(Quota { product, backstop: block.backstop, packages })
+    must_hold = packages_held(layout, shelf, block) - spare
+    quotas.push(Quota { product, backstop: block.backstop, must_hold })
   }
 
   quotas
@@ -146,14 +146,14 @@ fn choose_cures(
   for product in supply.shortages(layout) {
     Spot { shelf, place } = lowest[product.code]
     shortfall = supply.needed(product) - layout.stock(product.code)
-    quotas[shelf][place].packages += shortfall
+    quotas[shelf][place].must_hold += shortfall
     previous = replace(edit stretches[shelf], possible_stretches(layout, shelf, quotas[shelf]))
 
     found = least_moves(count, (index, notches) => stretches[index][notches + max_stretch])
     if found is some(enough) {
       shelf_moves = enough
     } else {
-      quotas[shelf][place].packages -= shortfall
+      quotas[shelf][place].must_hold -= shortfall
       stretches[shelf] = previous
     }
   }
@@ -178,11 +178,12 @@ fn can_meet(layout: Layout, shelf: Size, quotas: [Quota], headroom: Millimeters)
   depth = layout.shelves[shelf].fitting.depth
   var lacking = lacking_when_empty(layout, shelf)
   for quota in quotas {
-    packages = capacity.fill(quota.product, quota.backstop, depth, headroom).packages()
-    if packages == 0 { return false }
+    per_facing = capacity.fill(quota.product, quota.backstop, depth, headroom).packages()
+    if per_facing == 0 { return false }
 
     // Stopping at the first excess keeps the sums within an Int, however large the quotas are.
-    lacking = lacking.plus(Room.of_facing(quota.product, packages), quota.fewest_facings(packages))
+    lacking =
+      lacking.plus(Room.of_facing(quota.product, per_facing), quota.fewest_facings(per_facing))
     if lacking.is_lacking() { return false }
   }
 
@@ -194,7 +195,7 @@ fn resized(layout: Layout, shelf: Size, quotas: [Quota], headroom: Millimeters) 
   proved require shelf < layout.shelves.size and are_for(layout, blocks_on(layout, shelf), quotas)
   claim only_facings_differ(blocks_on(layout, shelf), result)
   claim every place, block in result {
-    held_at(layout, shelf, block, headroom) >= quotas[place].packages
+    held_at(layout, shelf, block, headroom) >= quotas[place].must_hold
   }
 
   Shelf { fitting, blocks } = layout.shelves[shelf]
@@ -206,15 +207,15 @@ fn resized(layout: Layout, shelf: Size, quotas: [Quota], headroom: Millimeters) 
     }
 
     donor = quotas[place].product
-    packages = capacity.fill(donor, block.backstop, fitting.depth, headroom).packages()
-    prove packages == fit.per_facing(donor, block.backstop, fitting.depth, headroom)
-    fewest = quotas[place].fewest_facings(packages)
+    per_facing = capacity.fill(donor, block.backstop, fitting.depth, headroom).packages()
+    prove per_facing == fit.per_facing(donor, block.backstop, fitting.depth, headroom)
+    fewest = quotas[place].fewest_facings(per_facing)
     facings = max(block.facings, fewest)
     widened.push(Block { ..block, facings })
-    lacking = lacking.plus(Room.of_facing(donor, packages), facings)
+    lacking = lacking.plus(Room.of_facing(donor, per_facing), facings)
 
-    stock = layout.stock(block.code) - packages_held(layout, shelf, block) + facings * packages
-    offers.push(Offer { place, donor, stock, packages, spare: facings - fewest })
+    stock = layout.stock(block.code) - packages_held(layout, shelf, block) + facings * per_facing
+    offers.push(Offer { place, donor, stock, per_facing, spare: facings - fewest })
   }
 
   if not donors.collect(edit offers, lacking) { panic("the shelf can meet its quotas") }

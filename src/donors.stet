@@ -19,13 +19,13 @@ pub fn Room.is_lacking(self) -> Bool { @width > 0 or @grams > 0 }
 pub data Offer {
   place: Size,
   donor: Product,
-  stock: Int,
-  packages: Int,
-  spare: Int,
-  taken: Size = 0,
+  stock: Int,       // the donor's packages, in all of its blocks
+  per_facing: Int,  // the packages in one facing of this block
+  spare: Int,       // the facings that it could give
+  taken: Size = 0,  // the facings that it has given
 }
 
-fn Offer.facing(self) -> Room { Room.of_facing(@donor, @packages) }
+fn Offer.facing(self) -> Room { Room.of_facing(@donor, @per_facing) }
 
 // Orders the offers by how long the donor would last past its refill if it gave one more facing. At
 // a tie, a member deal is the last to give. An offer that's used up comes below all the others.
@@ -34,7 +34,7 @@ fn Offer.comfort(self) -> (Bool, Int, Bool) {
 
   if @taken >= @spare { return (false, 0, false) }
 
-  tenths = supply.supply(@donor, @stock - (@taken + 1) * @packages).tenths else Int.max_value()
+  tenths = supply.supply(@donor, @stock - (@taken + 1) * @per_facing).tenths else Int.max_value()
   (true, tenths - @donor.refill_days * 10, not @donor.is_member_deal())
 }
 
@@ -92,7 +92,7 @@ pub spec fn width_given(offers: [Offer]) -> Int {
 }
 
 pub spec fn grams_given(offers: [Offer]) -> Int {
-  offers.sum(offer => offer.taken * (offer.packages * offer.donor.grams))
+  offers.sum(offer => offer.taken * (offer.per_facing * offer.donor.grams))
 }
 
 spec fn width_offered(offers: [Offer]) -> Int {
@@ -100,7 +100,7 @@ spec fn width_offered(offers: [Offer]) -> Int {
 }
 
 spec fn grams_offered(offers: [Offer]) -> Int {
-  offers.sum(offer => offer.spare * (offer.packages * offer.donor.grams))
+  offers.sum(offer => offer.spare * (offer.per_facing * offer.donor.grams))
 }
 
 // Until all that was offered has been given, some offer has more.

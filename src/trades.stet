@@ -82,10 +82,10 @@ fn offers_on(layout: Layout, shelf: Size, taker: Product) -> List<Offer> {
 
     donor = layout.product(block)
     stock = layout.stock(block.code)
-    packages = layout.fill(shelf, block).packages()
-    spare = min(block.facings - 1, (stock - supply.needed(donor)) / packages)
+    per_facing = layout.fill(shelf, block).packages()
+    spare = min(block.facings - 1, (stock - supply.needed(donor)) / per_facing)
     if block.code != taker.code and spare > 0 {
-      offers.push(Offer { place, donor, stock, packages, spare })
+      offers.push(Offer { place, donor, stock, per_facing, spare })
     }
   }
 
@@ -138,11 +138,14 @@ fn lacking_for(layout: Layout, taker: Product, shelf: Size) -> Room? {
   claim (result is none) == (next_facing(layout, shelf, taker) == 0)
   claim if result is some(room) { is_lacking_for(layout, taker, shelf, room) }
 
-  packages = layout.fill(shelf, block_for(layout.shelves[shelf].blocks, taker.code)).packages()
-  if packages == 0 { return none }
+  per_facing = layout.fill(shelf, block_for(layout.shelves[shelf].blocks, taker.code)).packages()
+  if per_facing == 0 { return none }
 
   free_grams = layout.shelves[shelf].fitting.max_kilograms * 1000 - layout.full_grams(shelf)
-  Room { width: taker.width - layout.free_width(shelf), grams: packages * taker.grams - free_grams }
+  Room {
+    width: taker.width - layout.free_width(shelf),
+    grams: per_facing * taker.grams - free_grams,
+  }
 }
 
 fn gifts_of(offers: [Offer]) -> List<Gift> {

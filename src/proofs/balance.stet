@@ -34,7 +34,7 @@ spec fn are_for(layout: Layout, blocks: [Block], quotas: [Quota]) -> Bool {
 spec fn are_harmless(layout: Layout, lowest: Map<Text, Spot>, shelf: Int, quotas: [Quota]) -> Bool {
   blocks = blocks_on(layout, shelf)
   are_for(layout, blocks, quotas) and every place in 0..blocks.size {
-    quotas[place].packages >= must_keep(layout, lowest, shelf, blocks[place])
+    quotas[place].must_hold >= must_keep(layout, lowest, shelf, blocks[place])
   }
 }
 
@@ -42,15 +42,15 @@ spec fn are_raised(before: [Quota], after: [Quota]) -> Bool {
   after.size == before.size and every place in 0..before.size {
     after[place].product == before[place].product
       and after[place].backstop == before[place].backstop
-      and after[place].packages >= before[place].packages
+      and after[place].must_hold >= before[place].must_hold
   }
 }
 
 // A block would meet its quota even if all of its offer were taken.
 spec fn can_spare(block: Block, offer: Offer, quota: Quota, depth: Int, headroom: Int) -> Bool {
-  offer.packages == fit.per_facing(quota.product, block.backstop, depth, headroom)
-    and offer.packages > 0
-    and (block.facings - offer.spare) * offer.packages >= quota.packages
+  offer.per_facing == fit.per_facing(quota.product, block.backstop, depth, headroom)
+    and offer.per_facing > 0
+    and (block.facings - offer.spare) * offer.per_facing >= quota.must_hold
 }
 
 // No product loses more than it may, if a shelf gets these blocks and this headroom.

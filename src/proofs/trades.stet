@@ -5,9 +5,9 @@ import ../donors
 
 // The donor would last even if all of its offer were taken.
 spec fn is_affordable(offer: Offer) -> Bool {
-  offer.packages > 0
+  offer.per_facing > 0
     and 0 <= offer.taken <= offer.spare
-    and lasts(offer.donor, offer.stock - offer.spare * offer.packages)
+    and lasts(offer.donor, offer.stock - offer.spare * offer.per_facing)
 }
 
 // An offer is affordable, and true to its block.
@@ -16,7 +16,7 @@ spec fn is_sound(layout: Layout, shelf: Int, offer: Offer) -> Bool {
     and block.code == offer.donor.code
     and layout.catalog.value.get(block.code) == offer.donor
     and offer.stock == (layout.stocks.get(block.code) else 0)
-    and offer.packages == facing_on(layout, shelf, offer.donor, block.backstop)
+    and offer.per_facing == facing_on(layout, shelf, offer.donor, block.backstop)
     and offer.spare < block.facings
     and is_affordable(offer)
 }
@@ -38,7 +38,7 @@ spec fn is_narrowed(layout: Layout, shelf: Int, offers: [Offer], blocks: [Block]
     and every code: Text {
       lost = stock_on(layout, shelf, own, code) - stock_on(layout, shelf, blocks, code)
       lost == 0 or any offer in offers {
-        offer.donor.code == code and lost == offer.taken * offer.packages
+        offer.donor.code == code and lost == offer.taken * offer.per_facing
       }
     }
 }
@@ -159,7 +159,9 @@ proof fn donors_last(layout: Layout, shelf: Int, offers: [Offer], blocks: [Block
         and any offer in offers { offer.donor == product and offer.taken > 0 })
   }
 
-  prove every offer in offers { offer.taken * offer.packages <= offer.spare * offer.packages }
+  prove every offer in offers {
+    offer.taken * offer.per_facing <= offer.spare * offer.per_facing
+  }
 }
 
 // The other shelves fit as they did, so only the one that changed needs a look.
