@@ -13,6 +13,8 @@ pub data Bay { width: Millimeters, height: Millimeters }
 // The shelf itself. `level` is the height of its top surface above the floor of the bay.
 pub data Fitting { level: Millimeters, depth: Millimeters, max_kilograms: LimitKilograms }
 
+pub fn Fitting.limit_grams(self) -> Int { @max_kilograms * 1000 }
+
 // How many packages stand side by side in a block's front row.
 pub type Facings = Int where 1 <= it <= measures.max_millimeters
 

@@ -6,12 +6,13 @@ part proofs/balance
 
 import ./arrangement { Block, Fitting, Rows, Shelf, Spot, notch, only_facings_differ }
 import ./capacity
-import ./donors { Offer, Room }
+import ./donors { Offer }
 import ./fit
 import ./layout { Layout }
 import ./measures { Millimeters }
 import ./moves { Move, least_moves, max_stretch }
 import ./products { Product }
+import ./room { Facing, Room }
 import ./supply { lasts }
 import ./terms { blocks_on, depth_of, height_of, is_same_bay, stock_on }
 
@@ -169,22 +170,16 @@ fn possible_stretches(layout: Layout, shelf: Size, quotas: [Quota]) -> List<Bool
   })
 }
 
-// What a shelf lacks with nothing on it, which is less than nothing by all that it can take.
-fn lacking_when_empty(layout: Layout, shelf: Size) -> Room {
-  Room { width: -layout.bay.width, grams: -layout.shelves[shelf].fitting.max_kilograms * 1000 }
-}
-
 fn can_meet(layout: Layout, shelf: Size, quotas: [Quota], headroom: Millimeters) -> Bool {
   depth = layout.shelves[shelf].fitting.depth
-  var lacking = lacking_when_empty(layout, shelf)
+  var room = Room.when_empty(layout, shelf)
   for quota in quotas {
     per_facing = capacity.fill(quota.product, quota.backstop, depth, headroom).packages()
     if per_facing == 0 { return false }
 
     // Stopping at the first excess keeps the sums within an Int, however large the quotas are.
-    lacking =
-      lacking.plus(Room.of_facing(quota.product, per_facing), quota.fewest_facings(per_facing))
-    if lacking.is_lacking() { return false }
+    room = room.after_adding(Facing(quota.product, per_facing), quota.fewest_facings(per_facing))
+    if room.is_exceeded() { return false }
   }
 
   true
@@ -199,7 +194,7 @@ fn resized(layout: Layout, shelf: Size, quotas: [Quota], headroom: Millimeters) 
   }
 
   Shelf { fitting, blocks } = layout.shelves[shelf]
-  var offers = List<Offer>(), lacking = lacking_when_empty(layout, shelf), widened = List<Block>()
+  var offers = List<Offer>(), room = Room.when_empty(layout, shelf), widened = List<Block>()
   for place, block in blocks {
     invariant offers.size == place and only_facings_differ(blocks[..place], widened)
     invariant every done in 0..place {
@@ -212,13 +207,13 @@ fn resized(layout: Layout, shelf: Size, quotas: [Quota], headroom: Millimeters) 
     fewest = quotas[place].fewest_facings(per_facing)
     facings = max(block.facings, fewest)
     widened.push(Block { ..block, facings })
-    lacking = lacking.plus(Room.of_facing(donor, per_facing), facings)
+    room = room.after_adding(Facing(donor, per_facing), facings)
 
     stock = layout.stock(block.code) - packages_held(layout, shelf, block) + facings * per_facing
     offers.push(Offer { place, donor, stock, per_facing, spare: facings - fewest })
   }
 
-  if not donors.collect(edit offers, lacking) { panic("the shelf can meet its quotas") }
+  if not donors.collect(edit offers, room) { panic("the shelf can meet its quotas") }
   List.filled_by(blocks.size, place => {
     Block { ..widened[place], facings: widened[place].facings - offers[place].taken }
   })

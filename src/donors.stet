@@ -1,19 +1,7 @@
 // Which blocks give up facings, when a shelf lacks width or is too heavy.
 import ./products { Product }
+import ./room { Facing, Room }
 import ./supply
-
-// The width and the weight of a full facing, or how much of each is still lacking.
-pub data Room { width: Int, grams: Int }
-
-pub fn Room.of_facing(product: Product, packages: Int) -> Room {
-  Room { width: product.width, grams: packages * product.grams }
-}
-
-pub fn Room.plus(self, facing: Room, count: Int) -> Room {
-  Room { width: @width + count * facing.width, grams: @grams + count * facing.grams }
-}
-
-pub fn Room.is_lacking(self) -> Bool { @width > 0 or @grams > 0 }
 
 // What a block could give up, and how much of that has been taken.
 pub data Offer {
@@ -25,7 +13,7 @@ pub data Offer {
   taken: Size = 0,  // the facings that it has given
 }
 
-fn Offer.facing(self) -> Room { Room.of_facing(@donor, @per_facing) }
+fn Offer.facing(self) -> Facing { Facing(@donor, @per_facing) }
 
 // Orders the offers by how long the donor would last past its refill if it gave one more facing. At
 // a tie, a member deal is the last to give. An offer that's used up comes below all the others.
@@ -38,25 +26,29 @@ fn Offer.comfort(self) -> (Bool, Int, Bool) {
   (true, tenths - @donor.refill_days * 10, not @donor.is_member_deal())
 }
 
-// Takes facings from the offers until nothing is lacking. Returns false if they don't have enough.
-pub fn collect(edit offers: List<Offer>, wanted: Room) -> Bool {
+// Takes facings from the offers until a shelf's room is no longer exceeded. Returns false if they
+// don't have enough.
+pub fn collect(edit offers: List<Offer>, room: Room) -> Bool {
   proved require every offer in offers { offer.taken == 0 and offer.spare >= 0 }
   claim only_taken_differs(old offers, offers)
   claim if result {
-    width_given(offers) >= wanted.width and grams_given(offers) >= wanted.grams
+    room.width + width_given(offers) >= 0 and room.grams + grams_given(offers) >= 0
   }
 
-  var at_best = wanted
-  for offer in offers { at_best = at_best.plus(offer.facing(), -offer.spare) }
-  prove at_best.width == wanted.width - width_offered(offers)
-  prove at_best.grams == wanted.grams - grams_offered(offers)
-  if at_best.is_lacking() { return false }
+  var at_best = room
+  for offer in offers {
+    at_best = at_best.after_removing(offer.facing(), offer.spare)
+  }
 
-  var lacking = wanted, givers = List<Size>()
-  while lacking.is_lacking() {
+  prove at_best.width == room.width + width_offered(offers)
+  prove at_best.grams == room.grams + grams_offered(offers)
+  if at_best.is_exceeded() { return false }
+
+  var left = room, givers = List<Size>()
+  while left.is_exceeded() {
     invariant only_taken_differs(old offers, offers)
-    invariant lacking.width == wanted.width - width_given(offers)
-    invariant lacking.grams == wanted.grams - grams_given(offers)
+    invariant left.width == room.width + width_given(offers)
+    invariant left.grams == room.grams + grams_given(offers)
 
     proof some_are_left(old offers, offers)
     prove any offer in offers { offer.taken < offer.spare }
@@ -64,16 +56,16 @@ pub fn collect(edit offers: List<Offer>, wanted: Room) -> Bool {
     prove offers[best].taken < offers[best].spare
     offers[best].taken += 1
     givers.push(best)
-    lacking = lacking.plus(offers[best].facing(), -1)
+    left = left.after_removing(offers[best].facing(), 1)
   }
 
   // A large facing that was taken late can make a small one that was taken earlier unnecessary.
   // The last to give had the least to spare, so it's the first to get one back.
   for _, giver in reverse givers {
     edit offer = offers[giver]
-    if not lacking.plus(offer.facing(), 1).is_lacking() {
+    if not left.after_adding(offer.facing(), 1).is_exceeded() {
       offer.taken -= 1
-      lacking = lacking.plus(offer.facing(), 1)
+      left = left.after_adding(offer.facing(), 1)
     }
   }
 

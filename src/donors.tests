@@ -9,6 +9,6 @@ test "a donor that already runs out gives last, but does give" {
   ]
 
   facings = each(1..=3)
-  expect collect(edit offers, Room { width: facings * 100, grams: 0 })
+  expect collect(edit offers, Room { width: -facings * 100, grams: 0 })
   expect offers[0].taken == facings - 1 and offers[1].taken == 1
 }

@@ -94,8 +94,8 @@ fn shelf_misfit(catalog: Catalog, bay: Bay, shelf: Shelf, headroom: Int) -> Reas
   if width > bay.width { return :too_wide(width - bay.width) }
 
   grams = full_grams(catalog, shelf, headroom)
-  limit = shelf.fitting.max_kilograms
-  if grams > limit * 1000 { :too_heavy(grams, limit) } else { none }
+  fitting = shelf.fitting
+  if grams > fitting.limit_grams() { :too_heavy(grams, fitting.max_kilograms) } else { none }
 }
 
 fn used_width(catalog: Catalog, shelf: Shelf) -> Int {

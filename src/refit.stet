@@ -5,6 +5,7 @@ import ./arrangement { Bay, Block, Shelf }
 import ./fit
 import ./layout { Layout }
 import ./products { Catalog }
+import ./room { Facing, Room }
 import ./terms { depth_of, facing_on, grams_on, height_of, max_grams, width_on }
 
 // Each block is a saved one with its backstop, no wider than it was, and they're in their saved
@@ -91,15 +92,12 @@ pub fn refit(catalog: Frozen<Catalog>, bay: Bay, saved: [Shelf]) -> Layout {
   bare.rearranged(shelves)
 }
 
-// The width and the weight that a shelf can still take.
-data Room { width: Int, grams: Int }
-
 // Each product gets one facing before any gets the rest of its own, so that few are dropped.
 fn blocks_that_fit(bare: Layout, shelf: Size, saved: [Block]) -> List<Block> {
   require shelf < bare.shelves.size
   claim is_refitted(bare, shelf, result, saved)
 
-  var room = Room { width: bare.bay.width, grams: bare.shelves[shelf].fitting.max_kilograms * 1000 }
+  var room = Room.when_empty(bare, shelf)
   kept = give_first_facings(bare, shelf, saved, edit room)
   blocks = give_other_facings(bare, shelf, kept, edit room)
   prove every block in saved {
@@ -113,10 +111,11 @@ fn blocks_that_fit(bare: Layout, shelf: Size, saved: [Block]) -> List<Block> {
   blocks
 }
 
-fn facing_grams(bare: Layout, shelf: Size, block: Block) -> Int {
-  claim result == grams_across(bare, shelf, block)
+fn facing_of(bare: Layout, shelf: Size, block: Block) -> Facing {
+  claim result.width == width_across(bare, block)
+    and result.grams == grams_across(bare, shelf, block)
 
-  bare.fill(shelf, block).packages() * bare.product(block).grams
+  Facing(bare.product(block), bare.fill(shelf, block).packages())
 }
 
 // Returns the blocks that get a facing, as they were saved.
@@ -130,11 +129,12 @@ fn give_first_facings(bare: Layout, shelf: Size, saved: [Block], edit room: Room
     invariant if all_fit(bare, shelf, saved, old room) { kept == saved[..done] }
 
     proof first_facings_fit(bare, shelf, saved, done, old room)
-    product = bare.catalog.value.get(block.code) else continue
-    grams = facing_grams(bare, shelf, block)
-    if product.width <= room.width and 0 < grams <= room.grams {
-      room.width -= product.width
-      room.grams -= grams
+    if not bare.catalog.value.has(block.code) { continue }
+
+    facing = facing_of(bare, shelf, block)
+    left = room.after_adding(facing, 1)
+    if facing.grams > 0 and not left.is_exceeded() {
+      room = left
       kept.push(block)
     }
   }
@@ -154,10 +154,9 @@ fn give_other_facings(bare: Layout, shelf: Size, kept: [Block], edit room: Room)
     invariant if others_fit(bare, shelf, kept, old room) { blocks == kept[..done] }
 
     proof other_facings_fit(bare, shelf, kept, done, old room)
-    (width, grams) = (bare.product(block).width, facing_grams(bare, shelf, block))
-    more = min(block.facings - 1, min(room.width / width, room.grams / grams))
-    room.width -= more * width
-    room.grams -= more * grams
+    facing = facing_of(bare, shelf, block)
+    more = min(block.facings - 1, min(room.width / facing.width, room.grams / facing.grams))
+    room = room.after_adding(facing, more)
     blocks.push(Block { ..block, facings: 1 + more })
   }
 

@@ -5,11 +5,12 @@ import ./arrangement { Bay, Block, Rows, Shelf, Spot, only_blocks_differ, only_f
 import ./fit
 import ./layout { Layout }
 import ./products { Catalog, Product }
+import ./room { Facing, Room }
 import ./supply { lasts }
 import ./terms {
   blocks_on, depth_of, facing_on, grams_on, height_of, is_same_bay, stock_on, width_on,
 }
-import ./donors { Offer, Room, grams_given, width_given }
+import ./donors { Offer, grams_given, width_given }
 
 pub data Gift { donor: Product, facings: Int }
 
@@ -131,21 +132,17 @@ fn block_for(blocks: [Block], code: Str) -> Block {
   blocks.first_where(block => block.code == code) else Block { code, facings: 1 }
 }
 
-// What the shelf lacks for one more facing, or none if the product can't stand there at all.
-fn lacking_for(layout: Layout, taker: Product, shelf: Size) -> Room? {
+// The shelf's room with one more facing on it, or none if the product can't stand there at all.
+fn room_after_gain(layout: Layout, taker: Product, shelf: Size) -> Room? {
   require shelf < layout.shelves.size
   proved require layout.catalog.value.get(taker.code) == taker
   claim (result is none) == (next_facing(layout, shelf, taker) == 0)
-  claim if result is some(room) { is_lacking_for(layout, taker, shelf, room) }
+  claim if result is some(room) { is_room_after_gain(layout, taker, shelf, room) }
 
   per_facing = layout.fill(shelf, block_for(layout.shelves[shelf].blocks, taker.code)).packages()
   if per_facing == 0 { return none }
 
-  free_grams = layout.shelves[shelf].fitting.max_kilograms * 1000 - layout.full_grams(shelf)
-  Room {
-    width: taker.width - layout.free_width(shelf),
-    grams: per_facing * taker.grams - free_grams,
-  }
+  Room.left_on(layout, shelf).after_adding(Facing(taker, per_facing), 1)
 }
 
 fn gifts_of(offers: [Offer]) -> List<Gift> {
@@ -169,9 +166,9 @@ fn propose(layout: Layout, taker: Product, shelf: Size) -> Trade? {
   claim if result is some(trade) { spares_donors(layout, trade.after) }
   claim if result is some(trade) { is_as_described(trade, layout, taker) }
 
-  wanted = try lacking_for(layout, taker, shelf)
+  room = try room_after_gain(layout, taker, shelf)
   var offers = offers_on(layout, shelf, taker)
-  if not donors.collect(edit offers, wanted) { return none }
+  if not donors.collect(edit offers, room) { return none }
 
   var blocks = narrowed(layout, shelf, offers), shelves = layout.shelves
   spec given = blocks

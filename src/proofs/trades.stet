@@ -53,16 +53,16 @@ spec fn next_facing(layout: Layout, shelf: Int, taker: Product) -> Int {
   facing_on(layout, shelf, taker, backstop_of(blocks_on(layout, shelf), taker.code))
 }
 
-spec fn is_lacking_for(layout: Layout, taker: Product, shelf: Int, room: Room) -> Bool {
+spec fn is_room_after_gain(layout: Layout, taker: Product, shelf: Int, room: Room) -> Bool {
   layout.shelves.get(shelf) is some(own)
     and next_facing(layout, shelf, taker) > 0
     and taker.depth <= depth_of(layout, shelf)
     and taker.height <= height_of(layout, shelf)
-    and room.width == width_on(layout, own.blocks) + taker.width - layout.bay.width
+    and room.width == layout.bay.width - width_on(layout, own.blocks) - taker.width
     and room.grams
-      == grams_on(layout, shelf, own.blocks)
-        + next_facing(layout, shelf, taker) * taker.grams
-        - own.fitting.max_kilograms * 1000
+      == own.fitting.max_kilograms * 1000
+        - grams_on(layout, shelf, own.blocks)
+        - next_facing(layout, shelf, taker) * taker.grams
 }
 
 spec fn has_gained(before: [Block], after: [Block], code: Str, place: Int) -> Bool {
