@@ -1,18 +1,20 @@
 // The boxes that open over the main screen.
-import printf
 import unicode
 import extra/term_ui as ui
-import extra/tui { Run, Style }
+import extra/tui { Style }
 import ./app { App, Notice, Search, ShelfForm }
 import ./arrangement { Block }
 import ./layout { Layout }
+import ./pager { Pager }
 import ./picture { band_style, starred_name }
 import ./preview { Preview }
 import ./preview_view
 import ./products { Product }
 import ./supply
+import ./trade_wording
 import ./trades { Trade }
 import ./wording
+import ./wrapping { wrapped }
 
 const dim = Style { dim: true }
 
@@ -40,13 +42,6 @@ pub fn show(edit app: App, screen: ScreenSize) {
 
 // The columns inside a wide box, between its borders and margins.
 fn ScreenSize.inside_box(self) -> Size { max(min(@columns, wide_box) - 4, 1) }
-
-fn wrapped(paragraphs: [Text], columns: Size) -> List<Text> {
-  paragraphs.flat_map(paragraph => {
-    rows = tui.wrap([Run { text: printf.replace_control_chars(paragraph) }], columns)
-    rows.map(row => copy row.map(run => run.text).join("").trim_end())
-  })
-}
 
 pub fn notice_text(notice: Notice) {
   match notice {
@@ -138,6 +133,20 @@ fn field(title: Str, edit value: Text) -> Bool {
 }
 
 const max_listed = 8
+const separator_rows = 1
+
+// The rows of the list of shortages, and of the trade that's below it, past a separator.
+data TradeRows { list: Int, trade: Int }
+
+fn TradeRows.total(self) -> Int { @list + separator_rows + @trade }
+
+// If both don't fit, the list gives way, but it keeps up to half of the rows, and at least one.
+fn TradeRows.fitted_to(self, available: Size) -> TradeRows {
+  for_both = available - separator_rows
+  half = max(for_both / 2, 1)
+  list = min(@list, max(for_both - @trade, half))
+  TradeRows { list, trade: for_both - list }
+}
 
 fn trade_list(edit app: App, selected: Size, screen: ScreenSize) {
   shortages = supply.shortages(app.layout)
@@ -151,15 +160,14 @@ fn trade_list(edit app: App, selected: Size, screen: ScreenSize) {
 
   product = shortages[selected]
   trade = trades.suggest(app.layout, product)
-  sentences = suggestion(app.layout, product, trade)
-  line_count = wrapped(sentences, screen.inside_box()).size
-  listed = min(shortages.size, max_listed)
-  height = min(listed + 1 + line_count + frame_rows, screen.rows)
+  pager = Pager(trade_wording.suggestion(app.layout, product, trade), screen.inside_box())
+  wanted = TradeRows { list: min(shortages.size, max_listed), trade: pager.rows_wanted() }
+  height = min(wanted.total() + frame_rows, screen.rows)
   ui.dialog("trades", title, width: :fixed(wide_box), height: :fixed(height), () => {
-    // The keys take their rows first. If the rest is too short, the list shrinks as far as half.
-    ui.with_size((_, rows) => {
-      list_rows = min(listed, max(rows - 1 - line_count, max((rows - 1) / 2, 1)))
-      row = ui.list("shortages", shortages.size, selected, height: :fixed(list_rows), index => {
+    // The keys take their rows first, and these are the rest.
+    ui.with_size((_, available) => {
+      rows = wanted.fitted_to(available)
+      row = ui.list("shortages", shortages.size, selected, height: :fixed(rows.list), index => {
         product_row(app.layout, shortages[index])
       })
 
@@ -167,77 +175,12 @@ fn trade_list(edit app: App, selected: Size, screen: ScreenSize) {
       ui.separator()
 
       // Another product, or the next trade for this one, starts at its first line.
-      ui.component(
-        "{product.code} {app.past.size}",
-        () => pages(sentences, screen.inside_box(), rows - 1 - list_rows),
-      )
+      ui.component("{product.code} {app.past.size}", () => pager.show(rows.trade))
     })
 
     if trade is some(found) and ui.is_pressed(:enter, help: "make this trade") { app.accept(found) }
     footer(edit app)
   })
-}
-
-fn suggestion(layout: Layout, product: Product, found: Trade?) -> List<Text> {
-  trade = found else return [
-    "No shelf can make room for another facing of {product.name} without leaving something else short or taking a whole block off. Try moving a shelf, or choose a block to take off.",
-  ]
-
-  var sentences: List<Text> = [
-    "Give {product.name} a facing on shelf {trade.spot.shelf + 1}: {effect(layout, trade, product)}.",
-  ]
-  if trade.gifts.is_empty() {
-    sentences.push("There's room already, so nothing has to give.")
-  }
-
-  for gift in trade.gifts {
-    sentences.push(
-      "{starred_name(gift.donor)} gives up {gift.facings}: {effect(layout, trade, gift.donor)}."
-    )
-  }
-
-  sentences
-}
-
-// Shows text in this much room. If it doesn't fit, it takes Page Up and Page Down from the list
-// above, and its last row says so.
-fn pages(paragraphs: [Text], columns: Size, rows: Int) {
-  whole = wrapped(paragraphs, columns)
-  if whole.size <= rows {
-    for line in whole { ui.label(line) }
-    return
-  }
-
-  lines = wrapped(paragraphs, columns - 1)  // The scroll bar takes a column.
-  ui.scroll_list("pages", lines.size, takes_focus: false, index => ui.label(lines[index]))
-  (first, end) = ui.visible_items("pages")
-
-  // A page repeats the last line of the one before, so that a sentence of two lines is seen whole.
-  step = max(end - first - 1, 1)
-  ui.intercept_keys(event => {
-    match event {
-      :key(:page_down, _) => ui.scroll_by("pages", step)
-      :key(:page_up, _) => ui.scroll_by("pages", -step)
-      else => return false
-    }
-
-    true
-  })
-
-  var hints = List<Run>()
-  if end < lines.size { hints.extend(key_hint("page down", "read on")) }
-  if first > 0 { hints.extend(key_hint("page up", "go back")) }
-  ui.styled_text(hints, wraps: false)
-}
-
-fn key_hint(key: Str, meaning: Str) -> List<Run> {
-  [Run { text: key }, Run { text: " {meaning}  ", style: dim }]
-}
-
-fn effect(layout: Layout, trade: Trade, product: Product) -> Text {
-  before = supply.supply_in(layout, product).days_text()
-  after = supply.supply_in(trade.after, product).days_text()
-  "{before} → {after}, refill in {product.refill_days}d"
 }
 
 fn balance(edit app: App, preview: Frozen<Preview>) {
@@ -293,7 +236,7 @@ fn refitted(edit app: App, changes: [Text], screen: ScreenSize) {
 // The list takes the keys that would scroll the box, so it has to fit on the screen.
 fn step_list(lead: Text, lead_style: Style, steps: [Text], screen: ScreenSize) {
   ui.text(lead, style: lead_style)
-  room = screen.rows - frame_rows - wrapped([lead], screen.inside_box()).size
+  room = screen.rows - frame_rows - wrapped(lead, screen.inside_box()).size
   ui.scroll_list(
     "steps",
     steps.size,

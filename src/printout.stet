@@ -1,14 +1,14 @@
 // The sheet that goes to the aisle: the picture, what's on each shelf, and the change list.
-import printf
 import time
 import unicode { Align }
 import extra/prompt/tables
-import extra/tui { Frame, Run }
+import extra/tui { Frame }
 import ./layout { Layout }
 import ./picture { Corner, Scale, starred_name }
 import ./supply { Band }
 import ./week { Week }
 import ./wording
+import ./wrapping { wrapped }
 
 // A bay that's too wide for the page is printed in strips, from left to right.
 const page_columns = 80
@@ -100,8 +100,8 @@ fn changes(layout: Layout, last_week: Week) -> Text {
   if steps.is_empty() { return "{wording.no_changes}\n" }
 
   advice = "{wording.how_to_read} Fill each block only as deep and high as its table above says."
-  var text = "CHANGES FROM LAST WEEK\n\n{wrapped("", advice)}\n"
-  for index, step in steps { text.add(wrapped("[ ] {index + 1}. ", step)) }
+  var text = "CHANGES FROM LAST WEEK\n\n{page_paragraph("", advice)}\n"
+  for index, step in steps { text.add(page_paragraph("[ ] {index + 1}. ", step)) }
   text
 }
 
@@ -115,14 +115,12 @@ fn page_table(rows: [List<Text>], align: [Align]) -> Text {
   })
 }
 
-// Fits a paragraph to the page, with its later lines indented as far as the prefix. Names come from
-// a file, so their control characters mustn't reach a terminal or a printer.
-fn wrapped(prefix: Str, paragraph: Str) -> Text {
+// Fits a paragraph to the page, with its later lines indented as far as the prefix.
+fn page_paragraph(prefix: Str, paragraph: Str) -> Text {
   var text = ""
-  safe = printf.replace_control_chars(paragraph)
-  for index, row in tui.wrap([Run { text: safe }], page_columns - prefix.size) {
+  for index, line in wrapped(paragraph, page_columns - prefix.size) {
     start = if index == 0 { copy prefix } else { " ".repeat(prefix.size) }
-    text.add("{start}{row.map(run => run.text).join("").trim_end()}\n")
+    text.add("{start}{line}\n")
   }
 
   text
