@@ -2,9 +2,7 @@ import ./samples { layout_of, shelf }
 
 fn drawn(layout: Layout, columns: Int, rows: Int, selected: Spot) -> Frame {
   var frame = Frame.new((columns, rows))
-  scale = Scale.to_fit(layout, columns, rows)
-  corner = scale.corner_for(layout, selected, frame)
-  draw(edit frame, layout, scale, corner, selected, [corner.column])
+  draw_scrolled(edit frame, layout, selected)
   frame
 }
 

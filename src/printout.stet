@@ -4,43 +4,49 @@ import unicode { Align }
 import extra/prompt/tables
 import extra/tui { Frame }
 import ./layout { Layout }
-import ./picture { Corner, Scale, starred_name }
+import ./picture { starred_name }
 import ./supply { Band }
 import ./week { Week }
 import ./wording
 import ./wrapping { wrapped }
 
-// A bay that's too wide for the page is printed in strips, from left to right.
 const page_columns = 80
 const millimeters_per_row = 50
 
 pub fn printout(layout: Layout, last_week: Week, date: time.Date) -> Text {
   title =
     "SHELF PICTURE, {date}: a bay {layout.bay.width} mm wide and {layout.bay.height} mm high\n"
-  [title, strips(layout), contents(layout), shortages(layout), changes(layout, last_week)].join(
-    "\n"
-  )
+  sections = [
+    title,
+    bay_picture(layout),
+    legend(),
+    contents(layout),
+    shortages(layout),
+    changes(layout, last_week),
+  ]
+  sections.join("\n")
 }
 
-fn strips(layout: Layout) -> Text {
-  rows = layout.bay.height / millimeters_per_row
-  least = Scale.to_fit(layout, page_columns, rows)
-  scale = Scale.to_fit(layout, least.width().round_up(page_columns), rows)
-  starts = List.filled_by(scale.width().ceil_div(page_columns), index => index * page_columns)
+// A bay that's too wide for the page is printed in strips, one under another.
+fn bay_picture(layout: Layout) -> Text {
+  strips = picture.strips(layout, page_columns, layout.bay.height / millimeters_per_row)
   var text = ""
-  for index, column in starts {
-    if starts.size > 1 {
-      text.add("Part {index + 1} of {starts.size}, from the left\n")
+  for index, strip in strips {
+    if index > 0 { text.add("\n") }
+    if strips.size > 1 {
+      text.add("Part {index + 1} of {strips.size}, from the left\n")
     }
 
-    var frame = Frame.new((page_columns, scale.height()))
-    picture.draw(edit frame, layout, scale, Corner { column, row: 0 }, none, starts)
-    text.add("{frame.text().trim_end()}\n\n")
+    text.add("{strip.trim_end()}\n")
   }
 
+  text
+}
+
+fn legend() -> Text {
   marks =
     Band.all.filter(band => not band.mark.is_empty()).map(band => "{band.mark} {band.meaning}")
-  "{text}Blocks show facings × and days of supply: {marks.join(", ")}.\nA * marks a member deal.\n"
+  "Blocks show facings × and days of supply: {marks.join(", ")}.\nA * marks a member deal.\n"
 }
 
 fn contents(layout: Layout) -> Text {

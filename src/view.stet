@@ -5,7 +5,7 @@ import ./app { App, Direction, Search }
 import ./arrangement { Block }
 import ./dialogs { ScreenSize }
 import ./layout { Layout }
-import ./picture { Scale, band_style, starred_name }
+import ./picture { band_style, starred_name }
 import ./products { Product }
 import ./supply { Band }
 
@@ -94,11 +94,7 @@ fn heading(layout: Layout, shortages: [Product]) {
 }
 
 fn bay_picture(app: App) {
-  ui.canvas((edit frame) => {
-    scale = Scale.to_fit(app.layout, frame.columns, frame.rows)
-    corner = scale.corner_for(app.layout, app.selected, frame)
-    picture.draw(edit frame, app.layout, scale, corner, app.selected, [corner.column])
-  })
+  ui.canvas((edit frame) => picture.draw_scrolled(edit frame, app.layout, app.selected))
 }
 
 fn shortage_list(layout: Layout, shortages: [Product]) {
