@@ -35,6 +35,8 @@ Product is csv.Csv {
   member_lift as "member_lift_percent"
 }
 
+const ten_columns: List<Text> = csv.column_names<Product>()
+
 // Even these columns have to be there, or a misspelled heading would pass for blank cells.
 const may_be_blank: List<Text> = ["max_stack", "member_lift_percent"]
 
@@ -78,71 +80,91 @@ fn listed(words: [Text], conjunction: Str) -> Text {
   if last == 0 { words[0] } else { "{words[..last].join(", ")} {conjunction} {words[last]}" }
 }
 
-fn column_name(heading: Str) -> Text { unicode.trim(heading).lower_ascii() }
-
-// Another column's heading can mislead the library's guess, so the ten headings have the last word.
-fn separator_of(text: Str) -> csv.Separator {
-  choices: List<csv.Separator> = [csv.guess_separator(text), ',', ';', '\t', '|']
-  best = choices.max_by(separator => {
-    var reader = csv.reader(text, separator)
-    _ = reader.next() catch _ { return 0 }
-    csv.column_names<Product>()
-      .count(column => reader.row.any(heading => column_name(heading) == column))
-  })
-
-  best else panic("there are choices")
-}
-
-// Checks that each of the ten columns is there once, and returns the file with just their headings.
-// The others are left blank, since a named reader would stop at one that's repeated.
-fn with_own_headings(text: Str, separator: csv.Separator) -> Text {
-  var reader = csv.reader(text, separator)
-  _ = reader.next()
-  (wanted, found) = (csv.column_names<Product>(), reader.row.map(heading => column_name(heading)))
-  missing = wanted.filter(column => not found.has(column))
-  if not missing.is_empty() { fail CatalogError.missing_columns(missing) }
-
-  repeated = wanted.filter(column => found.count(name => name == column) > 1)
-  if not repeated.is_empty() { fail CatalogError.repeated_columns(repeated) }
-
-  // A heading may have line breaks. Blank lines take their place, so that every row keeps its line.
-  last_line = reader.line + reader.row.sum(heading => heading.count("\n"))
-  var rows = text, rewritten = "\n".repeat(last_line - 1)
-  for _ in 0..last_line { rows = rows.cut('\n').1 else "" }
-  csv.add_exact_row(
-    edit rewritten,
-    found.map(name => if wanted.has(name) { name } else { "" }),
-    separator,
-  )
-  rewritten + rows
-}
-
-// A spreadsheet that's set up for South Africa writes semicolons between cells, and 12,5 for 12.5.
 pub fn read_catalog(text: Str) -> Catalog {
   separator = separator_of(text)
-  headed = with_own_headings(text, separator)
-  var reader = csv.named_reader(headed, separator), catalog = Map<Text, Product>()
+  headings = Headings.split_by(text, separator)
+  headings.refuse_missing_or_repeated()
+
+  rewritten = headings.written_over(text)
+  var reader = csv.named_reader(rewritten, separator), catalog = Map<Text, Product>()
   while reader.next() {
     if reader.row.all(cell => cell.is_blank()) { continue }
 
-    has_decimal_comma = separator == ';' and reader.get("daily_sales")?.has(',') == true
-    product = reader.decode<Product>(csv.RecordOptions {
-      trim_cells: true,
-      // With none, 12.5 is read, but 1.500 between semicolons is refused, since it may be 1500.
-      decimal_mark: if has_decimal_comma { :comma } else { none },
-    }) catch csv.RecordError(e) {
-      // The reader's own advice for that is meant for a programmer.
-      if e.column == "daily_sales" and "{e}".contains("mark thousands") {
-        fail CatalogError.grouped_sales(e.line)
-      }
-
-      fail e
-    }
-
+    product = product_in_row(reader, separator)
     if catalog.has(product.code) { fail CatalogError.repeated_code(reader.line, product.code) }
     catalog[product.code] = product
   }
 
   if catalog.is_empty() { fail CatalogError.no_products }
   catalog
+}
+
+fn column_name(heading: Str) -> Text { unicode.trim(heading).lower_ascii() }
+
+// A file's first row, as one separator splits it.
+data Headings {
+  separator: csv.Separator,
+  // Each column's name if it's one of the ten, or else a blank.
+  names: List<Text>,
+  // A heading may have line breaks, so the row may end below the line where it starts.
+  last_line: Int,
+}
+
+fn Headings.split_by(text: Str, separator: csv.Separator) -> Headings {
+  var reader = csv.reader(text, separator)
+  _ = reader.next()
+  names = reader.row.map(heading => {
+    name = column_name(heading)
+    if ten_columns.has(name) { name } else { "" }
+  })
+
+  last_line = reader.line + reader.row.sum(heading => heading.count("\n"))
+  Headings { separator, names, last_line }
+}
+
+fn Headings.missing(self) -> List<Text> { ten_columns.filter(column => not @names.has(column)) }
+
+fn Headings.refuse_missing_or_repeated(self) {
+  missing = @missing()
+  if not missing.is_empty() { fail CatalogError.missing_columns(missing) }
+
+  repeated = ten_columns.filter(column => @names.count(name => name == column) > 1)
+  if not repeated.is_empty() { fail CatalogError.repeated_columns(repeated) }
+}
+
+// The file with these names as its first row, since a named reader would stop at any heading that's
+// repeated, unless it's blank. Blank lines go above them, so that every row keeps its line.
+fn Headings.written_over(self, text: Str) -> Text {
+  var rows = text, rewritten = "\n".repeat(@last_line - 1)
+  for _ in 0..@last_line { rows = rows.cut('\n').1 else "" }
+  csv.add_exact_row(edit rewritten, @names, @separator)
+  rewritten + rows
+}
+
+// Another column's heading can mislead the library's guess, so the ten headings have the last word.
+fn separator_of(text: Str) -> csv.Separator {
+  choices: List<csv.Separator> = [csv.guess_separator(text), ',', ';', '\t', '|']
+  best = choices.min_by(separator => {
+    headings = Headings.split_by(text, separator) catch _ { return ten_columns.size }
+    headings.missing().size
+  })
+
+  best else panic("there are choices")
+}
+
+// A spreadsheet that's set up for South Africa writes semicolons between cells, and 12,5 for 12.5.
+fn product_in_row(reader: csv.Reader, separator: csv.Separator) -> Product {
+  has_decimal_comma = separator == ';' and reader.get("daily_sales")?.has(',') == true
+  reader.decode<Product>(csv.RecordOptions {
+    trim_cells: true,
+    // With none, 12.5 is read, but 1.500 between semicolons is refused, since it may be 1500.
+    decimal_mark: if has_decimal_comma { :comma } else { none },
+  }) catch csv.RecordError(e) {
+    // The reader's own advice for that is meant for a programmer.
+    if e.column == "daily_sales" and "{e}".contains("mark thousands") {
+      fail CatalogError.grouped_sales(e.line)
+    }
+
+    fail e
+  }
 }
