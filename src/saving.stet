@@ -27,6 +27,8 @@ pub fn Saver.new(take file: PlanFile) -> Saver { Saver { file, status: :saved } 
 
 // `status` then says how it went.
 pub fn Saver.try_to_save(edit self, folder: Path, app: App) {
+  claim if @status is :saved { @file.is_known_to_hold(app.plan_to_save()) }
+
   @status = :saved
   @file.save(folder, app) catch failure {
     @status = match failure {
