@@ -51,6 +51,10 @@ None.
   never runs out.
 - A product that's on no shelf is counted as not placed, and not as running out.
 - Among the member deals, and among the other shortages, the soonest to run out is listed first.
+- Days are compared in whole tenths, so shortages that show the same days tie. The one on the lower
+  shelf, and then the one on the left, is listed and cured first. Donors tie in the same way, and then
+  one that isn't a member deal gives first, from the left.
+- `t` and `b` don't say when a backstop causes a shortage, or that `]` would cure it.
 
 ### Trades
 - A trade gives one facing, on the product's own shelf or else the nearest that can take it. Its
@@ -69,6 +73,7 @@ None.
   have stayed. A product that still runs out gives last, and only what a new layer has made spare.
 - A balance doesn't count on a higher block's new layer, but its preview does, even if that cures one
   more product. The preview adds up a product's facings, and lists it if any of its blocks is resized.
+- A balance may leave an empty shelf almost no headroom, and its preview doesn't say so.
 - If a balance cures nothing, Enter just closes its preview.
 
 ### The change list
@@ -84,7 +89,9 @@ None.
   shelf moves.
 - A backstop comes off and goes on with its block. For a block that stays, putting one in, moving it or
   taking it out is a step of its own, after the shelves move and before it's widened.
+  A step gives the backstop's own number of rows, even if that's past the back of the shelf.
 - A plan that was saved without last week's packages takes them to be today's, until its next new week.
+  So it gives no step to replace a changed package, and nothing says why.
 
 ### Refits
 - A refit narrows blocks or takes them off, and none of that is saved or printed until it's accepted.

@@ -116,6 +116,17 @@ count only the rows that it allows, and never adjust it. A new block has none.
 A bay that's over 1560 mm wide is printed in strips, each headed with its place from the left. A block
 that crosses from one to the next has its name and figures in just one, and shows less if they don't fit.
 
+## What could mislead you
+- **No step of the change list says to unload a shelf** that's moved or swapped, though it may be full.
+  The list may also move a loaded shelf that you didn't, where that saves moving its blocks.
+- **A higher stack limit gives no step.** The sheet's table shows the taller stacks, but its change list
+  may say that nothing has changed.
+- **Typing in `e` adds to the old number,** so `60` after `80` rates the shelf for 8060 kg, and nothing
+  asks whether you meant that. Clear the field first, with Backspace or Ctrl-U.
+- **Sales of `2,000` between semicolons are read as 2** a day, with no warning. Write `2000`.
+- **`a` shows no codes, and doesn't put an exact one first.** Typing `1001` also finds 11001, and two
+  long names that are cut short can look the same.
+
 ## When the product file changes
 The screen goes by the product file as it was when the program started, so open the plan again after
 you change that file. Until then you can edit and save, but `p` reads the file again, and writes no
