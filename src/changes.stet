@@ -158,6 +158,7 @@ fn fill(edit sheet: Worksheet, shelf: Size, wanted: [Block]) {
   claim sheet.shelves[shelf].blocks == wanted
 
   for place, block in wanted {
+    // The other shelves are untouched.
     invariant only_blocks_differ(old sheet.shelves, sheet.shelves, shelf)
 
     // The places to the left of this one are finished.
